@@ -1,0 +1,126 @@
+// The shape of a cave. Its air is a set of short stretches, and everything else is rock.
+import ./passage { Passage }
+import ./vector { Disc, Vector, xy }
+
+const cell_size = 40.0
+
+// How far into the rock a point can be, and still find the air beside it.
+const search_depth = 12.0
+
+// The air that a disc sweeps out as it slides, and swells or shrinks, from one station to the next.
+pub data Stretch { passage: Int, from: Disc, to: Disc }
+
+pub fn Stretch.length(self) -> F64 { @from.center.distance_to(@to.center) }
+pub fn Stretch.middle(self) -> Vector { @from.center.blend(@to.center, 0.5) }
+pub fn Stretch.direction(self) -> Vector { (@to.center - @from.center).unit() }
+
+// No part of the stretch is farther than this from its middle.
+pub fn Stretch.extent(self) -> F64 { @length() / 2.0 + max(@from.radius, @to.radius) }
+
+// Of the discs that make up the stretch, the one that has the most room around a point.
+pub fn Stretch.air_around(self, point: Vector) -> Disc {
+  length = @length()
+  axis = (@to.center - @from.center) / length
+  offset = point - @from.center
+  flare = ((@to.radius - @from.radius) / length).clamp(-0.99, 0.99)
+  lean = offset.dot(axis.quarter_turn()).abs() * flare / (1.0 - flare * flare).sqrt()
+  @from.blend(@to, ((offset.dot(axis) + lean) / length).clamp(0.0, 1.0))
+}
+
+pub fn Stretch.holds(self, disc: Disc) -> Bool {
+  @air_around(disc.center).room_at(disc.center) >= disc.radius
+}
+
+pub type Cave {
+  pub readonly names: List<Text>,
+  pub readonly stretches: List<Stretch>,
+  // For each square of a grid, the positions in `stretches` of those that come near it.
+  cells: Map<Int, List<Int>>,
+}
+
+pub fn Cave.new(passages: [Passage]) -> Cave {
+  var stretches = List<Stretch>()
+  for index, passage in passages {
+    stations = passage.stations()
+    for i in 1..stations.size {
+      stretches.push(Stretch { passage: index, from: stations[i - 1], to: stations[i] })
+    }
+  }
+
+  Cave {
+    names: passages.map(passage => passage.name),
+    cells: sort_into_cells(stretches),
+    stretches,
+  }
+}
+
+fn cell_of(point: Vector) -> Int {
+  ((point.y / cell_size).floor() * 4096.0 + (point.x / cell_size).floor()).to_int_clamped(
+    -99_999_999,
+    99_999_999,
+  )
+}
+
+fn sort_into_cells(stretches: [Stretch]) -> Map<Int, List<Int>> {
+  var cells = Map<Int, List<Int>>()
+  for index, stretch in stretches {
+    home = xy((stretch.middle().x / cell_size).floor(), (stretch.middle().y / cell_size).floor())
+    span = ((stretch.extent() + search_depth) / cell_size).ceil().to_int_clamped()
+    for row in -span..=span {
+      for column in -span..=span {
+        center = (home + xy(F64(column), F64(row)) + 0.5) * cell_size
+        if stretch.air_around(center).room_at(center) > -(cell_size * 0.71 + search_depth) {
+          cells.get_or_insert(cell_of(center), []).push(index)
+        }
+      }
+    }
+  }
+
+  cells
+}
+
+// Whether the whole of a disc is in the air.
+pub fn Cave.holds(self, disc: Disc) -> Bool {
+  // A slip in the grid could refuse a disc, but could never let one into the rock.
+  claim if result {
+    any stretch in @stretches { stretch.holds(disc) }
+  }
+
+  nearby = @cells.get(cell_of(disc.center)) else return false
+  nearby.any(index => @stretches[index].holds(disc))
+}
+
+// The disc of air that has the most room around a point. It's none deep in the rock.
+pub fn Cave.air_around(self, point: Vector) -> Disc? {
+  var best: Disc? = none, most_room = -F64.infinity()
+  for index in try @cells.get(cell_of(point)) {
+    air = @stretches[index].air_around(point)
+    room = air.room_at(point)
+    if room > most_room { (best, most_room) = (air, room) }
+  }
+
+  best
+}
+
+// There's no rock within this distance of the point. It's negative in the rock.
+pub fn Cave.room_at(self, point: Vector) -> F64 {
+  @air_around(point)?.room_at(point) else -search_depth
+}
+
+// The nearest place where a disc would be clear of the rock.
+pub fn Cave.nudge_clear(self, disc: Disc) -> Vector? {
+  air = try @air_around(disc.center)
+  air.center + (disc.center - air.center).limited_to(max(air.radius - disc.radius, 0.0))
+}
+
+// How far light goes in a direction before it meets rock, up to `range`.
+pub fn Cave.sight(self, from: Vector, direction: Vector, range: F64) -> F64 {
+  var distance = 0.0
+  while distance < range {
+    room = @room_at(from + direction * distance)
+    if room < 0.2 { return distance }
+    distance += room
+  }
+
+  range
+}

@@ -1,0 +1,31 @@
+import ./vector { turn_between, xy }
+
+test "on her front, her hips fold her legs down, and her knees fold her boots up" {
+  sitting = Pose { helmet: xy(0, 0), bends: [0.0, 0.0, 90.0, 0.0] }
+  expect sitting.boots().center.distance_to(xy(-73, 53)) < 1e-9
+  expect sitting.facing().distance_to(xy(0, 1)) < 1e-9
+
+  kicking = Pose { helmet: xy(0, 0), bends: [0.0, 0.0, 0.0, -90.0] }
+  expect kicking.boots().center.distance_to(xy(-102, -24)) < 1e-9
+}
+
+test "the angles between her bones are the bends that the limits apply to" (
+  heading: i8,
+  bends: [i8; 4],
+  belly: Side,
+) {
+  var pose = Pose { helmet: xy(5, 9), heading: F64(heading) * 2, belly }
+  for i in 0..4 { pose.bends[i] = F64(bends[i]) }
+  at = pose.parts().map(part => part.center)
+  for i in 0..4 {
+    turn = turn_between((at[i + 1] - at[i + 2]).degrees(), (at[i] - at[i + 1]).degrees())
+    expect (turn * belly.sign).is_near(F64(bends[i]), 1e-6)
+  }
+
+  expect pose.distance_to(pose.turned_over()) < 1e-9
+}
+
+test "breathing out takes her chest from 29 cm to 22" {
+  expect Pose { helmet: xy(0, 0) }.parts()[1].radius == 14.5
+  expect Pose { helmet: xy(0, 0), lungs: 0 }.parts()[1].radius == 11
+}

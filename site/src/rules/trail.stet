@@ -1,0 +1,49 @@
+// Every pose that she has been in, from the entrance to where she is now. This is the only way to
+// move her, so the rules about her body are kept here. Backing out goes through the same poses.
+import ./body { Pose }
+import ./cave { Cave }
+
+// This is less than her thinnest part's radius, so that she can't hop through a thin wall.
+pub const longest_step = 6.0
+
+pub type Trail { pub readonly cave: Frozen<Cave>, pub readonly poses: List<Pose> }
+  claim @poses.size >= 1
+  // Her knees never bend the wrong way, and neither they nor her back go too far.
+  claim every pose in @poses {
+    -120.0 <= pose.bend(:knees) <= 0.0 and -14.0 <= pose.bend(:back) <= 55.0
+  }
+  claim every pose in @poses {
+    -60.0 <= pose.bend(:neck) <= 60.0 and -10.0 <= pose.bend(:hips) <= 100.0
+  }
+  // No part of her is in the rock.
+  claim every pose in @poses { pose.is_in_air(@cave) }
+  // The way back has no jumps in it.
+  claim every i in 1..@poses.size { @poses[i - 1].distance_to(@poses[i]) <= longest_step }
+
+// This is none if she couldn't be in that pose.
+pub fn Trail.starting_at(cave: Frozen<Cave>, start: Pose) -> Trail? {
+  if not start.is_within_limits() or not start.is_clear_in(cave) { return none }
+  Trail { cave, poses: [start] }
+}
+
+pub fn Trail.pose(self) -> Pose { @poses[@poses.size - 1] }
+
+// Moves her to a pose, and returns false if she can't get into it from where she is.
+pub fn Trail.step_to(edit self, pose: Pose) -> Bool {
+  claim identical(@poses[..], if result { old @poses + [pose] } else { old @poses })
+
+  if not (@pose().distance_to(pose) <= longest_step) { return false }
+  if not pose.is_within_limits() or not pose.is_clear_in(@cave) { return false }
+  @poses.push(pose)
+  true
+}
+
+// Takes back her last step. Nothing can prevent that, until she's at the entrance.
+pub fn Trail.step_back(edit self) -> Bool {
+  claim result == (old @poses.size > 1)
+  claim identical(@poses[..], (old @poses)[..max(old @poses.size - 1, 1)])
+
+  if @poses.size == 1 { return false }
+  _ = @poses.pop()
+  true
+}

@@ -118,3 +118,7 @@ pub fn Pose.distance_to(self, other: Pose) -> F64 {
 
   farthest
 }
+
+pub fn Pose.with_straight_knees(self) -> Pose {
+  Pose { ..self, bends: [@bends[0], @bends[1], @bends[2], 0.0] }
+}

@@ -47,3 +47,22 @@ pub fn Trail.step_back(edit self) -> Bool {
   _ = @poses.pop()
   true
 }
+
+// Takes back one step, and then more until some part of her has moved by `distance`.
+pub fn Trail.retreat(edit self, distance: F64) {
+  claim @is_retreat_of(old self)
+
+  from = @pose()
+  _ = @step_back()
+  while @poses.size > 1 and from.distance_to(@pose()) < distance {
+    invariant @is_retreat_of(old self)
+
+    _ = @step_back()
+  }
+}
+
+// Whether this is the first part of an earlier trail, and shorter unless it's only the entrance.
+pub spec fn Trail.is_retreat_of(self, earlier: Trail) -> Bool {
+  @poses.size <= max(earlier.poses.size - 1, 1)
+    and identical(@poses[..], earlier.poses[..@poses.size])
+}

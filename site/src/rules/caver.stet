@@ -1,0 +1,168 @@
+// What she does from one tick to the next: crawling, breathing, rolling over and backing out.
+import ./body { Joint, Pose }
+import ./trail { Trail }
+import ./vector { Vector, toward, turn_between }
+import ./wriggle
+
+pub const ticks_a_second = 60
+pub const breath_ticks = 5 * ticks_a_second
+
+// These are the most that each thing changes in a tick.
+const crawl_speed = 0.95
+const exhale_speed = 1.0 / 24.0
+const inhale_speed = 1.0 / 40.0
+const twist_speed = 1.0 / 26.0
+
+pub type Effort =
+  | rest
+  // She crawls at full speed if the direction's length is 1 or more.
+  | crawl(direction: Vector)
+  | back_out
+
+pub type Trouble = chest_too_thick | out_of_breath | back_wont_arch | no_room_to_roll | rock_ahead
+
+type Roll = flat | turning(ticks: Int)
+
+pub type Caver {
+  pub readonly trail: Trail,
+  // For how many more ticks she can keep her lungs empty.
+  pub readonly breath_left: Int = 0,
+  // How far she has crawled, less what she has backed. Her arms and legs keep time by it.
+  pub readonly odometer: F64 = 0.0,
+  // Her helmet's speed over the last few ticks, from 0 to about 1.
+  pub readonly pace: F64 = 0.0,
+  roll: Roll = :flat,
+  ticks_jammed: Int = 0,
+  ticks_wedged: Int = 0,
+  ticks_backing: Int = 0,
+  failed_roll_ticks: Int = 0,
+}
+  claim 0 <= @breath_left <= 300
+
+pub fn Caver.new(take trail: Trail) -> Caver { Caver { trail } }
+
+pub fn Caver.pose(self) -> Pose { @trail.pose() }
+pub fn Caver.is_backing(self) -> Bool { @ticks_backing > 0 }
+pub fn Caver.is_holding_breath(self) -> Bool { @breath_left > 0 }
+
+// How far she is through the cycle of her limbs, in radians.
+pub fn Caver.stride(self) -> F64 { @odometer / 9.0 }
+
+// She breathes out, or else lets her breath back in early. She needs a full breath between goes.
+pub fn Caver.toggle_breath(edit self) {
+  is_ready = @breath_left == 0 and @pose().lungs == 1.0
+  @breath_left = if is_ready { breath_ticks } else { 0 }
+}
+
+pub fn Caver.start_roll(edit self) {
+  if @pose().twist == 0.0 { @roll = :turning(0) }
+}
+
+pub fn Caver.tick(edit self, effort: Effort) {
+  // Whatever state she's in, backing out takes her nearer to the entrance by the way that she came.
+  claim if effort is :back_out { @trail.is_retreat_of(old @trail) }
+
+  @breath_left = max(@breath_left - 1, 0)
+  @failed_roll_ticks = max(@failed_roll_ticks - 1, 0)
+
+  // Once she has begun to take back a roll, she takes back all of it.
+  if effort is :back_out or (@is_backing() and @pose().twist > 0.0) {
+    @back_out()
+    return
+  }
+
+  @ticks_backing = 0
+  @advance(if effort is :crawl(direction) { @pull_toward(direction) } else { Vector {} })
+}
+
+// She gathers speed as she goes, so that a long way back isn't a chore.
+fn Caver.back_out(edit self) {
+  claim @trail.is_retreat_of(old @trail)
+
+  from = @pose()
+  @trail.retreat(min(0.6 + F64(@ticks_backing) / 90.0, 4.0))
+  @odometer -= from.helmet.distance_to(@pose().helmet)
+  @ticks_backing += 1
+  (@roll, @pace, @ticks_jammed, @ticks_wedged) = (:flat, 0.0, 0, 0)
+}
+
+// She can pull her helmet forward or sideways, but can't push herself backward with it.
+fn Caver.pull_toward(self, direction: Vector) -> Vector {
+  if @roll != :flat or @pose().twist > 0.0 { return Vector {} }
+  heading = @pose().heading
+  turn = turn_between(heading, direction.degrees()).clamp(-80.0, 80.0)
+  toward(heading + turn) * min(direction.length(), 1.0) * crawl_speed
+}
+
+fn Caver.advance(edit self, pull: Vector) {
+  from = @pose()
+  wanted = @reshaped(from)
+  did_fit = (pull.length() == 0.0 and wanted == from)
+    or @try_move(wanted, pull)
+    or @try_move(wanted, pull / 4.0)
+
+  // If she can't both breathe in and come out of a twist, she can still do the second.
+  if not did_fit and wanted.twist < from.twist {
+    _ = @trail.step_to(Pose { ..from, twist: wanted.twist })
+  }
+
+  moved = from.helmet.distance_to(@pose().helmet)
+  @odometer += moved
+  @pace += (moved / crawl_speed - @pace) * 0.15
+  @ticks_wedged = if not did_fit and wanted.lungs > from.lungs { @ticks_wedged + 1 } else { 0 }
+  if pull.length() > 0.0 {
+    @ticks_jammed = if moved < 0.15 * pull.length() { @ticks_jammed + 1 } else { 0 }
+  }
+
+  @continue_roll()
+}
+
+// The pose with a tick's worth of breathing and rolling done, before anything has made room for it.
+fn Caver.reshaped(self, pose: Pose) -> Pose {
+  lungs = pose.lungs + (if @is_holding_breath() { -exhale_speed } else { inhale_speed })
+  twist = pose.twist + (if @roll == :flat { -twist_speed } else { twist_speed })
+  Pose { ..pose, lungs: lungs.clamp(0.0, 1.0), twist: twist.clamp(0.0, 1.0) }
+}
+
+fn Caver.try_move(edit self, wanted: Pose, pull: Vector) -> Bool {
+  pose = wriggle.propose(@trail.cave, wanted, pull, @stride())
+
+  // Straining against a wall would otherwise fill the trail with steps that go nowhere.
+  if wanted == @pose() and pose.distance_to(wanted) < 0.03 { return true }
+  @trail.step_to(pose)
+}
+
+fn Caver.continue_roll(edit self) {
+  :turning(ticks) = @roll else return
+  if @pose().twist == 1.0 and @trail.step_to(@pose().with_straight_knees().turned_over()) {
+    (@roll, @ticks_jammed, @failed_roll_ticks) = (:flat, 0, 0)
+  } else if ticks > 36 {
+    (@roll, @failed_roll_ticks) = (:flat, 3 * ticks_a_second)
+  } else {
+    @roll = :turning(ticks + 1)
+  }
+}
+
+// What's keeping her from getting on, if anything is.
+pub fn Caver.trouble(self) -> Trouble? {
+  if @ticks_wedged > 10 { return :out_of_breath }
+  if @failed_roll_ticks > 0 { return :no_room_to_roll }
+  if @ticks_jammed < 20 { return none }
+  if @is_chest_pinched() {
+    return if @is_holding_breath() { none } else { :chest_too_thick }
+  }
+
+  if @is_bridging() { :back_wont_arch } else { :rock_ahead }
+}
+
+fn Caver.is_chest_pinched(self) -> Bool {
+  air = @trail.cave.air_around(@pose().parts()[1].center) else return false
+  air.radius * 2.0 < body.full_chest + 1.5
+}
+
+// Whether her back is arched as far as it goes, with rock pressing into it.
+fn Caver.is_bridging(self) -> Bool {
+  spine = @pose().discs()[body.discs_per_bone..3 * body.discs_per_bone + 3]
+  @pose().bend(:back) < Joint.back.least + 2.0
+    and spine.any(disc => @trail.cave.room_at(disc.center) < disc.radius + 0.6)
+}

@@ -1,0 +1,42 @@
+import ./passage { Passage, elbow, via }
+import ./vector { xy }
+
+// Crawl leads east into Pinch, which narrows to 24 cm. Next Door lies behind 10 cm of rock.
+fn small_cave() -> Cave {
+  Cave([
+    Passage { name: "Crawl", waypoints: [via(-220, 0, 40), via(220, 0, 40)] },
+    Passage { name: "Pinch", waypoints: [via(220, 0, 40), via(396, 0, 24)] },
+    Passage { name: "Next Door", waypoints: [via(-220, 50, 40), via(220, 50, 40)] },
+    Passage { name: "Chimney", waypoints: [via(150, -30, 40), via(150, -200, 40)] },
+  ])
+}
+
+fn seen_from(lamps: [Lamp]) -> List<Entry> {
+  cave = small_cave()
+  var survey = Survey()
+  for lamp in lamps { survey.record(cave, lamp) }
+  survey.entries(cave)
+}
+
+fn lamp_at(x: F64, aim: F64) -> Lamp { Lamp { position: xy(x, 0), aim } }
+
+expect seen_from([]).is_empty()
+
+test "the lamp reaches far ahead and a little behind, but not through rock or round a corner" {
+  entries = seen_from([lamp_at(0, 0)])
+  expect entries.map(entry => entry.name) == ["Crawl", "Pinch"]
+
+  // The stretches are 22 cm long. Crawl has ten ahead and four in the glow, and Pinch has one.
+  expect entries.map(entry => meters(entry.stretches).to_fixed(2)) == ["3.08", "0.22"]
+}
+
+test "what was seen stays on the survey, and is counted once" {
+  entries = seen_from([lamp_at(0, 0), lamp_at(0, 180), lamp_at(150, -90)])
+  expect entries.map(entry => entry.name) == ["Crawl", "Pinch", "Chimney"]
+  expect meters(entries[0].stretches).to_fixed(2) == "4.40"
+}
+
+test "a squeeze is marked with the least width that she has seen" {
+  widths = [0.0, 100.0, 200.0].map(x => seen_from([lamp_at(x, 0)])[1].squeeze.map(width))
+  expect widths == [none, some(28), some(24)]
+}

@@ -166,3 +166,10 @@ fn Caver.is_bridging(self) -> Bool {
   @pose().bend(:back) < Joint.back.least + 2.0
     and spine.any(disc => @trail.cave.room_at(disc.center) < disc.radius + 0.6)
 }
+
+// A guide for the player. The roll itself finds out for certain.
+pub fn Caver.has_room_to_roll(self) -> Bool {
+  on_her_side = Pose { ..@pose(), twist: 1.0 }
+  on_her_side.discs()
+    .all(disc => (@trail.cave.air_around(disc.center)?.radius else 0.0) > disc.radius + 1.5)
+}

@@ -65,7 +65,7 @@ fn Linkage.lead(edit self, from: Pose, pull: Vector) {
 fn Linkage.drag(edit self, before: [Disc], effort: F64) {
   for bone in 0..5 {
     end = @parts[bone + 1].center
-    sideways = (before[bone].center - before[bone + 1].center).unit().quarter_turn()
+    sideways = across(before, bone)
     wanted = before[bone + 1].center + xy(0.0, 0.45 * effort) - end
     @spring(@rates(bone, end, sideways), wanted.dot(sideways), 0.4)
   }
@@ -100,8 +100,17 @@ fn Linkage.avoid_rock(edit self, cave: Cave) {
     overlap = disc.radius + wall_margin - air.room_at(disc.center)
     if overlap < -3.0 { continue }
     bone = max(i - 1, 0) / discs_per_bone
-    @stop(@rates(bone, disc.center, (air.center - disc.center).unit()), overlap)
+    var push = (air.center - disc.center).unit()
+
+    // Rock can only push the flank of a bone sideways. Otherwise a sharp lip would catch between
+    // two of its discs, like the pawl of a ratchet.
+    if i % discs_per_bone != 0 { push = across(@parts, bone) * push.dot(across(@parts, bone)) }
+    @stop(@rates(bone, disc.center, push), overlap)
   }
+}
+
+fn across(parts: [Disc], bone: Int) -> Vector {
+  (parts[bone].center - parts[bone + 1].center).unit().quarter_turn()
 }
 
 fn moved(from: Pose, moves: Amounts) -> Pose {

@@ -1,0 +1,77 @@
+// A player for the tests. It heads along a route at full speed, knows nothing of what's ahead, and
+// gets out of trouble only in the ways that the page advises.
+import ./caver { Effort }
+import ./hollow { Cellar }
+import ./trip { Trip }
+import ./vector { Vector, toward }
+
+pub const to_parlor: List<Text> = ["Badger Pot", "The Doormat", "The Letterbox", "Pancake Parlor"]
+
+const to_piccadilly: List<Text> =
+  to_parlor + ["The Coal Chute", "The Waiting Room", "The Deckchair", "Piccadilly"]
+
+pub const to_grovel: List<Text> = to_piccadilly + ["The Long Grovel"]
+pub const to_ballroom: List<Text> = to_grovel + ["The Plughole", "The Ballroom"]
+
+pub fn way_to(cellar: Cellar) -> List<Text> {
+  match cellar {
+    :jam => to_piccadilly + ["Pickle Chimney"]
+    :beer => to_grovel + ["The Corkscrew"]
+    :railway => to_ballroom + ["The Branch Line"]
+    :crypt => to_ballroom + ["The Mangle", "The Back Stairs"]
+  }
+}
+
+// The middle of each passage, as far as where the next one branches from it.
+pub fn line_along(names: [Text]) -> List<Vector> {
+  var line = List<Vector>()
+  for name in names {
+    passage = hollow.passages().first_where(it => it.name == name) else panic("no such passage")
+    stations = passage.stations().map(station => station.center)
+    if not line.is_empty() { line.truncate(nearest(line, stations[0])) }
+    line.extend(stations)
+  }
+
+  line
+}
+
+fn nearest(line: [Vector], point: Vector) -> Int {
+  List.filled_by(line.size, i => i).min_by(i => line[i].distance_to(point)) else panic("no line")
+}
+
+// The direction to go in, which is none at the end of the line.
+pub fn way_on(line: [Vector], helmet: Vector) -> Vector? {
+  next = try line[nearest(line, helmet)..].first_where(point => point.distance_to(helmet) > 32)
+  (next - helmet).unit()
+}
+
+// A clumsy player steers `veer` degrees off the line, and so scrapes along one wall.
+pub fn follow(edit trip: Trip, names: [Text], veer: F64 = 0.0) {
+  line = line_along(names)
+  for _ in 0..15_000 {
+    if trip.cellar() is not none { return }
+    way = way_on(line, trip.caver.pose().helmet) else return
+    trip.tick(:crawl(toward(way.degrees() + veer)))
+    if trip.bag.is_holding_her() {
+      while trip.bag.snagged_on is not none { trip.tick(:back_out) }
+    }
+
+    if trip.caver.trouble() == :chest_too_thick { trip.caver.toggle_breath() }
+    if trip.caver.trouble() == :back_wont_arch { back_out_and_roll(edit trip) }
+  }
+
+  helmet = trip.caver.pose().helmet
+  panic(
+    "she's stuck in {trip.passage_name()}, at {helmet.x}, {helmet.y}: {trip.caver.trouble()?.name else ""}"
+  )
+}
+
+fn back_out_and_roll(edit trip: Trip) {
+  while not trip.caver.has_room_to_roll() { trip.tick(:back_out) }
+  trip.caver.start_roll()
+  spend(edit trip, 80, :rest)
+}
+
+pub fn spend(edit trip: Trip, ticks: Int, effort: Effort) {
+  for _ in 0..ticks { trip.tick(effort) }
+}

@@ -1,0 +1,100 @@
+// One trip through Nether Hollow: the caver, her bag, her lamp and her survey, tick by tick.
+import ./bag { Bag }
+import ./cave { Cave }
+import ./caver { Caver, Effort, ticks_a_second }
+import ./hollow { Cellar, Find, cellar_floor }
+import ./lamp { Lamp }
+import ./survey { Survey }
+import ./trail { Trail }
+import ./vector { Vector, turn_between, xy }
+
+pub type Trip {
+  pub caver: Caver,
+  pub readonly bag: Bag,
+  pub readonly survey: Survey = Survey(),
+  pub readonly finds: List<Find> = [],
+  pub readonly ticks_underground: Int = 0,
+  pub readonly ticks_in_cellar: Int = 0,
+  // How far her lamp is turned from her heading.
+  glance: F64 = 0.0,
+}
+
+pub fn Trip.new() -> Trip {
+  trail = Trail.starting_at(hollow.cave(), hollow.start) else panic("she starts in the rock")
+  var trip = Trip { caver: Caver(trail), bag: Bag(hollow.start.boots().center) }
+  trip.look_around()
+  trip
+}
+
+pub fn Trip.cave(self) -> Frozen<Cave> { @caver.trail.cave }
+
+pub fn Trip.lamp(self) -> Lamp {
+  Lamp { position: @caver.pose().helmet, aim: @caver.pose().heading + @glance }
+}
+
+// The cellar whose floor her helmet has come up through.
+pub fn Trip.cellar(self) -> Cellar? {
+  helmet = @caver.pose().helmet
+  Cellar.all.first_where(
+    cellar => helmet.y < cellar_floor and helmet.x.is_near(cellar.hatch_x, 80.0)
+  )
+}
+
+pub fn Trip.passage_name(self) -> Text {
+  (cave, helmet) = (@cave(), @caver.pose().helmet)
+  roomiest = cave.stretches.max_by(stretch => stretch.air_around(helmet).room_at(helmet))
+  cave.names[roomiest?.passage else panic("the cave is empty")]
+}
+
+// The way that her helmet has come, less whatever she has backed out of.
+pub fn Trip.route(self) -> List<Vector> {
+  var route: List<Vector> = [hollow.start.helmet]
+  for pose in @caver.trail.poses {
+    if pose.helmet.distance_to(route[route.size - 1]) > 12.0 { route.push(pose.helmet) }
+  }
+
+  route + [@caver.pose().helmet]
+}
+
+// `gaze` is a direction to shine the lamp in, if she has one.
+pub fn Trip.tick(edit self, effort: Effort, gaze: Vector? = none) {
+  @caver.tick(@possible(effort))
+  @bag.follow(@cave(), @caver.pose().boots())
+  @bag.catch_on(hollow.roots, @caver.pace)
+  @bag.work_loose(@caver.is_backing())
+
+  wanted = gaze.map(way => turn_between(@caver.pose().heading, way.degrees())) else 0.0
+  @glance += (wanted.clamp(-65.0, 65.0) - @glance) * 0.12
+  @look_around()
+
+  if @cellar() is none {
+    (@ticks_underground, @ticks_in_cellar) = (@ticks_underground + 1, 0)
+  } else {
+    @ticks_in_cellar += 1
+  }
+}
+
+// A snagged bag stops her crawling, and in a cellar she hauls herself up to the waist unasked.
+fn Trip.possible(self, effort: Effort) -> Effort {
+  // Neither of those can stop her from backing out.
+  claim if effort is :back_out { result is :back_out }
+
+  if effort is :back_out { return effort }
+  if @cellar() is some(cellar) {
+    to_go = cellar.hatch() + xy(6.0, -68.0) - @caver.pose().helmet
+    return if to_go.y < -3.0 { :crawl(to_go / 20.0) } else { :rest }
+  }
+
+  if @bag.is_holding_her() { :rest } else { effort }
+}
+
+fn Trip.look_around(edit self) {
+  (cave, lamp) = (@cave(), @lamp())
+  @survey.record(cave, lamp)
+  for find in Find.all {
+    if not @finds.has(find) and lamp.reaches(cave, find.position()) { @finds.push(find) }
+  }
+}
+
+pub fn Trip.seconds_underground(self) -> Int { @ticks_underground / ticks_a_second }
+pub fn Trip.seconds_in_cellar(self) -> F64 { F64(@ticks_in_cellar) / F64(ticks_a_second) }

@@ -1,0 +1,72 @@
+import ./body { Pose }
+import ./pilot { follow, spend, to_ballroom, to_grovel, to_parlor, way_to }
+import ./vector { toward }
+
+// This goes round her outline point by point, where the Trail compares whole discs.
+fn is_out_of_rock(pose: Pose, cave: Cave) -> Bool {
+  parts = pose.parts()
+  (5 * 9).all_below(i => {
+    slice = parts[i / 9].blend(parts[i / 9 + 1], F64(i % 9) / 8)
+    8.all_below(
+      turn => cave.room_at(slice.center + toward(F64(turn) * 45) * (slice.radius - 0.3)) >= 0
+    )
+  })
+}
+
+test "each cellar can be reached, and backed out of all the way to the entrance" {
+  set_time_limit(240s)
+  cellar = each(Cellar.all)
+  var trip = Trip()
+  follow(edit trip, way_to(cellar))
+  spend(edit trip, 200, :rest)
+  expect trip.cellar() == cellar and trip.caver.pose().helmet.y < 190
+  expect trip.caver.trail.poses.all(pose => is_out_of_rock(pose, trip.cave()))
+
+  surveyed = trip.survey.entries(trip.cave()).map(entry => entry.name)
+  expect way_to(cellar).all(name => surveyed.has(name))
+
+  spend(edit trip, 45 * 60, :back_out)
+  expect trip.caver.trail.poses == [hollow.start]
+  expect trip.bag.position().distance_to(hollow.start.boots().center) < 80
+}
+
+test "a player who scrapes along one wall still gets there" {
+  set_time_limit(240s)
+  cellar = each(Cellar.all)
+  var trip = Trip()
+  follow(edit trip, way_to(cellar), veer: each(-25.0, 25.0))
+  expect trip.cellar() == cellar
+}
+
+test "each find is up its own side passage" {
+  set_time_limit(240s)
+  find = each(Find.all)
+  var trip = Trip()
+  follow(edit trip, match find {
+    :bats => to_parlor + ["The Belfry"]
+    :ammonite => to_parlor + ["The Coal Chute", "Fossil Alley"]
+    :gnome => to_grovel + ["Lost Property"]
+    :crystals => to_ballroom + ["The Jewel Box"]
+  })
+
+  expect trip.finds == [find]
+}
+
+test "each squeeze's mark agrees with a tape held across it" {
+  cave = hollow.cave()
+  var marks = List<Int>()
+  for passage in 0..cave.names.size {
+    squeeze = survey.squeeze_in(cave.stretches, passage) else continue
+    (middle, across) = (survey.narrow_end(squeeze).center, squeeze.direction().quarter_turn())
+    millimeters = List.filled_by(500, i => middle + across * (F64(i) / 10 - 25))
+    expect (millimeters.count(point => cave.room_at(point) > 0) + 5) / 10 == survey.width(squeeze)
+    marks.push(survey.width(squeeze))
+  }
+
+  expect marks == [26, 25, 27, 24, 25, 24]
+}
+
+// The survey has one mark for each passage, so a second squeeze in one would go unmarked.
+test "the cave narrows to a squeeze once for each mark" {
+  expect hollow.cave().stretches.count(it => it.from.radius >= 15 and it.to.radius < 15) == 6
+}

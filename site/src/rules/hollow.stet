@@ -29,7 +29,7 @@ pub const roots: List<Vector> = [
   xy(1092, 720), xy(1965, 616), xy(2770, 736), xy(2752, 1046), xy(3636, 470),
 ]
 
-pub const start = Pose { helmet: xy(235, 398), heading: -14, bends: [-8.0, -4.0, 6.0, -40.0] }
+pub const start = Pose { helmet: xy(235, 407), heading: -14, bends: [-8.0, -4.0, 6.0, -40.0] }
 
 fn passage(name: Str, take waypoints: List<Waypoint>) -> Passage { Passage { name, waypoints } }
 

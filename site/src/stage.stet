@@ -1,16 +1,33 @@
 // The canvas, which fills the window.
 import browser
 import ./art/scene
+import ./controls
 import ./game
+import ./rules/advice
 
 pub view Stage() {
-  <canvas role="img" aria-label="The cave" on.mount={await keep_painting(element)}></canvas>
+  <canvas
+    role="img"
+    aria-label={advice.whereabouts(game.trip)}
+    on.mount={await keep_painting(element)}
+    on.pointerdown={controls.press(event)}
+    on.pointermove={controls.point(event)}
+    on.pointerup={controls.release(event)}
+    on.pointercancel={controls.release(event)}
+    on.contextmenu={event.prevent_default()}
+  ></canvas>
 }
 
 fn keep_painting(canvas: HTMLCanvasElement) {
   pen = canvas.get_context("2d") else return
+  var last_frame = await Window.next_frame()
   loop {
     now = await Window.next_frame()
+
+    // A hidden tab gets no frames, so a long gap counts as a short one.
+    seconds = min(now - last_frame, 250.0) / 1000.0
+    last_frame = now
+    if not game.advance(seconds) { continue }
     fit_to_window(canvas)
     scene.paint(pen, game.trip, game.shot, now / 1000.0)
   }

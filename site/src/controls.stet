@@ -1,0 +1,78 @@
+// What the player is holding down.
+import ./art/camera { Camera }
+import ./rules/body { Pose }
+import ./rules/caver { Effort }
+import ./rules/steering
+import ./rules/vector { Vector, xy }
+
+const keys_to_hold = ["arrowleft", "arrowright", "arrowup", "arrowdown", "shift", "b"]
+
+// This is in pixels, so that she keeps crawling as the camera moves on under a still pointer.
+pub var pointer: Vector? = none
+
+// The id of the mouse or finger that's steering. Another finger is free to work the buttons.
+var pressed_by: Int? = none
+var held_keys = Set<Text>()
+var is_back_button_held = false
+
+pub fn press(event: PointerEvent) {
+  if event.button != 0 or @pressed_by is not none { return }
+  @pressed_by = event.id
+  point(event)
+}
+
+pub fn point(event: PointerEvent) {
+  if @pressed_by is none or @pressed_by == event.id { @pointer = xy(event.x, event.y) }
+}
+
+pub fn release(event: PointerEvent) {
+  if @pressed_by == event.id { @pressed_by = none }
+  if event.touch and @pressed_by is none { @pointer = none }
+}
+
+pub fn hold_key(event: KeyEvent) {
+  key = event.key.lower_ascii()
+  if not keys_to_hold.has(key) or event.ctrl or event.alt or event.meta { return }
+  event.prevent_default()
+  if @pressed_by is none { @pointer = none }
+  @held_keys.add(key)
+}
+
+pub fn release_key(event: KeyEvent) { @held_keys.swap_remove(event.key.lower_ascii()) }
+
+pub fn hold_back_button(is_held: Bool) { @is_back_button_held = is_held }
+
+pub fn release_all() {
+  (@pointer, @pressed_by, @held_keys, @is_back_button_held) = (none, none, Set(), false)
+}
+
+// A key or a button that's let go in another window is never reported.
+task release_on_leaving {
+  loop {
+    await Window.wait_for(["blur"])
+    release_all()
+  }
+}
+
+pub fn effort(pose: Pose, camera: Camera) -> Effort {
+  if @is_back_button_held or @held_keys.has("b") { return :back_out }
+  if @pressed_by is not none and @pointer is some(pixel) {
+    return steering.toward_pointer(pose, camera.to_world(pixel))
+  }
+
+  steering.along(pose, arrows() * (if @held_keys.has("shift") { 0.5 } else { 1.0 }))
+}
+
+// Which way to shine her lamp. It follows the pointer even while she lies still.
+pub fn gaze(pose: Pose, camera: Camera) -> Vector? {
+  if arrows().length() > 0.0 { return arrows() }
+  camera.to_world(try @pointer) - pose.helmet
+}
+
+fn arrows() -> Vector {
+  xy(held("arrowright") - held("arrowleft"), held("arrowdown") - held("arrowup")).unit()
+}
+
+fn held(key: Str) -> F64 {
+  if @held_keys.has(key) { 1.0 } else { 0.0 }
+}

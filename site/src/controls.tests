@@ -1,0 +1,54 @@
+import test_tabs { css, wait }
+import ./player { helmet, hold, is_still, underground }
+
+with test_tabs
+
+test "she follows the pointer only while it's pressed, and backs out when it's behind her" {
+  tab = underground()
+  start = helmet(tab)
+  tab.point_at(css("canvas"), 700, 300)
+  expect is_still(tab)
+
+  tab.pointer_down()
+  wait(2s)
+  tab.pointer_up()
+  expect 90 <= helmet(tab).x - start.x <= 120
+  expect is_still(tab)
+
+  tab.point_at(css("canvas"), 100, 300)
+  tab.pointer_down()
+  wait(4s)
+  expect helmet(tab) == start
+}
+
+test "the arrows steer, Shift halves her speed, and B backs out" {
+  tab = underground()
+  start = helmet(tab)
+  tab.key_down("shift")
+  hold(tab, "right", 2s)
+  tab.key_up("shift")
+  expect 40 <= helmet(tab).x - start.x <= 60
+  expect is_still(tab)
+  hold(tab, "b", 3s)
+  expect helmet(tab) == start
+}
+
+test "a second finger doesn't take over the steering, or end it" {
+  tab = underground()
+  start = helmet(tab)
+  tab.finger_down(css("canvas"), 700, 300)
+  tab.finger_down(css("canvas"), 100, 300, finger: 2)
+  tab.finger_up(finger: 2)
+  wait(2s)
+  tab.finger_up()
+  expect helmet(tab).x > start.x + 80 and is_still(tab)
+}
+
+test "leaving the window lets go of the keys" {
+  tab = underground()
+  tab.key_down("right")
+  expect not is_still(tab)
+  tab.hide()
+  tab.show()
+  expect is_still(tab)
+}

@@ -1,7 +1,34 @@
 // Up Through the Cellar: wriggle a caver through a cave until she surfaces under somebody's house.
+import widgets/shortcuts { Command }
 import ./controls
+import ./game
+import ./hud { Hud }
 import ./stage { Stage }
 
+type Shortcut = breathe | roll
+
+const commands = [
+  Command { id: Shortcut.breathe, label: "Breathe out", keys: "space" },
+  Command { id: Shortcut.roll, label: "Roll over", keys: "r" },
+]
+
+var listener = shortcuts.Listener()
+
+fn press_key(event: KeyEvent) {
+  controls.hold_key(event)
+
+  // Shift makes her creep, and mustn't turn these into other shortcuts.
+  shortcut = @listener.press(KeyEvent { ..event, shift: false }, commands) else return
+  if event.repeat { return }
+  match shortcut {
+    :breathe => game.toggle_breath()
+    :roll => game.roll()
+  }
+}
+
 view Page() {
-  <main on.keydown={controls.hold_key(event)} on.keyup={controls.release_key(event)}><Stage/></main>
+  <main class="light" on.keydown={press_key(event)} on.keyup={controls.release_key(event)}>
+    <Stage/>
+    <Hud/>
+  </main>
 }

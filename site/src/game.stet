@@ -33,3 +33,6 @@ fn tick() {
 }
 
 fn wanted_shot() -> Camera { camera.close_on(@trip.caver.pose().helmet, window_size()) }
+
+pub fn toggle_breath() { @trip.caver.toggle_breath() }
+pub fn roll() { @trip.caver.start_roll() }

@@ -29,3 +29,5 @@ pub fn is_still(tab: BrowserTab) -> Bool {
   wait(1s)
   helmet(tab) == before
 }
+
+pub fn tip(tab: BrowserTab) -> Text { tab.texts(css(".tip")).join("") }

@@ -1,6 +1,9 @@
 // What the page tells the player about how she's getting on.
 import ./body { Pose }
+import ./caver { Trouble }
+import ./hollow
 import ./trip { Trip }
+import ./vector { Vector }
 
 pub fn posture(pose: Pose) -> Str {
   facing = pose.facing()
@@ -14,3 +17,39 @@ pub fn whereabouts(trip: Trip) -> Text {
   meters = trip.caver.pose().helmet / 100.0
   "The caver is {meters.x.to_fixed(1)} m east of the entrance and {meters.y.to_fixed(1)} m down."
 }
+
+pub table Tip  | is_urgent: Bool | words: Str {
+  first_steps  | false           | "Press and hold ahead of her helmet to crawl. Point behind her to back out."
+  root_near    | false           | "Mind that root. Keep the pointer close, and her bag will ease over it."
+  snagged      | true            | "Her bag has snagged. Back up until her boots can kick it free."
+  breathe_out  | true            | "Too tight for her chest. Breathe out, and keep going!"
+  wedged       | true            | "Out of breath, with no room to take another. Back out and try again."
+  wrong_way_up | true            | "Her back won't arch that far. Back out to somewhere roomy, and roll over."
+  no_room      | true            | "No room for her shoulders. Find a wider, straighter place to roll."
+  rock         | false           | "That's solid rock. Steer round it, or back out."
+}
+
+pub fn tip(trip: Trip) -> Tip? {
+  if trip.bag.snagged_on is not none { return :snagged }
+  if trip.caver.trouble() is some(trouble) { return remedy(trouble) }
+  if hollow.roots.any(root => threatens(root, trip)) { return :root_near }
+  if trip.caver.odometer < 80.0 { :first_steps } else { none }
+}
+
+table remedy(trouble: Trouble) -> Tip {
+  :chest_too_thick => :breathe_out
+  :out_of_breath   => :wedged
+  :back_wont_arch  => :wrong_way_up
+  :no_room_to_roll => :no_room
+  :rock_ahead      => :rock
+}
+
+fn threatens(root: Vector, trip: Trip) -> Bool {
+  not trip.bag.snapped_roots.has(root)
+    and trip.caver.pose().parts().any(part => part.center.distance_to(root) < 100.0)
+}
+
+// A time such as 2:05.
+pub fn clock(seconds: Int) -> Text { "{seconds / 60}:{(seconds % 60).zero_pad(2)}" }
+
+expect clock(125) == "2:05"

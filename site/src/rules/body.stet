@@ -46,10 +46,11 @@ pub data Pose {
 }
 
 pub fn Pose.bend(self, joint: Joint) -> F64 { @bends[Int(joint)] }
+pub fn Pose.chest(self) -> F64 { mix(empty_chest, full_chest, @lungs) }
 
 // Her helmet, shoulders, waist, hips, knees and boots.
 pub fn Pose.parts(self) -> List<Disc> {
-  chest = mix(mix(empty_chest, full_chest, @lungs), shoulder_width, @twist) / 2.0
+  chest = mix(@chest(), shoulder_width, @twist) / 2.0
   waist = mix(mix(10.5, 12.5, @lungs), 16.0, @twist)
   radii = [chest, waist, mix(11.5, 17.0, @twist), mix(7.0, 11.0, @twist), 8.0]
 

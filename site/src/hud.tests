@@ -1,0 +1,71 @@
+import test_tabs { BrowserTab, css, wait }
+import ./player { helmet, hold, is_still, tip, underground }
+
+with test_tabs
+
+fn state(tab: BrowserTab) -> Text { tab.texts(css(".whereabouts p"))[0] }
+
+test "she starts on her front in Badger Pot, and the page says how to crawl" {
+  tab = underground()
+  expect tab.texts(css("h1")) == ["Badger Pot"]
+  expect state(tab) == "4.1 m down · on her front · chest 29 cm"
+  expect tip(tab).starts_with("Press and hold ahead")
+}
+
+test "the Letterbox stops her until she does as the tip says" {
+  tab = underground()
+  hold(tab, "right", 9s)
+  expect tab.texts(css("h1")) == ["The Letterbox"]
+  expect tip(tab) == "Too tight for her chest. Breathe out, and keep going!"
+
+  expect tab.is_visible("cramped")
+  tab.press("r")
+  wait(1s)
+  expect tip(tab).starts_with("No room for her shoulders")
+
+  tab.press("space")
+  hold(tab, "right", 4s)
+  expect tab.texts(css("h1")) == ["Pancake Parlor"] and tip(tab) == ""
+}
+
+test "a breath lasts five seconds, or until it's pressed again" {
+  tab = underground()
+  tab.click("Breathe out")
+  wait(4s)
+  expect state(tab).ends_with("chest 22 cm")
+  wait(2s)
+  expect state(tab).ends_with("chest 29 cm")
+
+  // The button has the focus now, and Space mustn't count twice.
+  tab.press("space")
+  wait(1s)
+  tab.click("Breathe in")
+  wait(1s)
+  expect state(tab).ends_with("chest 29 cm")
+}
+
+test "she rolls by a tap, by Enter on the button, and by R with Shift held" {
+  tab = underground()
+  expect tab.is_visible("room here")
+  tab.tap("Roll over")
+  wait(2s)
+  expect state(tab).contains("on her back")
+  tab.press_in("Roll over", "enter")
+  wait(2s)
+  expect state(tab).contains("on her front")
+  tab.press("shift+r")
+  wait(2s)
+  expect state(tab).contains("on her back")
+}
+
+test "Back out works while it's held, and stops even if it's let go off the button" {
+  tab = underground()
+  hold(tab, "right", 4s)
+  farthest = helmet(tab).x
+  tab.hover("Back out")
+  tab.pointer_down()
+  wait(1s)
+  tab.point_at(css("canvas"), 700, 100)
+  tab.pointer_up()
+  expect 40 <= farthest - helmet(tab).x <= 100 and is_still(tab)
+}

@@ -8,7 +8,7 @@ import ./rules/vector { Vector, xy }
 const keys_to_hold = ["arrowleft", "arrowright", "arrowup", "arrowdown", "shift", "b"]
 
 // This is in pixels, so that she keeps crawling as the camera moves on under a still pointer.
-pub var pointer: Vector? = none
+var pointer: Vector? = none
 
 // The id of the mouse or finger that's steering. Another finger is free to work the buttons.
 var pressed_by: Int? = none
@@ -54,11 +54,14 @@ task release_on_leaving {
   }
 }
 
+// The place in the cave that the pointer is pressed on, if it's pressed.
+pub fn target(camera: Camera) -> Vector? {
+  if @pressed_by is none { none } else { camera.to_world(try @pointer) }
+}
+
 pub fn effort(pose: Pose, camera: Camera) -> Effort {
   if @is_back_button_held or @held_keys.has("b") { return :back_out }
-  if @pressed_by is not none and @pointer is some(pixel) {
-    return steering.toward_pointer(pose, camera.to_world(pixel))
-  }
+  if target(camera) is some(place) { return steering.toward_pointer(pose, place) }
 
   steering.along(pose, arrows() * (if @held_keys.has("shift") { 0.5 } else { 1.0 }))
 }

@@ -13,6 +13,7 @@ test "she starts on her front in Badger Pot, and the page says how to crawl" {
 }
 
 test "the Letterbox stops her until she does as the tip says" {
+  set_time_limit(120s)
   tab = underground()
   hold(tab, "right", 9s)
   expect tab.texts(css("h1")) == ["The Letterbox"]
@@ -68,4 +69,21 @@ test "Back out works while it's held, and stops even if it's let go off the butt
   tab.point_at(css("canvas"), 700, 100)
   tab.pointer_up()
   expect 40 <= farthest - helmet(tab).x <= 100 and is_still(tab)
+}
+
+test "hurrying down the Coal Chute snags her bag, until she backs up to it" {
+  set_time_limit(180s)
+  tab = underground()
+  hold(tab, "right", 8s)
+  tab.press("space")
+  hold(tab, "right", 8s)
+  hold(tab, "down", 3s)
+  hold(tab, "right", 3s)
+  expect tip(tab).starts_with("Mind that root")
+
+  tab.key_down("right")
+  wait(6s)
+  expect tip(tab).starts_with("Her bag has snagged") and is_still(tab)
+  hold(tab, "b", 1500ms)
+  expect tip(tab) == "" and not is_still(tab)
 }

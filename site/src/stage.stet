@@ -1,5 +1,6 @@
 // The canvas, which fills the window.
 import browser
+import ./art/marks
 import ./art/scene
 import ./controls
 import ./game
@@ -30,7 +31,14 @@ fn keep_painting(canvas: HTMLCanvasElement) {
     if not game.advance(seconds) { continue }
     fit_to_window(canvas)
     scene.paint(pen, game.trip, game.shot, now / 1000.0)
+    paint_lead(pen)
   }
+}
+
+fn paint_lead(pen: CanvasRenderingContext2D) {
+  target = controls.target(game.shot) else return
+  pose = game.trip.caver.pose()
+  marks.draw_lead(pen, pose.helmet, target, controls.effort(pose, game.shot))
 }
 
 fn fit_to_window(canvas: HTMLCanvasElement) {

@@ -3,11 +3,14 @@ import browser
 import math { pi }
 import ../rules/arms
 import ../rules/caver { Caver }
+import ../rules/hollow
 import ../rules/trip { Trip }
 import ../rules/vector { mix }
 import ./brush { Pen, placed }
 import ./camera { Camera }
 import ./figure { Mood }
+import ./marks
+import ./props
 import ./rock
 
 pub fn paint(pen: Pen, trip: Trip, camera: Camera, seconds: F64) {
@@ -20,7 +23,10 @@ pub fn paint(pen: Pen, trip: Trip, camera: Camera, seconds: F64) {
   rock.draw_passages(pen, in_view, surveyed, lamp)
   rock.draw_light(pen, cave, lamp)
   rock.draw_far_wall(pen, surveyed)
+  draw_props(pen, trip, seconds)
   draw_caver(pen, trip, seconds)
+  marks.draw_widths(pen, trip.survey.entries(cave))
+  marks.draw_trouble(pen, trip, seconds)
   rock.draw_gloom(pen, camera, lamp.position, 1.0)
 }
 
@@ -31,6 +37,18 @@ fn look_through(pen: Pen, camera: Camera) {
   pen.set_transform(scale, 0, 0, scale, corner.x, corner.y)
   pen.line_cap = :round
   pen.line_join = :round
+}
+
+fn draw_props(pen: Pen, trip: Trip, seconds: F64) {
+  props.draw_ladder(pen)
+  for find in trip.finds {
+    placed(pen, find.position(), () => props.draw_find(pen, find, seconds))
+  }
+
+  props.draw_bag(pen, trip.bag)
+  for root in hollow.roots {
+    placed(pen, root, () => props.draw_root(pen, trip.bag.snapped_roots.has(root)))
+  }
 }
 
 fn draw_caver(pen: Pen, trip: Trip, seconds: F64) {

@@ -4,6 +4,7 @@ import ./controls
 import ./game
 import ./hud { Hud }
 import ./stage { Stage }
+import ./title { Title }
 
 type Shortcut = breathe | roll
 
@@ -15,6 +16,7 @@ const commands = [
 var listener = shortcuts.Listener()
 
 fn press_key(event: KeyEvent) {
+  if game.phase != :underground { return }
   controls.hold_key(event)
 
   // Shift makes her creep, and mustn't turn these into other shortcuts.
@@ -29,6 +31,9 @@ fn press_key(event: KeyEvent) {
 view Page() {
   <main class="light" on.keydown={press_key(event)} on.keyup={controls.release_key(event)}>
     <Stage/>
-    <Hud/>
+    match game.phase {
+      :title => <Title/>
+      else => <Hud/>
+    }
   </main>
 }

@@ -2,12 +2,24 @@
 import ./art/camera { Camera }
 import ./controls
 import ./rules/caver { ticks_a_second }
-import ./rules/hollow
+import ./rules/hollow { Cellar }
 import ./rules/trip { Trip }
-import ./rules/vector { Vector, xy }
+import ./rules/vector { Vector, mix, xy }
+
+pub type Phase = title | underground | surfaced(Cellar)
 
 pub var trip = Trip()
-pub var shot: Camera = camera.close_on(hollow.start.helmet, window_size())
+pub var shot: Camera = title_shot()
+pub var gloom = 0.0
+var has_started = false
+
+pub live phase: Phase = if not @has_started {
+  :title
+} else if @trip.cellar() is some(cellar) {
+  :surfaced(cellar)
+} else {
+  :underground
+}
 
 // Ticks come at a fixed rate and frames don't, so part of a tick is carried to the next frame.
 var ticks_owed = 0.0
@@ -28,11 +40,42 @@ pub fn advance(seconds: F64) -> Bool {
 
 fn tick() {
   pose = @trip.caver.pose()
-  @trip.tick(controls.effort(pose, @shot), gaze: controls.gaze(pose, @shot))
+  match @phase {
+    :title => {}
+    :underground => @trip.tick(controls.effort(pose, @shot), gaze: controls.gaze(pose, @shot))
+    :surfaced(_) => @trip.tick(:rest)
+  }
+
+  @gloom = mix(@gloom, if @phase == :underground { 1.0 } else { 0.0 }, 0.03)
   @shot = @shot.eased_toward(wanted_shot(), 0.07)
 }
 
-fn wanted_shot() -> Camera { camera.close_on(@trip.caver.pose().helmet, window_size()) }
+fn wanted_shot() -> Camera {
+  shoulders = @trip.caver.pose().parts()[1].center
+  match @phase {
+    :title => title_shot()
+    :underground if @trip.bag.snagged_on is none => camera.close_on(shoulders, window_size())
+    :underground => camera.framing(shoulders, xy(460.0, 400.0), window_size())
+    :surfaced(cellar) =>
+      camera.framing(cellar.hatch() + xy(50.0, -85.0), xy(330.0, 350.0), window_size())
+  }
+}
+
+// A tall window has no room for the first house.
+fn title_shot() -> Camera {
+  screen = window_size()
+  if screen.x < screen.y {
+    return camera.framing(xy(170.0, -120.0), xy(620.0, 1400.0), screen)
+  }
+
+  camera.framing(xy(740.0, -60.0), xy(1860.0, 1150.0), screen)
+}
+
+pub fn start() {
+  controls.release_all()
+  @trip = Trip()
+  @has_started = true
+}
 
 pub fn toggle_breath() { @trip.caver.toggle_breath() }
 pub fn roll() { @trip.caver.start_roll() }

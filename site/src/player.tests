@@ -7,6 +7,7 @@ pub fn underground() -> BrowserTab {
   tab = open_tab("/")
   tab.resize(800, 600)
   tab.set_frame_rate(5)
+  tab.click("Go underground")
   wait(2s)
   tab
 }

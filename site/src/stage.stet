@@ -30,7 +30,7 @@ fn keep_painting(canvas: HTMLCanvasElement) {
     last_frame = now
     if not game.advance(seconds) { continue }
     fit_to_window(canvas)
-    scene.paint(pen, game.trip, game.shot, now / 1000.0)
+    scene.paint(pen, game.trip, game.shot, game.gloom, now / 1000.0)
     paint_lead(pen)
   }
 }

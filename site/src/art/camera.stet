@@ -9,6 +9,11 @@ pub fn close_on(center: Vector, screen: Vector) -> Camera {
   Camera { center, zoom: (screen.x * screen.y).sqrt() / 360.0, screen }
 }
 
+// Shows at least this much of the world.
+pub fn framing(center: Vector, size: Vector, screen: Vector) -> Camera {
+  Camera { center, zoom: min(screen.x / size.x, screen.y / size.y), screen }
+}
+
 pub fn Camera.eased_toward(self, goal: Camera, share: F64) -> Camera {
   // Blending the span, and not the zoom, keeps whatever both views show on the screen throughout.
   zoom = 1.0 / mix(1.0 / @zoom, 1.0 / goal.zoom, share)

@@ -3,17 +3,20 @@ import browser
 import math { pi }
 import ../rules/arms
 import ../rules/caver { Caver }
-import ../rules/hollow
+import ../rules/hollow { Cellar }
 import ../rules/trip { Trip }
 import ../rules/vector { mix }
 import ./brush { Pen, placed }
 import ./camera { Camera }
+import ./cellars
 import ./figure { Mood }
 import ./marks
 import ./props
 import ./rock
+import ./village
 
-pub fn paint(pen: Pen, trip: Trip, camera: Camera, seconds: F64) {
+// `gloom` is how dark it is away from her lamp, from 0 to 1.
+pub fn paint(pen: Pen, trip: Trip, camera: Camera, gloom: F64, seconds: F64) {
   look_through(pen, camera)
   (cave, lamp) = (trip.cave(), trip.lamp())
   in_view = cave.stretches.filter(it => camera.shows(it.middle(), it.extent() + 20.0))
@@ -23,11 +26,18 @@ pub fn paint(pen: Pen, trip: Trip, camera: Camera, seconds: F64) {
   rock.draw_passages(pen, in_view, surveyed, lamp)
   rock.draw_light(pen, cave, lamp)
   rock.draw_far_wall(pen, surveyed)
+  village.draw(pen, camera)
+  for cellar in Cellar.all {
+    if camera.shows(cellar.hatch(), 280.0) {
+      placed(pen, cellar.hatch(), () => draw_cellar(pen, cellar, trip, seconds))
+    }
+  }
+
   draw_props(pen, trip, seconds)
   draw_caver(pen, trip, seconds)
   marks.draw_widths(pen, trip.survey.entries(cave))
   marks.draw_trouble(pen, trip, seconds)
-  rock.draw_gloom(pen, camera, lamp.position, 1.0)
+  rock.draw_gloom(pen, camera, lamp.position, gloom)
 }
 
 // After this, the pen works in the world's centimeters.
@@ -37,6 +47,13 @@ fn look_through(pen: Pen, camera: Camera) {
   pen.set_transform(scale, 0, 0, scale, corner.x, corner.y)
   pen.line_cap = :round
   pen.line_join = :round
+}
+
+fn draw_cellar(pen: Pen, cellar: Cellar, trip: Trip, seconds: F64) {
+  // Her helmet pushes the hatch open.
+  below = trip.caver.pose().helmet - cellar.hatch()
+  opened = if below.x.abs() < 80.0 { ((18.0 - below.y) / 26.0).clamp(0.0, 1.0) } else { 0.0 }
+  cellars.draw_room(pen, cellar, opened, seconds)
 }
 
 fn draw_props(pen: Pen, trip: Trip, seconds: F64) {

@@ -49,8 +49,42 @@ canvas { position: fixed; inset: 0; width: 100%; height: 100%; touch-action: non
 .title p { margin: 0; max-width: 34rem; font-size: clamp(.95rem, 2.2vh, 1.15rem); text-shadow: 0 1px 4px var(--ink) }
 .title button { height: auto; padding: .6em 1.4em; border-radius: 2rem; font-size: 1.15rem; font-weight: bold }
 
+.thumbnail {
+  position: fixed; top: 1rem; right: 1rem; display: grid; justify-items: center; gap: 0; height: auto; padding: .3rem .5rem;
+  border: 0; border-radius: .3rem; background: var(--paper); color: var(--ink); rotate: 1.5deg; box-shadow: 0 4px 14px #0009;
+}
+.thumbnail:hover { rotate: 0deg }
+.thumbnail .plan { width: clamp(4.5rem, 16vw, 14rem); height: clamp(2.2rem, 7vw, 6rem) }
+.thumbnail span { display: flex; align-items: center; gap: .4em }
+
+.papers { width: min(62rem, 100vw - 1rem); max-width: none; max-height: calc(100dvh - 1rem); background: var(--paper); color: var(--ink); animation: rise .3s ease-out }
+.papers h2 { font-size: 1.5rem }
+.sheet { display: grid; gap: .5rem; margin: 0; min-width: 0 }
+.sheet figcaption { margin: 0; color: inherit; font-size: inherit }
+.sheet ol { margin: 0; padding: 0; columns: 15rem; list-style: decimal inside; font-size: .85rem }
+.sheet li { margin: 0 }
+.sheet li b { color: #c02616 }
+.finds { font-style: italic }
+
+.paper {
+  overflow-x: auto; border: 2px solid var(--ink);
+  background: linear-gradient(#2b7bd61c 1px, #0000 0) 0 0 / 16px 16px, linear-gradient(90deg, #2b7bd61c 1px, #0000 0) 0 0 / 16px 16px, #fffaec;
+}
+.paper .plan { display: block; width: 100%; min-width: 44rem; max-height: max(42vh, 15rem) }
+.plan * { vector-effect: non-scaling-stroke; stroke-linejoin: round }
+.plan text { fill: var(--ink); text-anchor: middle; dominant-baseline: central }
+.plan .walls { stroke: var(--ink); stroke-width: 3 }
+.plan .air { fill: #e6c68c }
+.plan .house { fill: #f0b9a8; stroke: var(--ink); stroke-width: 1.5 }
+.plan .station { fill: #fffaec; stroke: var(--ink) }
+.plan .scale { fill: none; stroke: var(--ink); stroke-width: 2 }
+.plan .route { fill: none; stroke: #1f5fb0; stroke-width: 2; stroke-dasharray: 5 3 }
+.plan .her { fill: #e5482d; stroke: var(--ink) }
+.squeeze polyline { stroke: #c02616; stroke-width: 2 }
+.squeeze text { fill: #c02616; font-weight: bold; stroke: #fffaec; stroke-width: 3; paint-order: stroke }
+
 @keyframes rise { from { opacity: 0; translate: 0 .6rem } }
 
 @media (pointer: coarse), (max-width: 40rem) {
-  .move kbd { display: none }
+  .move kbd, .thumbnail kbd { display: none }
 }

@@ -1,16 +1,19 @@
 // Up Through the Cellar: wriggle a caver through a cave until she surfaces under somebody's house.
+import widgets/dialog
 import widgets/shortcuts { Command }
 import ./controls
 import ./game
 import ./hud { Hud }
+import ./papers { SurveySoFar }
 import ./stage { Stage }
 import ./title { Title }
 
-type Shortcut = breathe | roll
+type Shortcut = breathe | roll | survey
 
 const commands = [
   Command { id: Shortcut.breathe, label: "Breathe out", keys: "space" },
   Command { id: Shortcut.roll, label: "Roll over", keys: "r" },
+  Command { id: Shortcut.survey, label: "Read the survey", keys: "s" },
 ]
 
 var listener = shortcuts.Listener()
@@ -25,6 +28,7 @@ fn press_key(event: KeyEvent) {
   match shortcut {
     :breathe => game.toggle_breath()
     :roll => game.roll()
+    :survey => game.open_survey()
   }
 }
 
@@ -35,5 +39,7 @@ view Page() {
       :title => <Title/>
       else => <Hud/>
     }
+    if game.is_reading_survey { <SurveySoFar/> }
+    <dialog.ConfirmDialog/>
   </main>
 }

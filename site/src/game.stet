@@ -3,6 +3,7 @@ import ./art/camera { Camera }
 import ./controls
 import ./rules/caver { ticks_a_second }
 import ./rules/hollow { Cellar }
+import ./rules/survey { Entry }
 import ./rules/trip { Trip }
 import ./rules/vector { Vector, mix, xy }
 
@@ -11,7 +12,11 @@ pub type Phase = title | underground | surfaced(Cellar)
 pub var trip = Trip()
 pub var shot: Camera = title_shot()
 pub var gloom = 0.0
+pub var is_reading_survey = false
 var has_started = false
+
+// The trip changes on every tick. This changes only as the survey grows, which saves redrawing it.
+pub var entries: List<Entry> = []
 
 pub live phase: Phase = if not @has_started {
   :title
@@ -39,13 +44,15 @@ pub fn advance(seconds: F64) -> Bool {
 }
 
 fn tick() {
-  pose = @trip.caver.pose()
+  (pose, surveyed) = (@trip.caver.pose(), @trip.survey.lit.size)
   match @phase {
     :title => {}
+    :underground if @is_reading_survey => {}
     :underground => @trip.tick(controls.effort(pose, @shot), gaze: controls.gaze(pose, @shot))
     :surfaced(_) => @trip.tick(:rest)
   }
 
+  if @trip.survey.lit.size != surveyed { @entries = @trip.survey.entries(@trip.cave()) }
   @gloom = mix(@gloom, if @phase == :underground { 1.0 } else { 0.0 }, 0.03)
   @shot = @shot.eased_toward(wanted_shot(), 0.07)
 }
@@ -74,8 +81,17 @@ fn title_shot() -> Camera {
 pub fn start() {
   controls.release_all()
   @trip = Trip()
-  @has_started = true
+  @entries = @trip.survey.entries(@trip.cave())
+  (@has_started, @is_reading_survey) = (true, false)
 }
 
 pub fn toggle_breath() { @trip.caver.toggle_breath() }
 pub fn roll() { @trip.caver.start_roll() }
+
+// Time stands still while she reads.
+pub fn open_survey() {
+  controls.release_all()
+  @is_reading_survey = true
+}
+
+pub fn close_survey() { @is_reading_survey = false }

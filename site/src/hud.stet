@@ -5,9 +5,14 @@ import ./controls
 import ./game
 import ./rules/advice
 import ./rules/caver { breath_ticks }
+import ./sheet { Thumbnail }
 
 pub view Hud() {
   <Whereabouts/>
+  <button class="thumbnail" aria-label="Survey" on.click={game.open_survey()}>
+    <Thumbnail entries={game.entries} helmet={game.trip.caver.pose().helmet}/>
+    <span>"Survey" <KeyCaps keys="s"/></span>
+  </button>
   <footer class="moves">
     <Advice/>
     <div class="move-buttons"><BackButton/><BreathButton/><RollButton/></div>

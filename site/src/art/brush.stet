@@ -59,9 +59,8 @@ pub fn trace_points(pen: Pen, points: [Vector]) {
 // Adds to the path all that a disc sweeps out on its way to another, with both made larger by
 // `grow`.
 pub fn trace_sweep(pen: Pen, from: Disc, to: Disc, grow: F64 = 0.0) {
-  way = to.center - from.center
-  heading = way.degrees().to_radians()
-  spread = ((from.radius - to.radius) / way.length()).clamp(-1.0, 1.0).acos()
+  heading = (to.center - from.center).degrees().to_radians()
+  spread = from.spread_to(to).to_radians()
   start = from.center + toward((heading + spread).to_degrees()) * (from.radius + grow)
   pen.move_to(start.x, start.y)
   pen.arc(

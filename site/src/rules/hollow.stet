@@ -15,6 +15,11 @@ pub table Cellar | hatch_x: F64 | owner: Str       | place: Str {
 
 pub fn Cellar.hatch(self) -> Vector { xy(@hatch_x, cellar_floor) }
 
+// Whether a point of the cave's air is up in this cellar.
+pub fn Cellar.has(self, point: Vector) -> Bool {
+  point.y < cellar_floor and point.x.is_near(@hatch_x, 80.0)
+}
+
 // These are worth a detour. Each is found when her lamp reaches it.
 pub table Find | x: F64 | y: F64 | label: Str {
   bats         | 1000.0 | 250.0  | "three sleeping bats"

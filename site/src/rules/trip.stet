@@ -2,7 +2,7 @@
 import ./bag { Bag }
 import ./cave { Cave }
 import ./caver { Caver, Effort, ticks_a_second }
-import ./hollow { Cellar, Find, cellar_floor }
+import ./hollow { Cellar, Find }
 import ./lamp { Lamp }
 import ./survey { Survey }
 import ./trail { Trail }
@@ -35,9 +35,7 @@ pub fn Trip.lamp(self) -> Lamp {
 // The cellar whose floor her helmet has come up through.
 pub fn Trip.cellar(self) -> Cellar? {
   helmet = @caver.pose().helmet
-  Cellar.all.first_where(
-    cellar => helmet.y < cellar_floor and helmet.x.is_near(cellar.hatch_x, 80.0)
-  )
+  Cellar.all.first_where(cellar => cellar.has(helmet))
 }
 
 pub fn Trip.passage_name(self) -> Text {

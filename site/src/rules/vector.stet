@@ -36,6 +36,14 @@ pub fn Disc.blend(self, other: Disc, share: F64) -> Disc {
   Disc { center: @center.blend(other.center, share), radius: mix(@radius, other.radius, share) }
 }
 
+// The angle, from the line between two discs' centers, at which a line that grazes both touches
+// them.
+pub fn Disc.spread_to(self, other: Disc) -> F64 {
+  ((@radius - other.radius) / @center.distance_to(other.center)).clamp(-1.0, 1.0)
+    .acos()
+    .to_degrees()
+}
+
 // How far a point is inside the disc's edge. It's negative outside.
 pub fn Disc.room_at(self, point: Vector) -> F64 { @radius - @center.distance_to(point) }
 

@@ -1,0 +1,55 @@
+// Lays the survey out as a drawing, in the cave's own centimeters.
+import ./cave { Stretch }
+import ./hollow { Cellar }
+import ./survey { Entry }
+import ./vector { Disc, Vector, toward, xy }
+
+pub data Frame { corner: Vector, size: Vector }
+
+// The cellars that her lamp has shone up into.
+pub fn cellars(entries: [Entry]) -> List<Cellar> {
+  Cellar.all.filter(
+    cellar => entries.any(entry => entry.stretches.any(it => cellar.has(it.middle())))
+  )
+}
+
+// A frame around all that has been surveyed, with a margin for the labels.
+pub fn frame(entries: [Entry]) -> Frame {
+  var points = entries.flat_map(entry => entry.stretches.map(stretch => stretch.middle()))
+  for cellar in cellars(entries) { points.push(cellar.hatch() + xy(40.0, -190.0)) }
+  var low = hollow.start.helmet, high = hollow.start.helmet
+  for point in points {
+    low = xy(min(low.x, point.x), min(low.y, point.y))
+    high = xy(max(high.x, point.x), max(high.y, point.y))
+  }
+
+  Frame { corner: low - 130.0, size: high - low + 260.0 }
+}
+
+// An SVG path that covers the air of these stretches.
+pub fn outline(stretches: [Stretch]) -> Text {
+  var path = ""
+  for stretch in stretches {
+    heading = stretch.direction().degrees()
+    spread = stretch.from.spread_to(stretch.to)
+    path.add("M{arc(stretch.from, heading + spread, 360.0 - 2.0 * spread)}")
+    path.add("L{arc(stretch.to, heading - spread, 2.0 * spread)}Z")
+  }
+
+  path
+}
+
+fn arc(disc: Disc, from: F64, degrees: F64) -> Text {
+  start = disc.center + toward(from) * disc.radius
+  end = disc.center + toward(from + degrees) * disc.radius
+  large_flag = if degrees > 180.0 { 1 } else { 0 }
+  "{pair(start)}A{pair(xy(disc.radius, disc.radius))} 0 {large_flag} 1 {pair(end)}"
+}
+
+pub fn pair(point: Vector) -> Text { "{point.x.round_to(1)},{point.y.round_to(1)}" }
+
+test "a level stretch is outlined by two half circles" {
+  from = Disc { center: xy(100, 50), radius: 20 }
+  expect outline([Stretch { passage: 0, from, to: Disc { ..from, center: xy(130, 50) } }])
+    == "M100,70A20,20 0 0 1 100,30L130,30A20,20 0 0 1 130,70Z"
+}

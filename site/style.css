@@ -49,6 +49,16 @@ canvas { position: fixed; inset: 0; width: 100%; height: 100%; touch-action: non
 .title p { margin: 0; max-width: 34rem; font-size: clamp(.95rem, 2.2vh, 1.15rem); text-shadow: 0 1px 4px var(--ink) }
 .title button { height: auto; padding: .6em 1.4em; border-radius: 2rem; font-size: 1.15rem; font-weight: bold }
 
+.arrival {
+  position: fixed; inset: auto .5rem 1rem; max-width: 46rem; margin: auto; padding: min(1.1rem, 2vh) 1.25rem;
+  display: grid; gap: min(.6rem, 1vh); border-radius: 1rem; background: var(--paper); color: var(--ink); text-align: center;
+  box-shadow: 0 8px 30px #0008; animation: rise .4s ease-out;
+}
+.arrival h1 { margin: 0; font-size: clamp(1rem, 3vh, 1.5rem) }
+.arrival p { margin: 0 }
+.arrival q { font-style: italic }
+.arrival .row { justify-content: center }
+
 .thumbnail {
   position: fixed; top: 1rem; right: 1rem; display: grid; justify-items: center; gap: 0; height: auto; padding: .3rem .5rem;
   border: 0; border-radius: .3rem; background: var(--paper); color: var(--ink); rotate: 1.5deg; box-shadow: 0 4px 14px #0009;

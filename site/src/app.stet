@@ -1,10 +1,11 @@
 // Up Through the Cellar: wriggle a caver through a cave until she surfaces under somebody's house.
 import widgets/dialog
 import widgets/shortcuts { Command }
+import ./arrival { Arrival }
 import ./controls
 import ./game
 import ./hud { Hud }
-import ./papers { SurveySoFar }
+import ./papers { SurveyDialog }
 import ./stage { Stage }
 import ./title { Title }
 
@@ -37,9 +38,10 @@ view Page() {
     <Stage/>
     match game.phase {
       :title => <Title/>
-      else => <Hud/>
+      :underground => <Hud/>
+      :surfaced(cellar) => if game.has_handed_over { <Arrival cellar={cellar}/> }
     }
-    if game.is_reading_survey { <SurveySoFar/> }
+    if game.is_reading_survey { <SurveyDialog/> }
     <dialog.ConfirmDialog/>
   </main>
 }

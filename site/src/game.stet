@@ -2,6 +2,7 @@
 import ./art/camera { Camera }
 import ./controls
 import ./rules/caver { ticks_a_second }
+import ./rules/handover
 import ./rules/hollow { Cellar }
 import ./rules/survey { Entry }
 import ./rules/trip { Trip }
@@ -14,6 +15,7 @@ pub var shot: Camera = title_shot()
 pub var gloom = 0.0
 pub var is_reading_survey = false
 var has_started = false
+var is_going_back_down = false
 
 // The trip changes on every tick. This changes only as the survey grows, which saves redrawing it.
 pub var entries: List<Entry> = []
@@ -25,6 +27,9 @@ pub live phase: Phase = if not @has_started {
 } else {
   :underground
 }
+
+pub live has_handed_over =
+  not @is_going_back_down and handover.beat_at(@trip.seconds_in_cellar()) == :reading
 
 // Ticks come at a fixed rate and frames don't, so part of a tick is carried to the next frame.
 var ticks_owed = 0.0
@@ -48,6 +53,7 @@ fn tick() {
   match @phase {
     :title => {}
     :underground if @is_reading_survey => {}
+    _ if @is_going_back_down => back_down_the_shaft()
     :underground => @trip.tick(controls.effort(pose, @shot), gaze: controls.gaze(pose, @shot))
     :surfaced(_) => @trip.tick(:rest)
   }
@@ -57,6 +63,11 @@ fn tick() {
   @shot = @shot.eased_toward(wanted_shot(), 0.07)
 }
 
+fn back_down_the_shaft() {
+  @trip.tick(:back_out)
+  @is_going_back_down = @trip.caver.pose().helmet.y < hollow.cellar_floor + 70.0
+}
+
 fn wanted_shot() -> Camera {
   shoulders = @trip.caver.pose().parts()[1].center
   match @phase {
@@ -64,7 +75,7 @@ fn wanted_shot() -> Camera {
     :underground if @trip.bag.snagged_on is none => camera.close_on(shoulders, window_size())
     :underground => camera.framing(shoulders, xy(460.0, 400.0), window_size())
     :surfaced(cellar) =>
-      camera.framing(cellar.hatch() + xy(50.0, -85.0), xy(330.0, 350.0), window_size())
+      camera.framing(cellar.hatch() + xy(55.0, -55.0), xy(330.0, 390.0), window_size())
   }
 }
 
@@ -95,3 +106,10 @@ pub fn open_survey() {
 }
 
 pub fn close_survey() { @is_reading_survey = false }
+
+pub fn go_back_down() {
+  controls.release_all()
+  @is_going_back_down = true
+}
+
+pub fn go_home() { (@trip, @has_started) = (Trip(), false) }

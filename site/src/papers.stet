@@ -1,16 +1,19 @@
-// The dialogs in which the survey is read.
+// The dialog in which the survey is read.
 import widgets/dialog
 import ./game
 import ./sheet { Sheet }
 
-pub view SurveySoFar() {
-  <dialog.Dialog class="papers" aria-label="The survey so far" on.close={game.close_survey()}>
-    <h2>"The survey so far"</h2>
+pub view SurveyDialog() {
+  live heading =
+    game.trip.cellar().map(cellar => "A survey for {cellar.owner}") else "The survey so far"
+
+  <dialog.Dialog class="papers" aria-label={@heading} on.close={game.close_survey()}>
+    <h2>{@heading}</h2>
     <Sheet entries={game.entries} route={game.trip.route()}/>
     <Finds/>
     <footer>
       <button on.click={await start_over()}>"Start over"</button>
-      <button class="primary" autofocus on.click={game.close_survey()}>"Keep going"</button>
+      <button class="primary" autofocus on.click={game.close_survey()}>"Fold it up"</button>
     </footer>
   </dialog.Dialog>
 }

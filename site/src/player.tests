@@ -1,5 +1,6 @@
 // What the page tests do with a tab.
 import test_tabs { BrowserTab, css, open_tab, wait }
+import ./rules/pilot
 import ./rules/vector { Vector, xy }
 
 // Few frames make for quick tests, and the game's ticks keep their rate regardless.
@@ -32,3 +33,34 @@ pub fn is_still(tab: BrowserTab) -> Bool {
 }
 
 pub fn tip(tab: BrowserTab) -> Text { tab.texts(css(".tip")).join("") }
+
+// Leads her along these passages with the pointer, and does whatever the tips say. It stops at the
+// end of them, or when she surfaces.
+pub fn lead_along(tab: BrowserTab, names: [Text]) {
+  line = pilot.line_along(names)
+  box = tab.bounding_box(css("canvas"))
+  middle = xy(box.width, box.height) / 2
+  tab.point_at(css("canvas"), middle.x + 100, middle.y)
+  tab.pointer_down()
+  for _ in 0..900 {
+    if tab.count(css(".moves")) == 0 { break }
+    way = pilot.way_on(line, helmet(tab)) else break
+    pointer = middle + way * middle.length() * 0.5
+    tab.point_at(css("canvas"), pointer.x, pointer.y)
+    wait(400ms)
+    obey_tip(tab)
+  }
+
+  tab.pointer_up()
+}
+
+fn obey_tip(tab: BrowserTab) {
+  words = tip(tab)
+  if words.contains("Breathe out") { tab.press("space") }
+  if words.contains("Back up") { hold(tab, "b", 1200ms) }
+  if words.contains("roll over") {
+    while not tab.is_visible("room here") { hold(tab, "b", 600ms) }
+    tab.press("r")
+    wait(1s)
+  }
+}

@@ -19,7 +19,7 @@ test "the sheet grows as her lamp reaches farther, and marks the Letterbox where
   tab.click("Survey")
   expect passages(tab).map(line => Text(line.cut(',').0)) == ["Badger Pot", "The Doormat"]
   expect tab.count(css(".squeeze")) == 0
-  tab.click("Keep going")
+  tab.click("Fold it up")
 
   hold(tab, "right", 9s)
   tab.press("s")

@@ -3,14 +3,16 @@ import browser
 import math { pi }
 import ../rules/arms
 import ../rules/caver { Caver }
+import ../rules/handover
 import ../rules/hollow { Cellar }
 import ../rules/trip { Trip }
-import ../rules/vector { mix }
+import ../rules/vector { mix, xy }
 import ./brush { Pen, placed }
 import ./camera { Camera }
 import ./cellars
 import ./figure { Mood }
 import ./marks
+import ./owners
 import ./props
 import ./rock
 import ./village
@@ -34,7 +36,12 @@ pub fn paint(pen: Pen, trip: Trip, camera: Camera, gloom: F64, seconds: F64) {
   }
 
   draw_props(pen, trip, seconds)
-  draw_caver(pen, trip, seconds)
+  if handover.beat_at(trip.seconds_in_cellar()) == :unaware {
+    draw_caver(pen, trip, seconds)
+  } else {
+    draw_visitor(pen, trip, seconds)
+  }
+
   marks.draw_widths(pen, trip.survey.entries(cave))
   marks.draw_trouble(pen, trip, seconds)
   rock.draw_gloom(pen, camera, lamp.position, gloom)
@@ -54,6 +61,8 @@ fn draw_cellar(pen: Pen, cellar: Cellar, trip: Trip, seconds: F64) {
   below = trip.caver.pose().helmet - cellar.hatch()
   opened = if below.x.abs() < 80.0 { ((18.0 - below.y) / 26.0).clamp(0.0, 1.0) } else { 0.0 }
   cellars.draw_room(pen, cellar, opened, seconds)
+  visit = if trip.cellar() == cellar { trip.seconds_in_cellar() } else { 0.0 }
+  placed(pen, xy(92.0, 0.0), () => owners.draw(pen, cellar, visit))
 }
 
 fn draw_props(pen: Pen, trip: Trip, seconds: F64) {
@@ -83,6 +92,28 @@ fn draw_caver(pen: Pen, trip: Trip, seconds: F64) {
     degrees: gaze,
     flip: pose.belly.sign,
   )
+}
+
+// In a cellar she faces the owner, whichever way up she came. She waves, and holds out the survey.
+fn draw_visitor(pen: Pen, trip: Trip, seconds: F64) {
+  (cave, pose) = (trip.cave(), trip.caver.pose())
+  wave = arms.reach(cave, pose, -160.0, -100.0 + 22.0 * (seconds * 7.0).sin())
+  figure.draw_arm(pen, wave, figure.shaded_suit)
+  figure.draw_body(pen, pose)
+
+  is_offering = handover.beat_at(trip.seconds_in_cellar()) == :offering
+  near = if is_offering {
+    arms.reach(cave, pose, -25.0, -55.0)
+  } else {
+    arms.reach(cave, pose, 35.0, -25.0)
+  }
+
+  if is_offering and near is some(arm) {
+    placed(pen, arm.hand + xy(8.0, -13.0), () => owners.draw_survey(pen))
+  }
+
+  figure.draw_arm(pen, near, figure.suit)
+  placed(pen, pose.helmet, () => figure.draw_head(pen, :delighted, false), degrees: -18.0)
 }
 
 fn mood_of(caver: Caver) -> Mood {

@@ -1,0 +1,32 @@
+import test_tabs { css, wait }
+import ./player { helmet, is_still, lead_along, underground }
+import ./rules/pilot
+
+with test_tabs
+
+test "a whole trip: she surfaces, hands over the survey, backs down and comes up again" {
+  set_time_limit(10m)
+  tab = underground()
+  lead_along(tab, pilot.way_to(:jam))
+  expect not tab.is_visible("Read the survey")
+  wait(4s)
+  expect tab.texts(css("h1"))[0].starts_with("Up through the jam cellar in ")
+  expect tab.has_text(css(".arrival"), "Mrs. Pickering")
+
+  tab.click("Read the survey")
+  expect tab.texts(css("h2")) == ["A survey for Mrs. Pickering"]
+  names = tab.texts(css(".sheet li")).map(line => Text(line.cut(',').0))
+  expect pilot.way_to(:jam).all(name => names.has(name)) and not names.has("The Corkscrew")
+  expect tab.texts(css(".squeeze text")) == ["26 cm", "27 cm"]
+  expect tab.count(css(".sheet .house")) == 1
+  tab.press("escape")
+
+  tab.click("Back down for another cellar")
+  wait(4s)
+  expect tab.texts(css("h1")) == ["Pickle Chimney"] and helmet(tab).y == 320 and is_still(tab)
+
+  player.hold(tab, "up", 6s)
+  tab.click("Go home")
+  tab.click("Go underground")
+  expect tab.texts(css("h1")) == ["Badger Pot"]
+}

@@ -7,9 +7,7 @@ fn is_out_of_rock(pose: Pose, cave: Cave) -> Bool {
   parts = pose.parts()
   (5 * 9).all_below(i => {
     slice = parts[i / 9].blend(parts[i / 9 + 1], F64(i % 9) / 8)
-    8.all_below(
-      turn => cave.room_at(slice.center + toward(F64(turn) * 45) * (slice.radius - 0.3)) >= 0
-    )
+    8.all_below(turn => cave.room_at(slice.center + toward(F64(turn) * 45) * slice.radius) >= 0)
   })
 }
 
@@ -21,6 +19,11 @@ test "each cellar can be reached, and backed out of all the way to the entrance"
   spend(edit trip, 200, :rest)
   expect trip.cellar() == cellar and trip.caver.pose().helmet.y < 190
   expect trip.caver.trail.poses.all(pose => is_out_of_rock(pose, trip.cave()))
+
+  // The pilot rolls only when a corner stops her, so this counts the corners that call for it.
+  poses = copy trip.caver.trail.poses
+  rolls = List.filled_by(poses.size - 1, i => poses[i].belly != poses[i + 1].belly).count(it => it)
+  expect rolls == [1, 2, 2, 4][Int(cellar)]
 
   surveyed = trip.survey.entries(trip.cave()).map(entry => entry.name)
   expect way_to(cellar).all(name => surveyed.has(name))
@@ -69,4 +72,39 @@ test "each squeeze's mark agrees with a tape held across it" {
 // The survey has one mark for each passage, so a second squeeze in one would go unmarked.
 test "the cave narrows to a squeeze once for each mark" {
   expect hollow.cave().stretches.count(it => it.from.radius >= 15 and it.to.radius < 15) == 6
+}
+
+test "wherever the page says that there's room to roll, she can" {
+  set_time_limit(240s)
+  var trip = Trip()
+  follow(edit trip, way_to(each(Cellar.all)))
+  poses = trip.caver.trail.poses
+  for i in 0..poses.size by 25 {
+    var caver = Caver(Trail.starting_at(trip.cave(), poses[i]) else panic("she was there"))
+    if not caver.has_room_to_roll() or poses[i].twist > 0 { continue }
+    caver.start_roll()
+    for _ in 0..40 { caver.tick(:rest) }
+    expect (poses[i], caver.pose().belly) == (poses[i], poses[i].belly.other())
+  }
+}
+
+type Whim = steer(u8) | back_out | breathe | roll
+
+test "however she's thrown about, she keeps out of the rock and can back out" (whims: [Whim; 10]) {
+  set_time_limit(240s)
+  var trip = Trip()
+  for whim in whims {
+    match whim {
+      :steer(turn) => spend(edit trip, 40, :crawl(toward(F64(turn) * 47)))
+      :back_out => spend(edit trip, 8, :back_out)
+      :breathe => trip.caver.toggle_breath()
+      :roll => trip.caver.start_roll()
+    }
+
+    expect is_out_of_rock(trip.caver.pose(), trip.cave())
+    expect trip.cave().room_at(trip.bag.position()) > bag.bag_radius - 0.01
+  }
+
+  spend(edit trip, 360, :back_out)
+  expect trip.caver.pose() == hollow.start
 }

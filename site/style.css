@@ -69,9 +69,10 @@ canvas { position: fixed; inset: 0; width: 100%; height: 100%; touch-action: non
 
 .papers { width: min(62rem, 100vw - 1rem); max-width: none; max-height: calc(100dvh - 1rem); background: var(--paper); color: var(--ink); animation: rise .3s ease-out }
 .papers h2 { font-size: 1.5rem }
+.papers footer { position: sticky; bottom: 0; margin-top: 0 }
 .sheet { display: grid; gap: .5rem; margin: 0; min-width: 0 }
 .sheet figcaption { margin: 0; color: inherit; font-size: inherit }
-.sheet ol { margin: 0; padding: 0; columns: 15rem; list-style: decimal inside; font-size: .85rem }
+.sheet ol { margin: 0; padding: 0; columns: 18rem; list-style: decimal inside; font-size: .85rem }
 .sheet li { margin: 0 }
 .sheet li b { color: #c02616 }
 .finds { font-style: italic }

@@ -16,12 +16,11 @@ pub view Sheet(entries: List<Entry>, route: List<Vector>) {
       <Drawing entries={entries} helmet={route[route.size - 1]} unit={@unit}>
         <polyline class="route" points={route.map(plan.pair).join(" ")}/>
         for i, entry in entries {
-          <Number
-            number={i + 1}
-            place={entry.stretches[entry.stretches.size / 2].middle()}
-            unit={@unit}
-          />
+          <Number number={i + 1} place={plan.number_place(entry, entries)} unit={@unit}/>
           if entry.squeeze is some(squeeze) { <SqueezeMark squeeze={squeeze} unit={@unit}/> }
+          if plan.open_end(entry, 0.7 * @unit) is some(end) {
+            <text class="goes-on" x={end.x} y={end.y}>"?"</text>
+          }
         }
         <g transform="translate({@frame.corner.x + @unit} {@frame.corner.y + @frame.size.y - @unit})">
           <path class="scale" d="M0,-6V0H100V-6"/>
@@ -31,13 +30,13 @@ pub view Sheet(entries: List<Entry>, route: List<Vector>) {
     </div>
     <figcaption>
       <strong>"{@meters.to_fixed(1)} m surveyed in {entries.size.with_noun("passage")}."</strong>
-      " Seen from the side. The dashes are her route."
+      " Seen from the side. Dashes show her route, red marks a squeeze, and a ? goes on."
     </figcaption>
     <ol>
       for entry in entries {
         <li>
           "{entry.name}, {survey.meters(entry.stretches).to_fixed(1)} m"
-          if entry.squeeze is some(squeeze) { " " <b>"{survey.width(squeeze)} cm"</b> }
+          if entry.squeeze is some(squeeze) { ", " <b>"{survey.width(squeeze)} cm squeeze"</b> }
         </li>
       }
     </ol>

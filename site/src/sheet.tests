@@ -18,7 +18,7 @@ test "the sheet grows as her lamp reaches farther, and marks the Letterbox where
   tab = underground()
   tab.click("Survey")
   expect passages(tab).map(line => Text(line.cut(',').0)) == ["Badger Pot", "The Doormat"]
-  expect tab.count(css(".squeeze")) == 0
+  expect tab.count(css(".squeeze")) == 0 and tab.count(css(".goes-on")) == 1
   tab.click("Fold it up")
 
   hold(tab, "right", 9s)
@@ -26,7 +26,7 @@ test "the sheet grows as her lamp reaches farther, and marks the Letterbox where
   wait(1s)
 
   // The Letterbox runs from x = 505 to 690, and her lamp shines right through it.
-  expect passages(tab)[2] == "The Letterbox, 1.9 m 26 cm"
+  expect passages(tab)[2] == "The Letterbox, 1.9 m, 26 cm squeeze"
   expect passages(tab)[3].starts_with("Pancake Parlor")
   expect not passages(tab).any(line => line.contains("Coal Chute"))
   expect tab.texts(css(".squeeze text")) == ["26 cm"]

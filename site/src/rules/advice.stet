@@ -20,7 +20,7 @@ pub fn whereabouts(trip: Trip) -> Text {
 
 pub table Tip  | is_urgent: Bool | words: Str {
   first_steps  | false           | "Press and hold ahead of her helmet to crawl. Point behind her to back out."
-  root_near    | false           | "Mind that root. Keep the pointer close, and her bag will ease over it."
+  root_near    | false           | "Mind that root. Keep the pointer close, or hold Shift, to ease her bag over it."
   snagged      | true            | "Her bag has snagged. Back up until her boots can kick it free."
   breathe_out  | true            | "Too tight for her chest. Breathe out, and keep going!"
   wedged       | true            | "Out of breath, with no room to take another. Back out and try again."

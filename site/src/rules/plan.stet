@@ -26,6 +26,22 @@ pub fn frame(entries: [Entry]) -> Frame {
   Frame { corner: low - 130.0, size: high - low + 260.0 }
 }
 
+// A passage's number goes as far as it can from the other passages, and from its own squeeze.
+pub fn number_place(entry: Entry, entries: [Entry]) -> Vector {
+  var taken = entries.filter(other => other.name != entry.name).flat_map(other => other.stretches)
+  if entry.squeeze is some(squeeze) { taken.push(squeeze) }
+  places = entry.stretches.map(stretch => stretch.middle())
+  best = places.max_by(place => taken.map(it => it.middle().distance_to(place)).min() else 0.0)
+  best else panic("an entry has no stretches")
+}
+
+// Where to put the question mark for a passage that goes on, `gap` beyond what was seen of it.
+pub fn open_end(entry: Entry, gap: F64) -> Vector? {
+  last = try entry.stretches.last()
+  if not entry.goes_on or Cellar.all.any(cellar => cellar.has(last.middle())) { return none }
+  last.to.center + last.direction() * (last.to.radius + gap)
+}
+
 // An SVG path that covers the air of these stretches.
 pub fn outline(stretches: [Stretch]) -> Text {
   var path = ""

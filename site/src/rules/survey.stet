@@ -80,8 +80,8 @@ pub fn squeeze_in(surveyed: [Stretch], passage: Int) -> Stretch? {
 
 pub fn meters(stretches: [Stretch]) -> F64 { stretches.sum(stretch => stretch.length()) / 100.0 }
 
-// What the survey has of one passage.
-pub data Entry { key name: Text, stretches: List<Stretch>, squeeze: Stretch? }
+// What the survey has of one passage. It goes on if her lamp hasn't reached its far end.
+pub data Entry { key name: Text, stretches: List<Stretch>, squeeze: Stretch?, goes_on: Bool }
 
 pub fn Survey.entries(self, cave: Cave) -> List<Entry> {
   surveyed = @stretches(cave)
@@ -89,7 +89,8 @@ pub fn Survey.entries(self, cave: Cave) -> List<Entry> {
   for passage, name in cave.names {
     stretches = surveyed.filter(stretch => stretch.passage == passage)
     if stretches.is_empty() { continue }
-    entries.push(Entry { name, stretches, squeeze: squeeze_in(surveyed, passage) })
+    goes_on = stretches.last() != cave.stretches.last_where(stretch => stretch.passage == passage)
+    entries.push(Entry { name, stretches, squeeze: squeeze_in(surveyed, passage), goes_on })
   }
 
   entries

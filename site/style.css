@@ -49,6 +49,12 @@ canvas { position: fixed; inset: 0; width: 100%; height: 100%; touch-action: non
 .title p { margin: 0; max-width: 34rem; font-size: clamp(.95rem, 2.2vh, 1.15rem); text-shadow: 0 1px 4px var(--ink) }
 .title button { height: auto; padding: .6em 1.4em; border-radius: 2rem; font-size: 1.15rem; font-weight: bold }
 
+.logbook { display: flex; flex-wrap: wrap; gap: .35rem; margin: 0; padding: 0; list-style: none; font-size: .85rem }
+.logbook li { margin: 0; padding: .15em .8em; border-radius: 1rem; background: #1d1420b0 }
+.logbook .done { background: var(--lamp); color: var(--ink) }
+
+.toasts { --toasts-inset: 5.5rem auto auto 1.25rem }
+
 .arrival {
   position: fixed; inset: auto .5rem 1rem; max-width: 46rem; margin: auto; padding: min(1.1rem, 2vh) 1.25rem;
   display: grid; gap: min(.6rem, 1vh); border-radius: 1rem; background: var(--paper); color: var(--ink); text-align: center;

@@ -1,6 +1,7 @@
 // Up Through the Cellar: wriggle a caver through a cave until she surfaces under somebody's house.
 import widgets/dialog
 import widgets/shortcuts { Command }
+import widgets/toasts
 import ./arrival { Arrival }
 import ./controls
 import ./game
@@ -43,5 +44,6 @@ view Page() {
     }
     if game.is_reading_survey { <SurveyDialog/> }
     <dialog.ConfirmDialog/>
+    <toasts.ToastList/>
   </main>
 }

@@ -10,7 +10,11 @@ test "a whole trip: she surfaces, hands over the survey, backs down and comes up
   lead_along(tab, pilot.way_to(:jam))
   expect not tab.is_visible("Read the survey")
   wait(4s)
-  expect tab.texts(css("h1"))[0].starts_with("Up through the jam cellar in ")
+
+  // It's about 22 m at 57 cm a second, and then there's the backing out and the rolling.
+  heading = tab.texts(css("h1"))[0]
+  time = heading.strip_prefix("Up through the jam cellar in ") else panic("she hasn't surfaced")
+  expect "0:45" < time < "1:30"
   expect tab.has_text(css(".arrival"), "Mrs. Pickering")
 
   tab.click("Read the survey")
@@ -27,6 +31,7 @@ test "a whole trip: she surfaces, hands over the survey, backs down and comes up
 
   player.hold(tab, "up", 6s)
   tab.click("Go home")
+  expect tab.texts(css(".logbook .done")) == ["Mrs. Pickering {time}"]
   tab.click("Go underground")
   expect tab.texts(css("h1")) == ["Badger Pot"]
 }

@@ -1,5 +1,6 @@
 // The first screen.
 import ./game
+import ./logbook
 
 pub view Title() {
   <section class="title">
@@ -8,5 +9,6 @@ pub view Title() {
       "There's a cave under Nether Hollow, and nobody who lives there knows. Wriggle through it, and come up under somebody's house."
     </p>
     <button class="primary" autofocus on.click={game.start()}>"Go underground"</button>
+    <logbook.Entries/>
   </section>
 }

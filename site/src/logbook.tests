@@ -1,0 +1,27 @@
+import test_tabs { css, open_tab }
+import ./player { lead_along, underground }
+import ./rules/pilot
+
+with test_tabs
+
+test "a find is announced, goes on the survey, and is remembered" {
+  set_time_limit(5m)
+  tab = underground()
+  lead_along(tab, pilot.to_parlor + ["The Belfry"])
+  expect tab.is_visible("Her lamp has found three sleeping bats!")
+  tab.press("s")
+  expect tab.is_visible("Found on the way: three sleeping bats.")
+  tab.reload()
+  expect tab.is_visible("1 of 4 finds")
+}
+
+test "a saved logbook is shown, and a damaged one is left blank" {
+  tab = open_tab("/")
+  tab.store(:local, "logbook", `{"best_times":{"beer":125},"finds":["gnome","yeti"]}`)
+  tab.reload()
+  expect tab.texts(css(".logbook li"))
+    == ["Cellar 1: ?", "Big Denise 2:05", "Cellar 3: ?", "Cellar 4: ?", "1 of 4 finds"]
+  tab.store(:local, "logbook", `{"best_times":{"beer":-1}}`)
+  tab.reload()
+  expect tab.is_visible("Cellar 2: ?")
+}

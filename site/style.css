@@ -16,7 +16,7 @@ canvas { position: fixed; inset: 0; width: 100%; height: 100%; touch-action: non
 /* What lies over the cave lets the pointer through, apart from its buttons. */
 .whereabouts, .moves { position: fixed; pointer-events: none; user-select: none; color: var(--paper) }
 
-.whereabouts { top: 1rem; left: 1.25rem; text-shadow: 0 2px 6px #000 }
+.whereabouts { top: 1rem; right: 7rem; left: 1.25rem; text-shadow: 0 2px 6px #000 }
 .whereabouts h1 { margin: 0; font-size: clamp(1.2rem, 3vw, 1.9rem); color: inherit }
 .whereabouts p { margin: 0; opacity: .85; font-variant-numeric: tabular-nums }
 
@@ -52,6 +52,8 @@ canvas { position: fixed; inset: 0; width: 100%; height: 100%; touch-action: non
 .logbook { display: flex; flex-wrap: wrap; gap: .35rem; margin: 0; padding: 0; list-style: none; font-size: .85rem }
 .logbook li { margin: 0; padding: .15em .8em; border-radius: 1rem; background: #1d1420b0 }
 .logbook .done { background: var(--lamp); color: var(--ink) }
+
+.sound { position: fixed; right: 1rem; bottom: 1rem; width: 2.5rem; height: 2.5rem; padding: 0; border: 0; border-radius: 50%; background: #1d1420e0; color: var(--paper) }
 
 .toasts { --toasts-inset: 5.5rem auto auto 1.25rem }
 
@@ -104,4 +106,8 @@ canvas { position: fixed; inset: 0; width: 100%; height: 100%; touch-action: non
 
 @media (pointer: coarse), (max-width: 40rem) {
   .move kbd, .thumbnail kbd { display: none }
+}
+
+@media (max-width: 40rem) {
+  main:has(.moves, .arrival) .sound { top: 5.75rem }
 }

@@ -7,6 +7,7 @@ import ./controls
 import ./game
 import ./hud { Hud }
 import ./papers { SurveyDialog }
+import ./sound
 import ./stage { Stage }
 import ./title { Title }
 
@@ -42,6 +43,7 @@ view Page() {
       :underground => <Hud/>
       :surfaced(cellar) => if game.has_handed_over { <Arrival cellar={cellar}/> }
     }
+    <sound.Switch/>
     if game.is_reading_survey { <SurveyDialog/> }
     <dialog.ConfirmDialog/>
     <toasts.ToastList/>

@@ -20,6 +20,8 @@ canvas { position: fixed; inset: 0; width: 100%; height: 100%; touch-action: non
 .whereabouts h1 { margin: 0; font-size: clamp(1.2rem, 3vw, 1.9rem); color: inherit }
 .whereabouts p { margin: 0; opacity: .85; font-variant-numeric: tabular-nums }
 
+.whereabouts span { white-space: nowrap }
+
 .moves { inset: auto .5rem 1rem; display: grid; justify-items: center; gap: .75rem }
 .move-buttons { display: grid; grid-template-columns: repeat(3, minmax(0, 10rem)); gap: .5rem }
 
@@ -73,11 +75,13 @@ canvas { position: fixed; inset: 0; width: 100%; height: 100%; touch-action: non
 }
 .thumbnail:hover { rotate: 0deg }
 .thumbnail .plan { width: clamp(4.5rem, 16vw, 14rem); height: clamp(2.2rem, 7vw, 6rem) }
+.thumbnail kbd kbd { color: var(--ink) }
+.thumbnail kbd { opacity: 1 }
 .thumbnail span { display: flex; align-items: center; gap: .4em }
 
 .papers { width: min(62rem, 100vw - 1rem); max-width: none; max-height: calc(100dvh - 1rem); background: var(--paper); color: var(--ink); animation: rise .3s ease-out }
 .papers h2 { font-size: 1.5rem }
-.papers footer { position: sticky; bottom: 0; margin-top: 0 }
+.papers footer { position: sticky; bottom: 0; margin-top: .75rem }
 .sheet { display: grid; gap: .5rem; margin: 0; min-width: 0 }
 .sheet figcaption { margin: 0; color: inherit; font-size: inherit }
 .sheet ol { margin: 0; padding: 0; columns: 18rem; list-style: decimal inside; font-size: .85rem }
@@ -110,4 +114,6 @@ canvas { position: fixed; inset: 0; width: 100%; height: 100%; touch-action: non
 
 @media (max-width: 40rem) {
   main:has(.moves, .arrival) .sound { top: 5.75rem }
+  .move { font-size: .8rem }
+  .tip { font-size: .95rem }
 }

@@ -25,7 +25,8 @@ view Whereabouts() {
   <header class="whereabouts">
     <h1>{game.trip.passage_name()}</h1>
     <p>
-      "{(@pose.helmet.y / 100.0).to_fixed(1)} m down · {advice.posture(@pose)} · chest {@pose.chest().to_fixed(0)} cm"
+      "{(@pose.helmet.y / 100.0).to_fixed(1)} m down · {advice.posture(@pose)} · "
+      <span>"chest {@pose.chest().to_fixed(0)} cm"</span>
     </p>
   </header>
 }

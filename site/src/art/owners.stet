@@ -120,7 +120,8 @@ fn draw_hair(pen: Pen, cellar: Cellar) {
       block(pen, -16, -23, 33, 15, "#23407a", round: 5)
       line(pen, [-24.0, -8.0, 16.0, -9.0], 3.0, ink)
       dot(pen, -8, -16, 2.6, "#ffd75e")
-      oval(pen, -3, 5.5, 8, 2.2, "#e6e6f0")
+      oval(pen, 13.5, -3, 3.2, 5.5, "#b9b6c4")
+      line(pen, [-4.0, 2.0, -6.0, 5.0, -3.0, 5.5], 1.0, ink)
     }
     :crypt => {
       shape(

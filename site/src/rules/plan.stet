@@ -13,6 +13,10 @@ pub fn cellars(entries: [Entry]) -> List<Cellar> {
   )
 }
 
+fn is_in_a_cellar(stretch: Stretch) -> Bool {
+  Cellar.all.any(cellar => cellar.has(stretch.middle()))
+}
+
 // A frame around all that has been surveyed, with a margin for the labels.
 pub fn frame(entries: [Entry]) -> Frame {
   var points = entries.flat_map(entry => entry.stretches.map(stretch => stretch.middle()))
@@ -26,11 +30,12 @@ pub fn frame(entries: [Entry]) -> Frame {
   Frame { corner: low - 130.0, size: high - low + 260.0 }
 }
 
-// A passage's number goes as far as it can from the other passages, and from its own squeeze.
+// A passage's number goes as far as it can from the other passages, its squeeze and its cellar.
 pub fn number_place(entry: Entry, entries: [Entry]) -> Vector {
   var taken = entries.filter(other => other.name != entry.name).flat_map(other => other.stretches)
   if entry.squeeze is some(squeeze) { taken.push(squeeze) }
   places = entry.stretches.map(stretch => stretch.middle())
+  taken.extend(entry.stretches.filter(is_in_a_cellar))
   best = places.max_by(place => taken.map(it => it.middle().distance_to(place)).min() else 0.0)
   best else panic("an entry has no stretches")
 }
@@ -38,7 +43,7 @@ pub fn number_place(entry: Entry, entries: [Entry]) -> Vector {
 // Where to put the question mark for a passage that goes on, `gap` beyond what was seen of it.
 pub fn open_end(entry: Entry, gap: F64) -> Vector? {
   last = try entry.stretches.last()
-  if not entry.goes_on or Cellar.all.any(cellar => cellar.has(last.middle())) { return none }
+  if not entry.goes_on or is_in_a_cellar(last) { return none }
   last.to.center + last.direction() * (last.to.radius + gap)
 }
 

@@ -56,6 +56,9 @@ pub fn Trip.route(self) -> List<Vector> {
 
 // `gaze` is a direction to shine the lamp in, if she has one.
 pub fn Trip.tick(edit self, effort: Effort, gaze: Vector? = none) {
+  // Neither a snagged bag nor a cellar can stop her from backing out.
+  claim if effort is :back_out { @caver.trail.is_retreat_of(old @caver.trail) }
+
   @caver.tick(@possible(effort))
   @bag.follow(@cave(), @caver.pose().boots())
   @bag.catch_on(hollow.roots, @caver.pace)
@@ -74,9 +77,6 @@ pub fn Trip.tick(edit self, effort: Effort, gaze: Vector? = none) {
 
 // A snagged bag stops her crawling, and in a cellar she hauls herself up to the waist unasked.
 fn Trip.possible(self, effort: Effort) -> Effort {
-  // Neither of those can stop her from backing out.
-  claim if effort is :back_out { result is :back_out }
-
   if effort is :back_out { return effort }
   if @cellar() is some(cellar) {
     to_go = cellar.hatch() + xy(6.0, -68.0) - @caver.pose().helmet

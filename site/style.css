@@ -81,7 +81,7 @@ canvas { position: fixed; inset: 0; width: 100%; height: 100%; touch-action: non
 
 .papers { width: min(62rem, 100vw - 1rem); max-width: none; max-height: calc(100dvh - 1rem); background: var(--paper); color: var(--ink); animation: rise .3s ease-out }
 .papers h2 { font-size: 1.5rem }
-.papers footer { position: sticky; bottom: 0; margin-top: .75rem }
+.papers footer { position: sticky; bottom: 0; margin-top: .75rem; background: var(--paper); box-shadow: 0 .6rem 0 1.1rem var(--paper) }
 .sheet { display: grid; gap: .5rem; margin: 0; min-width: 0 }
 .sheet figcaption { margin: 0; color: inherit; font-size: inherit }
 .sheet ol { margin: 0; padding: 0; columns: 18rem; list-style: decimal inside; font-size: .85rem }
@@ -90,10 +90,10 @@ canvas { position: fixed; inset: 0; width: 100%; height: 100%; touch-action: non
 .finds { font-style: italic }
 
 .paper {
-  overflow-x: auto; border: 2px solid var(--ink);
+  border: 2px solid var(--ink);
   background: linear-gradient(#2b7bd61c 1px, #0000 0) 0 0 / 16px 16px, linear-gradient(90deg, #2b7bd61c 1px, #0000 0) 0 0 / 16px 16px, #fffaec;
 }
-.paper .plan { display: block; width: 100%; min-width: 44rem; max-height: max(42vh, 15rem) }
+.paper .plan { display: block; width: 100%; height: max(40vh, 14rem) }
 .plan * { vector-effect: non-scaling-stroke; stroke-linejoin: round }
 .plan text { fill: var(--ink); text-anchor: middle; dominant-baseline: central }
 .plan .walls { stroke: var(--ink); stroke-width: 3 }

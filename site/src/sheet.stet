@@ -1,4 +1,5 @@
 // The survey, as a sheet of paper and as a thumbnail.
+import extra/zoomable { Zoomable }
 import ./rules/cave { Stretch }
 import ./rules/plan
 import ./rules/survey { Entry }
@@ -12,7 +13,7 @@ pub view Sheet(entries: List<Entry>, route: List<Vector>) {
   live meters = entries.sum(entry => survey.meters(entry.stretches))
 
   <figure class="sheet">
-    <div class="paper" tabindex="0">
+    <Zoomable class="paper" label="Survey drawing">
       <Drawing entries={entries} helmet={route[route.size - 1]} unit={@unit}>
         <polyline class="route" points={route.map(plan.pair).join(" ")}/>
         for i, entry in entries {
@@ -27,7 +28,7 @@ pub view Sheet(entries: List<Entry>, route: List<Vector>) {
           <text x={100.0 + 1.5 * @unit}>"1 m"</text>
         </g>
       </Drawing>
-    </div>
+    </Zoomable>
     <figcaption>
       <strong>"{@meters.to_fixed(1)} m surveyed in {entries.size.with_noun("passage")}."</strong>
       " Seen from the side. Dashes show her route, red marks a squeeze, and a ? goes on."

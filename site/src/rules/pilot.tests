@@ -1,4 +1,4 @@
-// A player for the tests. It heads along a route at full speed, knows nothing of what's ahead, and
+// A player for the tests. It heads along a route, knows nothing of what's ahead, and
 // gets out of trouble only in the ways that the page advises.
 import ./caver { Effort }
 import ./hollow { Cellar }
@@ -46,12 +46,12 @@ pub fn way_on(line: [Vector], helmet: Vector) -> Vector? {
 }
 
 // A clumsy player steers `veer` degrees off the line, and so scrapes along one wall.
-pub fn follow(edit trip: Trip, names: [Text], veer: F64 = 0.0) {
+pub fn follow(edit trip: Trip, names: [Text], veer: F64 = 0.0, pace: F64 = 1.0) {
   line = line_along(names)
   for _ in 0..15_000 {
     if trip.cellar() is not none { return }
     way = way_on(line, trip.caver.pose().helmet) else return
-    trip.tick(:crawl(toward(way.degrees() + veer)))
+    trip.tick(:crawl(toward(way.degrees() + veer) * pace))
     if trip.bag.is_holding_her() {
       while trip.bag.snagged_on is not none { trip.tick(:back_out) }
     }

@@ -61,7 +61,7 @@ pub fn Trip.tick(edit self, effort: Effort, gaze: Vector? = none) {
 
   @caver.tick(@possible(effort))
   @bag.follow(@cave(), @caver.pose().boots())
-  @bag.catch_on(hollow.roots, @caver.pace)
+  @bag.catch_on(hollow.roots, @haste(effort))
   @bag.work_loose(@caver.is_backing())
 
   wanted = gaze.map(way => turn_between(@caver.pose().heading, way.degrees())) else 0.0
@@ -84,6 +84,11 @@ fn Trip.possible(self, effort: Effort) -> Effort {
   }
 
   if @bag.is_holding_her() { :rest } else { effort }
+}
+
+// A slope can carry her faster than the player asked, which isn't held against them.
+fn Trip.haste(self, effort: Effort) -> F64 {
+  if effort is :crawl(direction) { min(direction.length(), @caver.pace) } else { 0.0 }
 }
 
 fn Trip.look_around(edit self) {

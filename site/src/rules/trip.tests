@@ -108,3 +108,28 @@ test "however she's thrown about, she keeps out of the rock and can back out" (w
   spend(edit trip, 360, :back_out)
   expect trip.caver.pose() == hollow.start
 }
+
+test "at the pace that the green dots show, no root on the way catches her bag" {
+  set_time_limit(240s)
+  var trip = Trip()
+
+  // At exactly the limit, rounding would sometimes turn the dots orange.
+  follow(edit trip, way_to(:railway), pace: bag.careful_pace - 1e-12)
+  expect trip.cellar() == :railway and trip.bag.snapped_roots.is_empty()
+}
+
+test "she can back down from one cellar, bag and all, and go on to another" {
+  set_time_limit(240s)
+  (first, second) = each((Cellar.jam, Cellar.beer), (Cellar.crypt, Cellar.jam))
+  var trip = Trip()
+  follow(edit trip, way_to(first))
+  while trip.passage_name() != "The Deckchair" {
+    trip.tick(:back_out)
+    expect trip.bag.position().distance_to(trip.caver.pose().boots().center) < 100
+  }
+
+  follow(edit trip, way_to(second))
+  expect trip.cellar() == second
+  surveyed = trip.survey.entries(trip.cave()).map(entry => entry.name)
+  expect way_to(first).all(name => surveyed.has(name))
+}

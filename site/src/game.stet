@@ -96,8 +96,8 @@ pub fn start() {
   (@has_started, @is_reading_survey) = (true, false)
 }
 
-pub fn toggle_breath() { @trip.caver.toggle_breath() }
-pub fn roll() { @trip.caver.start_roll() }
+pub fn toggle_breath() { @trip.toggle_breath() }
+pub fn roll() { @trip.start_roll() }
 
 // Time stands still while she reads.
 pub fn open_survey() {

@@ -62,6 +62,15 @@ pub fn Caver.tick(edit self, effort: Effort) {
   // Whatever state she's in, backing out takes her nearer to the entrance by the way that she came.
   claim if effort is :back_out { @trail.is_retreat_of(old @trail) }
 
+  // Otherwise she only adds to her trail, unless she's in the middle of taking back a roll.
+  claim if effort is not :back_out {
+    if old (@is_backing() and @pose().twist > 0.0) {
+      @trail.is_retreat_of(old @trail)
+    } else {
+      @trail.is_advance_of(old @trail)
+    }
+  }
+
   @breath_left = max(@breath_left - 1, 0)
   @failed_roll_ticks = max(@failed_roll_ticks - 1, 0)
 

@@ -56,7 +56,7 @@ pub fn follow(edit trip: Trip, names: [Text], veer: F64 = 0.0, pace: F64 = 1.0) 
       while trip.bag.snagged_on is not none { trip.tick(:back_out) }
     }
 
-    if trip.caver.trouble() == :chest_too_thick { trip.caver.toggle_breath() }
+    if trip.caver.trouble() == :chest_too_thick { trip.toggle_breath() }
     if trip.caver.trouble() == :back_wont_arch { back_out_and_roll(edit trip) }
   }
 
@@ -68,7 +68,7 @@ pub fn follow(edit trip: Trip, names: [Text], veer: F64 = 0.0, pace: F64 = 1.0) 
 
 fn back_out_and_roll(edit trip: Trip) {
   while not trip.caver.has_room_to_roll() { trip.tick(:back_out) }
-  trip.caver.start_roll()
+  trip.start_roll()
   spend(edit trip, 80, :rest)
 }
 

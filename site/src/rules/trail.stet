@@ -63,6 +63,14 @@ pub fn Trail.retreat(edit self, distance: F64) {
 
 // Whether this is the first part of an earlier trail, and shorter unless it's only the entrance.
 pub spec fn Trail.is_retreat_of(self, earlier: Trail) -> Bool {
-  @poses.size <= max(earlier.poses.size - 1, 1)
+  identical(@cave, earlier.cave)
+    and @poses.size <= max(earlier.poses.size - 1, 1)
     and identical(@poses[..], earlier.poses[..@poses.size])
+}
+
+// Whether this is the whole of an earlier trail, with or without more steps on its end.
+pub spec fn Trail.is_advance_of(self, earlier: Trail) -> Bool {
+  identical(@cave, earlier.cave)
+    and @poses.size >= earlier.poses.size
+    and identical(@poses[..earlier.poses.size], earlier.poses[..])
 }

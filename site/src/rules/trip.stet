@@ -9,7 +9,7 @@ import ./trail { Trail }
 import ./vector { Vector, turn_between, xy }
 
 pub type Trip {
-  pub caver: Caver,
+  pub readonly caver: Caver,
   pub readonly bag: Bag,
   pub readonly survey: Survey = Survey(),
   pub readonly finds: List<Find> = [],
@@ -20,6 +20,12 @@ pub type Trip {
 }
 
 pub fn Trip.new() -> Trip {
+  // She starts at the entrance, with just what she can see from there on the survey.
+  claim identical(result.caver.trail.poses[..], [hollow.start])
+  claim every i, stretch in result.cave().stretches {
+    result.survey.lit.has(i) == result.lamp().reaches(result.cave(), stretch.middle())
+  }
+
   trail = Trail.starting_at(hollow.cave(), hollow.start) else panic("she starts in the rock")
   var trip = Trip { caver: Caver(trail), bag: Bag(hollow.start.boots().center) }
   trip.look_around()
@@ -29,6 +35,8 @@ pub fn Trip.new() -> Trip {
 pub fn Trip.cave(self) -> Frozen<Cave> { @caver.trail.cave }
 
 pub fn Trip.lamp(self) -> Lamp {
+  claim identical(result.position, @caver.pose().helmet)
+
   Lamp { position: @caver.pose().helmet, aim: @caver.pose().heading + @glance }
 }
 
@@ -54,10 +62,37 @@ pub fn Trip.route(self) -> List<Vector> {
   route + [@caver.pose().helmet]
 }
 
+pub fn Trip.toggle_breath(edit self) {
+  claim @looks_as(old self)
+
+  @caver.toggle_breath()
+}
+
+pub fn Trip.start_roll(edit self) {
+  claim @looks_as(old self)
+
+  @caver.start_roll()
+}
+
+// Between ticks, neither she nor her lamp moves, so there's nothing new to survey.
+pub spec fn Trip.looks_as(self, earlier: Trip) -> Bool {
+  identical(@caver.trail, earlier.caver.trail)
+    and identical(@lamp(), earlier.lamp())
+    and identical(@survey, earlier.survey)
+}
+
 // `gaze` is a direction to shine the lamp in, if she has one.
 pub fn Trip.tick(edit self, effort: Effort, gaze: Vector? = none) {
   // Neither a snagged bag nor a cellar can stop her from backing out.
   claim if effort is :back_out { @caver.trail.is_retreat_of(old @caver.trail) }
+
+  // Nothing rewrites the way that she came.
+  claim @caver.trail.is_advance_of(old @caver.trail) or @caver.trail.is_retreat_of(old @caver.trail)
+
+  // Whatever she does, the survey gains just what her lamp reaches from where she ends up.
+  claim every i, stretch in @cave().stretches {
+    @survey.lit.has(i) == ((old @survey).lit.has(i) or @lamp().reaches(@cave(), stretch.middle()))
+  }
 
   @caver.tick(@possible(effort))
   @bag.follow(@cave(), @caver.pose().boots())

@@ -97,8 +97,8 @@ test "however she's thrown about, she keeps out of the rock and can back out" (w
     match whim {
       :steer(turn) => spend(edit trip, 40, :crawl(toward(F64(turn) * 47)))
       :back_out => spend(edit trip, 8, :back_out)
-      :breathe => trip.caver.toggle_breath()
-      :roll => trip.caver.start_roll()
+      :breathe => trip.toggle_breath()
+      :roll => trip.start_roll()
     }
 
     expect is_out_of_rock(trip.caver.pose(), trip.cave())

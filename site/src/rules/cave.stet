@@ -37,6 +37,7 @@ pub type Cave {
   // For each square of a grid, the positions in `stretches` of those that come near it.
   cells: Map<Int, List<Int>>,
 }
+  claim every stretch in @stretches { 0 <= stretch.passage < @names.size }
 
 pub fn Cave.new(passages: [Passage]) -> Cave {
   var stretches = List<Stretch>()

@@ -32,6 +32,11 @@ pub fn Survey.record(edit self, cave: Cave, lamp: Lamp) {
 
 // The stretches that go on the sheet.
 pub fn Survey.stretches(self, cave: Cave) -> List<Stretch> {
+  // Each is there once, so that none is counted twice in the sheet's lengths.
+  claim identical(
+    result[..],
+    range_list(0, cave.stretches.size).filter(i => @lit.has(i)).map(i => cave.stretches[i]),
+  )
   claim every i, stretch in cave.stretches {
     if @lit.has(i) {
       any drawn in result { identical(drawn, stretch) }
@@ -56,6 +61,10 @@ pub fn narrow_end(stretch: Stretch) -> Disc {
 
 // The least distance from wall to wall, to the nearest centimeter.
 pub fn width(stretch: Stretch) -> Int {
+  claim if 0.0 <= stretch.from.radius <= 1e6 and 0.0 <= stretch.to.radius <= 1e6 {
+    (F64(result) - 2.0 * min(stretch.from.radius, stretch.to.radius)).abs() <= 0.501
+  }
+
   (narrow_end(stretch).radius * 2.0).round().to_int_clamped()
 }
 
@@ -81,16 +90,58 @@ pub fn squeeze_in(surveyed: [Stretch], passage: Int) -> Stretch? {
 pub fn meters(stretches: [Stretch]) -> F64 { stretches.sum(stretch => stretch.length()) / 100.0 }
 
 // What the survey has of one passage. It goes on if her lamp hasn't reached its far end.
-pub data Entry { key name: Text, stretches: List<Stretch>, squeeze: Stretch?, goes_on: Bool }
+pub data Entry {
+  key passage: Int,
+  name: Text,
+  stretches: List<Stretch>,
+  squeeze: Stretch?,
+  goes_on: Bool,
+}
+
+// It has a mark if any of it is under 30 cm, and then the mark is where it's narrowest.
+pub spec fn Entry.is_marked_truly(self) -> Bool {
+  marked = @squeeze else return every seen in @stretches { width(seen) >= 30 }
+  width(marked) < 30
+    and (any seen in @stretches { identical(seen, marked) })
+    and (every seen in @stretches { width(marked) <= width(seen) })
+}
+
+// Whether this has its passage's name, and just the surveyed stretches of that passage.
+pub spec fn Entry.is_true_to(self, cave: Cave, surveyed: [Stretch]) -> Bool {
+  cave.names.get(@passage) == @name
+    and @stretches.size > 0
+    and identical(@stretches[..], surveyed.filter(stretch => stretch.passage == @passage))
+}
 
 pub fn Survey.entries(self, cave: Cave) -> List<Entry> {
+  // Every passage that her lamp has reached is on the sheet, once, and no other is.
+  claim every i, stretch in cave.stretches {
+    if @lit.has(i) {
+      any entry in result { entry.passage == stretch.passage }
+    }
+  }
+
+  claim every i in 1..result.size { result[i - 1].passage < result[i].passage }
+  claim every entry in result { entry.is_true_to(cave, @stretches(cave)) }
+  claim every entry in result { entry.is_marked_truly() }
+
   surveyed = @stretches(cave)
   var entries = List<Entry>()
   for passage, name in cave.names {
+    invariant every seen in surveyed {
+      if 0 <= seen.passage < passage {
+        any entry in entries { entry.passage == seen.passage }
+      }
+    }
+
+    invariant every entry in entries { entry.is_true_to(cave, surveyed) }
+    invariant every entry in entries { entry.is_marked_truly() }
+
     stretches = surveyed.filter(stretch => stretch.passage == passage)
     if stretches.is_empty() { continue }
     goes_on = stretches.last() != cave.stretches.last_where(stretch => stretch.passage == passage)
-    entries.push(Entry { name, stretches, squeeze: squeeze_in(surveyed, passage), goes_on })
+    squeeze = squeeze_in(stretches, passage)
+    entries.push(Entry { passage, name, stretches, squeeze, goes_on })
   }
 
   entries

@@ -1,3 +1,4 @@
+import ./hollow
 import ./passage { Passage, elbow, via }
 import ./vector { xy }
 
@@ -40,4 +41,23 @@ test "what was seen stays on the survey, and is counted once" {
 test "a squeeze is marked with the least width that she has seen" {
   widths = [0.0, 100.0, 200.0].map(x => seen_from([lamp_at(x, 0)])[1].squeeze.map(width))
   expect widths == [none, some(28), some(24)]
+}
+
+test "a width that rounds to 29 cm is a squeeze, and one that rounds to 30 isn't" {
+  marks = [29.0, 29.4, 29.6, 30.0].map(gap => {
+    cave = Cave([Passage { name: "Slot", waypoints: [via(0, 0, 40), via(20, 0, gap)] }])
+    squeeze_in(cave.stretches, 0).map(width)
+  })
+
+  expect marks == [some(29), some(29), none, none]
+}
+
+test "with all of Nether Hollow lit, the sheet has its twenty passages and six squeezes" {
+  cave = hollow.cave()
+  entries = Survey { lit: Set.of(List.filled_by(cave.stretches.size, i => i)) }.entries(cave)
+  expect entries.size == 20 and entries.flat_map(entry => entry.stretches) == cave.stretches
+  expect entries.filter_map(entry => entry.squeeze.map(it => "{entry.name} {width(it)}")) == [
+    "The Letterbox 26", "Fossil Alley 25", "Pickle Chimney 27", "The Jewel Box 24",
+    "The Branch Line 25", "The Mangle 24",
+  ]
 }

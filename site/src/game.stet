@@ -4,7 +4,6 @@ import ./controls
 import ./rules/caver { ticks_a_second }
 import ./rules/handover
 import ./rules/hollow { Cellar }
-import ./rules/survey { Entry }
 import ./rules/trip { Trip }
 import ./rules/vector { Vector, mix, xy }
 
@@ -17,8 +16,10 @@ pub var is_reading_survey = false
 var has_started = false
 var is_going_back_down = false
 
-// The trip changes on every tick. This changes only as the survey grows, which saves redrawing it.
-pub var entries: List<Entry> = []
+// The trip changes on every tick. These change only as the survey grows, which saves redrawing it.
+live cavern = @trip.cave()
+live surveyed = @trip.survey
+pub live entries = @surveyed.entries(@cavern)
 
 pub live phase: Phase = if not @has_started {
   :title
@@ -49,7 +50,7 @@ pub fn advance(seconds: F64) -> Bool {
 }
 
 fn tick() {
-  (pose, surveyed) = (@trip.caver.pose(), @trip.survey.lit.size)
+  pose = @trip.caver.pose()
   match @phase {
     :title => {}
     :underground if @is_reading_survey => {}
@@ -58,7 +59,6 @@ fn tick() {
     :surfaced(_) => @trip.tick(:rest)
   }
 
-  if @trip.survey.lit.size != surveyed { @entries = @trip.survey.entries(@trip.cave()) }
   @gloom = mix(@gloom, if @phase == :underground { 1.0 } else { 0.0 }, 0.03)
   @shot = @shot.eased_toward(wanted_shot(), 0.07)
 }
@@ -92,7 +92,6 @@ fn title_shot() -> Camera {
 pub fn start() {
   controls.release_all()
   @trip = Trip()
-  @entries = @trip.survey.entries(@trip.cave())
   (@has_started, @is_reading_survey) = (true, false)
 }
 

@@ -23,6 +23,9 @@ test "a whole trip: she surfaces, hands over the survey, backs down and comes up
   expect pilot.way_to(:jam).all(name => names.has(name)) and not names.has("The Corkscrew")
   expect tab.texts(css(".squeeze text")) == ["26 cm", "27 cm"]
   expect tab.count(css(".sheet .house")) == 1
+
+  // Badger Pot, the Belfry, Fossil Alley and the Long Grovel all go on.
+  expect tab.count(css(".goes-on")) == 4
   tab.press("escape")
 
   tab.click("Back down for another cellar")

@@ -1,27 +1,29 @@
 // The survey, as a sheet of paper and as a thumbnail.
 import extra/zoomable { Zoomable }
-import ./rules/cave { Stretch }
+import ./rules/cave { Cave, Stretch }
 import ./rules/plan
-import ./rules/survey { Entry }
+import ./rules/survey { Entry, Survey }
 import ./rules/vector { Vector }
 
-pub view Sheet(entries: List<Entry>, route: List<Vector>) {
-  live frame = plan.frame(entries)
+pub view Sheet(surveyed: Survey, cave: Frozen<Cave>, route: List<Vector>) {
+  live entries = surveyed.entries(cave)
+  live frame = plan.frame(@entries)
 
   // Lettering is sized by this, so that it stays legible as the survey grows.
   live unit = max(@frame.size.x, @frame.size.y * 2.6) / 70.0
-  live meters = entries.sum(entry => survey.meters(entry.stretches))
+  live question_marks = plan.question_marks(surveyed, cave, 0.7 * @unit)
+  live meters = @entries.sum(entry => survey.meters(entry.stretches))
 
   <figure class="sheet">
     <Zoomable class="paper" label="Survey drawing">
-      <Drawing entries={entries} helmet={route[route.size - 1]} unit={@unit}>
+      <Drawing entries={@entries} helmet={route[route.size - 1]} unit={@unit}>
         <polyline class="route" points={route.map(plan.pair).join(" ")}/>
-        for i, entry in entries {
-          <Number number={i + 1} place={plan.number_place(entry, entries)} unit={@unit}/>
+        for i, entry in @entries {
+          <Number number={i + 1} place={plan.number_place(entry, @entries)} unit={@unit}/>
           if entry.squeeze is some(squeeze) { <SqueezeMark squeeze={squeeze} unit={@unit}/> }
-          if plan.open_end(entry, 0.7 * @unit) is some(end) {
-            <text class="goes-on" x={end.x} y={end.y}>"?"</text>
-          }
+        }
+        for i, place in @question_marks key i {
+          <text class="goes-on" x={place.x} y={place.y}>"?"</text>
         }
         <g transform="translate({@frame.corner.x + @unit} {@frame.corner.y + @frame.size.y - @unit})">
           <path class="scale" d="M0,-6V0H100V-6"/>
@@ -30,11 +32,11 @@ pub view Sheet(entries: List<Entry>, route: List<Vector>) {
       </Drawing>
     </Zoomable>
     <figcaption>
-      <strong>"{@meters.to_fixed(1)} m surveyed in {entries.size.with_noun("passage")}."</strong>
+      <strong>"{@meters.to_fixed(1)} m surveyed in {@entries.size.with_noun("passage")}."</strong>
       " Seen from the side. Dashes show her route, red marks a squeeze, and a ? goes on."
     </figcaption>
     <ol>
-      for entry in entries {
+      for entry in @entries {
         <li>
           "{entry.name}, {survey.meters(entry.stretches).to_fixed(1)} m"
           if entry.squeeze is some(squeeze) { ", " <b>"{survey.width(squeeze)} cm squeeze"</b> }

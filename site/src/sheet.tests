@@ -18,7 +18,11 @@ test "the sheet grows as her lamp reaches farther, and marks the Letterbox where
   tab = underground()
   tab.click("Survey")
   expect passages(tab).map(line => Text(line.cut(',').0)) == ["Badger Pot", "The Doormat"]
-  expect tab.count(css(".squeeze")) == 0 and tab.count(css(".goes-on")) == 1
+  expect tab.count(css(".squeeze")) == 0 and tab.count(css(".goes-on")) == 2
+
+  // Badger Pot goes on behind her, and the Doormat goes on ahead.
+  (air, marks) = (tab.bounding_box(css(".sheet .air")), tab.bounding_boxes(css(".goes-on")))
+  expect marks[0].x < air.x and marks[1].x > air.x + air.width
   tab.click("Fold it up")
 
   hold(tab, "right", 9s)

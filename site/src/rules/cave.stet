@@ -37,7 +37,11 @@ pub type Cave {
   // For each square of a grid, the positions in `stretches` of those that come near it.
   cells: Map<Int, List<Int>>,
 }
+  // Each stretch belongs to a passage, and a passage's stretches come one after another.
   claim every stretch in @stretches { 0 <= stretch.passage < @names.size }
+  claim every later in 0..@stretches.size {
+    every earlier in 0..later { @stretches[earlier].passage <= @stretches[later].passage }
+  }
 
 pub fn Cave.new(passages: [Passage]) -> Cave {
   var stretches = List<Stretch>()
@@ -78,6 +82,23 @@ fn sort_into_cells(stretches: [Stretch]) -> Map<Int, List<Int>> {
   }
 
   cells
+}
+
+// The position of the stretch that this one leads on from. A passage's first stretch leads on from
+// the nearest stretch of an earlier passage, if it starts in the air of one.
+pub fn Cave.stretch_before(self, index: Int) -> Int? {
+  require 0 <= index < @stretches.size
+
+  claim if result is some(before) { 0 <= before < index }
+  claim if index > 0 and @stretches[index - 1].passage == @stretches[index].passage {
+    result == index - 1
+  }
+
+  if index > 0 and @stretches[index - 1].passage == @stretches[index].passage { return index - 1 }
+  mouth = @stretches[index].from.center
+  nearest =
+    try List.filled_by(index, i => i).min_by(i => @stretches[i].to.center.distance_to(mouth))
+  if @stretches[nearest].to.room_at(mouth) > 0.0 { nearest } else { none }
 }
 
 // Whether the whole of a disc is in the air.

@@ -1,7 +1,8 @@
 // Lays the survey out as a drawing, in the cave's own centimeters.
-import ./cave { Stretch }
+import ./cave { Cave, Stretch }
 import ./hollow { Cellar }
-import ./survey { Entry }
+import ./leads { Lead }
+import ./survey { Entry, Survey }
 import ./vector { Disc, Vector, toward, xy }
 
 pub data Frame { corner: Vector, size: Vector }
@@ -40,11 +41,25 @@ pub fn number_place(entry: Entry, entries: [Entry]) -> Vector {
   best else panic("an entry has no stretches")
 }
 
-// Where to put the question mark for a passage that goes on, `gap` beyond what was seen of it.
-pub fn open_end(entry: Entry, gap: F64) -> Vector? {
-  last = try entry.stretches.last()
-  if not entry.goes_on or is_in_a_cellar(last) { return none }
-  last.to.center + last.direction() * (last.to.radius + gap)
+// Where to put the question marks, each `gap` beyond what was seen. A cellar is drawn as a whole
+// house, so a lead inside one gets none.
+pub fn question_marks(survey: Survey, cave: Cave, gap: F64) -> List<Vector> {
+  claim result.size == leads.of(survey, cave).count(lead => not is_indoors(lead, cave))
+
+  leads.of(survey, cave)
+    .filter(lead => not is_indoors(lead, cave))
+    .map(lead => beyond(lead, cave, gap))
+}
+
+fn is_indoors(lead: Lead, cave: Cave) -> Bool {
+  is_in_a_cellar(cave.stretches[lead.seen]) and is_in_a_cellar(cave.stretches[lead.unseen])
+}
+
+// Two stretches meet where the later one starts.
+fn beyond(lead: Lead, cave: Cave, gap: F64) -> Vector {
+  later = cave.stretches[max(lead.seen, lead.unseen)]
+  way = if lead.unseen > lead.seen { later.direction() } else { -later.direction() }
+  later.from.center + way * (later.from.radius + gap)
 }
 
 // An SVG path that covers the air of these stretches.

@@ -89,14 +89,8 @@ pub fn squeeze_in(surveyed: [Stretch], passage: Int) -> Stretch? {
 
 pub fn meters(stretches: [Stretch]) -> F64 { stretches.sum(stretch => stretch.length()) / 100.0 }
 
-// What the survey has of one passage. It goes on if her lamp hasn't reached its far end.
-pub data Entry {
-  key passage: Int,
-  name: Text,
-  stretches: List<Stretch>,
-  squeeze: Stretch?,
-  goes_on: Bool,
-}
+// What the survey has of one passage.
+pub data Entry { key passage: Int, name: Text, stretches: List<Stretch>, squeeze: Stretch? }
 
 // It has a mark if any of it is under 30 cm, and then the mark is where it's narrowest.
 pub spec fn Entry.is_marked_truly(self) -> Bool {
@@ -139,9 +133,7 @@ pub fn Survey.entries(self, cave: Cave) -> List<Entry> {
 
     stretches = surveyed.filter(stretch => stretch.passage == passage)
     if stretches.is_empty() { continue }
-    goes_on = stretches.last() != cave.stretches.last_where(stretch => stretch.passage == passage)
-    squeeze = squeeze_in(stretches, passage)
-    entries.push(Entry { passage, name, stretches, squeeze, goes_on })
+    entries.push(Entry { passage, name, stretches, squeeze: squeeze_in(stretches, passage) })
   }
 
   entries

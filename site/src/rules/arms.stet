@@ -8,6 +8,15 @@ pub const arm_radius = 4.4
 pub data Arm { shoulder: Vector, elbow: Vector, hand: Vector }
 
 pub fn Arm.discs(self) -> List<Disc> {
+  // Eight are spread evenly along each bone. Her shoulder is inside her chest.
+  claim result.size == 16
+  claim every i in 1..=8 {
+    identical(result[2 * i - 2].center, @shoulder.blend(@elbow, F64(i) / 8.0))
+      and identical(result[2 * i - 1].center, @elbow.blend(@hand, F64(i) / 8.0))
+  }
+
+  claim every disc in result { disc.radius == arm_radius }
+
   var discs = List<Disc>()
   for i in 1..=8 {
     discs.push(Disc { center: @shoulder.blend(@elbow, F64(i) / 8.0), radius: arm_radius })
@@ -17,12 +26,16 @@ pub fn Arm.discs(self) -> List<Disc> {
   discs
 }
 
+// Whether it's joined to her shoulder, and out of the rock.
+pub spec fn Arm.fits(self, cave: Cave, pose: Pose) -> Bool {
+  identical(@shoulder, pose.parts()[1].center)
+    and (every disc in @discs() { cave.has_air_for(disc) })
+}
+
 // An arm whose two bones point as near to these angles as the walls allow. Where that's still too
 // tight, it's drawn in toward her shoulder, and it's none once it's tucked out of sight.
 pub fn reach(cave: Cave, pose: Pose, upper: F64, lower: F64) -> Arm? {
-  claim if result is some(arm) {
-    every disc in arm.discs() { cave.holds(disc) }
-  }
+  claim if result is some(arm) { arm.fits(cave, pose) }
 
   shoulder = pose.parts()[1].center
   elbow = grope(cave, shoulder, upper)

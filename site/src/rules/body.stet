@@ -50,13 +50,26 @@ pub fn Pose.chest(self) -> F64 { mix(empty_chest, full_chest, @lungs) }
 
 // Her helmet, shoulders, waist, hips, knees and boots.
 pub fn Pose.parts(self) -> List<Disc> {
+  claim result.size == 6 and identical(result[0], Disc { center: @helmet, radius: 11.5 })
+
+  // However she breathes or rolls, her chest is 22 cm thick or more, and nothing is under 14.
+  claim if @is_within_limits() {
+    result[1].radius >= 10.999 and (every part in result { 6.999 <= part.radius <= 22.001 })
+  }
+
   chest = mix(@chest(), shoulder_width, @twist) / 2.0
   waist = mix(mix(10.5, 12.5, @lungs), 16.0, @twist)
   radii = [chest, waist, mix(11.5, 17.0, @twist), mix(7.0, 11.0, @twist), 8.0]
+  prove if @is_within_limits() { 21.9999 <= @chest() <= 29.0001 }
+  prove if @is_within_limits() { 10.999 <= chest <= 22.001 }
+  prove if @is_within_limits() { 6.999 <= waist <= 22.001 }
+  prove if @is_within_limits() { 6.999 <= radii[2] <= 22.001 and 6.999 <= radii[3] <= 22.001 }
 
   var parts: List<Disc> = [Disc { center: @helmet, radius: helmet_radius }]
   var heading = @heading
   for bone in 0..5 {
+    invariant every i in 1..=bone { identical(parts[i].radius, radii[i - 1]) }
+
     if bone > 0 { heading -= @belly.sign * @bends[bone - 1] }
     parts.push(Disc {
       center: parts[bone].center - toward(heading) * bone_lengths[bone],
@@ -74,19 +87,35 @@ pub fn Pose.facing(self) -> Vector { toward(@heading + @belly.sign * (90.0 - @be
 
 // Her whole outline, as a row of discs that overlap closely.
 pub fn Pose.discs(self) -> List<Disc> {
+  // Every part of her is among them, and five more are spread evenly along each bone.
+  claim result.size == 31
+  claim every i, part in @parts() { identical(result[6 * i], part) }
+  claim every bone in 0..5 {
+    every i in 1..6 {
+      identical(result[6 * bone + i], @parts()[bone].blend(@parts()[bone + 1], F64(i) / 6.0))
+    }
+  }
+
   parts = @parts()
   var discs: List<Disc> = [parts[0]]
   for bone in 0..5 {
-    for i in 1..=discs_per_bone {
+    for i in 1..discs_per_bone {
       discs.push(parts[bone].blend(parts[bone + 1], F64(i) / F64(discs_per_bone)))
     }
+
+    discs.push(parts[bone + 1])
   }
 
   discs
 }
 
 pub fn Pose.is_within_limits(self) -> Bool {
-  @allows(:neck) and @allows(:back) and @allows(:hips) and @allows(:knees)
+  @allows(:neck)
+    and @allows(:back)
+    and @allows(:hips)
+    and @allows(:knees)
+    and 0.0 <= @lungs <= 1.0
+    and 0.0 <= @twist <= 1.0
 }
 
 fn Pose.allows(self, joint: Joint) -> Bool { joint.least <= @bend(joint) <= joint.most }
@@ -98,9 +127,8 @@ pub fn Pose.is_clear_in(self, cave: Cave) -> Bool {
 }
 
 pub spec fn Pose.is_in_air(self, cave: Cave) -> Bool {
-  every disc in @discs() {
-    any stretch in cave.stretches { stretch.holds(disc) }
-  }
+  (every part in @parts() { cave.has_air_for(part) })
+    and (every disc in @discs() { cave.has_air_for(disc) })
 }
 
 // The same outline, with her belly where her back was.

@@ -23,9 +23,41 @@ test "the angles between her bones are the bends that the limits apply to" (
   }
 
   expect pose.distance_to(pose.turned_over()) < 1e-9
+  for bone, length in [23.0, 26.0, 24.0, 29.0, 24.0] {
+    expect at[bone].distance_to(at[bone + 1]).is_near(length, 1e-9)
+  }
 }
 
 test "breathing out takes her chest from 29 cm to 22" {
   expect Pose { helmet: xy(0, 0) }.parts()[1].radius == 14.5
   expect Pose { helmet: xy(0, 0), lungs: 0 }.parts()[1].radius == 11
+}
+
+// The rock check sees only her discs, so this is how far a sharp lip could get in between two.
+test "no point of her outline is more than 5 mm from one of her discs" (
+  bends: [i8; 4],
+  lungs: u8,
+  twist: u8,
+) {
+  var pose = Pose { helmet: xy(0, 0), lungs: F64(lungs) / 255, twist: F64(twist) / 255 }
+  for i in 0..4 { pose.bends[i] = F64(bends[i]) }
+  (parts, discs) = (pose.parts(), pose.discs())
+  for bone in 0..5 {
+    (from, to) = (parts[bone], parts[bone + 1])
+    for side in [-1.0, 1.0] {
+      outward = toward((to.center - from.center).degrees() + side * from.spread_to(to))
+      for i in 0..=48 {
+        slice = from.blend(to, F64(i) / 48)
+        expect discs.any(disc => disc.room_at(slice.center + outward * slice.radius) > -0.5)
+      }
+    }
+  }
+}
+
+test "a step is measured by whichever part of her moves or swells the most" {
+  lying = Pose { helmet: xy(0, 0) }
+  expect lying.distance_to(Pose { helmet: xy(3, 4) }) == 5
+  expect lying.distance_to(Pose { ..lying, bends: [0.0, 0.0, 0.0, -60.0] }).is_near(24, 1e-9)
+  expect lying.distance_to(Pose { ..lying, lungs: 0 }) == 3.5
+  expect lying.distance_to(Pose { ..lying, twist: 1 }) == 7.5
 }

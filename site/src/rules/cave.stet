@@ -28,7 +28,19 @@ pub fn Stretch.air_around(self, point: Vector) -> Disc {
 }
 
 pub fn Stretch.holds(self, disc: Disc) -> Bool {
+  // A disc that passes is wholly inside one of the discs that the stretch sweeps out.
+  claim if result {
+    any share: F64 {
+      0.0 <= share <= 1.0 and encloses(@from.blend(@to, share), disc)
+    }
+  }
+
   @air_around(disc.center).room_at(disc.center) >= disc.radius
+}
+
+spec fn encloses(outer: Disc, inner: Disc) -> Bool {
+  (east, down) = (inner.center.x - outer.center.x, inner.center.y - outer.center.y)
+  outer.radius - (east * east + down * down).sqrt() >= inner.radius
 }
 
 pub type Cave {
@@ -104,12 +116,14 @@ pub fn Cave.stretch_before(self, index: Int) -> Int? {
 // Whether the whole of a disc is in the air.
 pub fn Cave.holds(self, disc: Disc) -> Bool {
   // A slip in the grid could refuse a disc, but could never let one into the rock.
-  claim if result {
-    any stretch in @stretches { stretch.holds(disc) }
-  }
+  claim if result { @has_air_for(disc) }
 
   nearby = @cells.get(cell_of(disc.center)) else return false
   nearby.any(index => @stretches[index].holds(disc))
+}
+
+pub spec fn Cave.has_air_for(self, disc: Disc) -> Bool {
+  any stretch in @stretches { stretch.holds(disc) }
 }
 
 // The disc of air that has the most room around a point. It's none deep in the rock.

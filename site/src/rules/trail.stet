@@ -15,10 +15,12 @@ pub type Trail { pub readonly cave: Frozen<Cave>, pub readonly poses: List<Pose>
   claim every pose in @poses {
     -60.0 <= pose.bend(:neck) <= 60.0 and -10.0 <= pose.bend(:hips) <= 100.0
   }
+  // She's never thinner than empty lungs make her.
+  claim every pose in @poses { 0.0 <= pose.lungs <= 1.0 and 0.0 <= pose.twist <= 1.0 }
   // No part of her is in the rock.
   claim every pose in @poses { pose.is_in_air(@cave) }
   // The way back has no jumps in it.
-  claim every i in 1..@poses.size { @poses[i - 1].distance_to(@poses[i]) <= longest_step }
+  claim every i in 1..@poses.size { @poses[i - 1].distance_to(@poses[i]) <= 6.0 }
 
 // This is none if she couldn't be in that pose.
 pub fn Trail.starting_at(cave: Frozen<Cave>, start: Pose) -> Trail? {
@@ -30,6 +32,10 @@ pub fn Trail.pose(self) -> Pose { @poses[@poses.size - 1] }
 
 // Moves her to a pose, and returns false if she can't get into it from where she is.
 pub fn Trail.step_to(edit self, pose: Pose) -> Bool {
+  claim result
+    == (pose.is_within_limits()
+      and pose.is_clear_in(@cave)
+      and (old @pose()).distance_to(pose) <= 6.0)
   claim identical(@poses[..], if result { old @poses + [pose] } else { old @poses })
 
   if not (@pose().distance_to(pose) <= longest_step) { return false }

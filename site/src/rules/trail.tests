@@ -28,4 +28,5 @@ test "a step is refused if it's into rock, too long, or bends a knee forward" {
 test "she fits a squeeze only with empty lungs" {
   expect Trail.starting_at(tube(25), start) is none
   expect Trail.starting_at(tube(25), Pose { ..start, lungs: 0 }) is not none
+  expect Trail.starting_at(tube(25), Pose { ..start, lungs: -1 }) is none
 }

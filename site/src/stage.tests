@@ -5,7 +5,9 @@ with test_tabs
 
 // The color at a place that's given in centimeters from her shoulders, which the camera centers on.
 fn color_near(tab: BrowserTab, east: F64, down: F64) -> TestColor {
-  tab.color_at(css("canvas"), 400 + east * 1.925, 300 + down * 1.925)
+  box = tab.bounding_box(css("canvas"))
+  zoom = (box.width * box.height).sqrt() / 360
+  tab.color_at(css("canvas"), box.width / 2 + east * zoom, box.height / 2 + down * zoom)
 }
 
 fn is_bib(color: TestColor) -> Bool { color.r > 235 and color.g > 195 and color.b < 110 }
@@ -31,4 +33,13 @@ test "the lamp lights the passage ahead, but not the rock or the passage far beh
   tab = underground()
   expect color_near(tab, 90, -5).r > 170
   expect color_near(tab, 90, 70).r < 110 and color_near(tab, -170, -40).r < 30
+}
+
+test "the painted beam ends 250 cm from her helmet, as the survey does" {
+  tab = underground()
+  tab.resize(1200, 400)
+  wait(1s)
+
+  // Her helmet is 22 cm ahead of her shoulders, and has a level view through the Doormat.
+  expect color_near(tab, 22 + 246, -5.5).r > color_near(tab, 22 + 254, -5.5).r + 15
 }

@@ -71,6 +71,9 @@ fn draw_cobbles(pen: Pen, stretch: Stretch) {
 }
 
 pub fn draw_light(pen: Pen, cave: Cave, lamp: Lamp) {
+  claim before trace_points(_, points) { identical(points, lamp.outline(cave)[..]) }
+  claim trace_points.calls.size == 1
+
   trace_points(pen, lamp.outline(cave))
   pen.fill_style =
     glow(pen, lamp.position, beam_range, ["#fff2c4d0", "#ffcf8070", "#ffb86090", "#e0884030"])

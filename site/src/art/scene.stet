@@ -19,6 +19,13 @@ import ./village
 
 // `gloom` is how dark it is away from her lamp, from 0 to 1.
 pub fn paint(pen: Pen, trip: Trip, camera: Camera, gloom: F64, seconds: F64) {
+  // The light that's painted is from the lamp that surveys.
+  claim before rock.draw_light(_, lit, by_lamp) {
+    identical(by_lamp, trip.lamp()) and identical(lit, trip.cave())
+  }
+
+  claim rock.draw_light.calls.size == 1
+
   look_through(pen, camera)
   (cave, lamp) = (trip.cave(), trip.lamp())
   in_view = cave.stretches.filter(it => camera.shows(it.middle(), it.extent() + 20.0))

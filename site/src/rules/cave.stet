@@ -151,6 +151,9 @@ pub fn Cave.nudge_clear(self, disc: Disc) -> Vector? {
 
 // How far light goes in a direction before it meets rock, up to `range`.
 pub fn Cave.sight(self, from: Vector, direction: Vector, range: F64) -> F64 {
+  // Only rock stops it short.
+  claim identical(result, range) or (result < range and @room_at(from + direction * result) < 0.2)
+
   var distance = 0.0
   while distance < range {
     room = @room_at(from + direction * distance)

@@ -9,27 +9,41 @@ pub data Lamp { position: Vector, aim: F64 }
 
 // The beam is at full range within 28 degrees of its aim, and has faded to the glow by 60.
 fn Lamp.range_toward(self, degrees: F64) -> F64 {
+  claim result.is_nan() or result <= beam_range
+
   fade = (turn_between(@aim, degrees).abs() - 28.0) / 32.0
   mix(beam_range, glow_range, fade.clamp(0.0, 1.0))
 }
 
-fn Lamp.throw(self, cave: Cave, degrees: F64) -> F64 {
+// How far the light goes in a direction. Both the survey and the picture go by this.
+pub fn Lamp.throw(self, cave: Cave, degrees: F64) -> F64 {
   cave.sight(@position, toward(degrees), @range_toward(degrees))
 }
 
 pub fn Lamp.reaches(self, cave: Cave, point: Vector) -> Bool {
+  claim result == (@position.distance_to(point) <= @throw(cave, (point - @position).degrees()))
+
   distance = @position.distance_to(point)
   distance <= beam_range and distance <= @throw(cave, (point - @position).degrees())
 }
 
+// The turn from her aim to each of the 120 rays that are painted. They go right round her, every
+// 1.5 degrees within 60 of her aim, and every 6 elsewhere.
+pub spec fn turn_to_ray(ray: Int) -> F64 {
+  if ray < 80 { -60.0 + 1.5 * F64(ray) } else { 60.0 + 6.0 * F64(ray - 80) }
+}
+
 // The edge of the light, as a polygon.
 pub fn Lamp.outline(self, cave: Cave) -> List<Vector> {
-  var corners = List<Vector>()
-  var turn = -180.0
-  while turn < 180.0 {
-    corners.push(@position + toward(@aim + turn) * @throw(cave, @aim + turn))
-    turn += if -60.0 <= turn < 60.0 { 1.5 } else { 6.0 }
-  }
+  // Along each ray, the painted light ends just where the light that surveys does.
+  claim result.size == 120
+  claim every ray, corner in result { @ends_at(cave, @aim + turn_to_ray(ray), corner) }
 
-  corners
+  turns =
+    List.filled_by(80, i => -60.0 + 1.5 * F64(i)) + List.filled_by(40, i => 60.0 + 6.0 * F64(i))
+  turns.map(turn => @position + toward(@aim + turn) * @throw(cave, @aim + turn))
+}
+
+pub spec fn Lamp.ends_at(self, cave: Cave, degrees: F64, point: Vector) -> Bool {
+  identical(point, @position + toward(degrees) * @throw(cave, degrees))
 }

@@ -127,6 +127,11 @@ fn Trip.haste(self, effort: Effort) -> F64 {
 }
 
 fn Trip.look_around(edit self) {
+  claim identical(self, Trip { ..old self, survey: @survey, finds: @finds })
+  claim every i, stretch in @cave().stretches {
+    @survey.lit.has(i) == ((old @survey).lit.has(i) or @lamp().reaches(@cave(), stretch.middle()))
+  }
+
   (cave, lamp) = (@cave(), @lamp())
   @survey.record(cave, lamp)
   for find in Find.all {

@@ -2,18 +2,39 @@
 import browser
 import ../rules/arms { Arm, arm_radius }
 import ../rules/body { Pose, helmet_radius }
-import ../rules/vector { Disc, Vector }
+import ../rules/likeness { Likeness }
+import ../rules/vector { Disc, Vector, xy }
 import ./brush { Pen, cream, dot, fill, ink, line, line_through, oval, placed, trace_sweep }
+import ./owners
 
-pub const suit = "#e5482d"
-pub const shaded_suit = "#a82f22"
+const suit = "#e5482d"
+const shaded_suit = "#a82f22"
 const bib = "#ffd75e"
 const rubber = "#2f8f6b"
 const skin = "#f3b48c"
 
 pub type Mood = calm | puffed | straining | delighted
 
-pub fn draw_body(pen: Pen, pose: Pose) {
+pub fn draw(pen: Pen, her: Likeness, mood: Mood, is_blinking: Bool) {
+  draw_arm(pen, her.far_arm, shaded_suit)
+  draw_body(pen, her.pose)
+  if her.is_offering and her.near_arm is some(arm) {
+    placed(pen, arm.hand + xy(8.0, -13.0), () => owners.draw_survey(pen))
+  }
+
+  draw_arm(pen, her.near_arm, suit)
+
+  // Her chin is on the same side as her bib.
+  placed(
+    pen,
+    her.pose.helmet,
+    () => draw_head(pen, mood, is_blinking),
+    degrees: her.gaze(),
+    flip: her.pose.belly.sign,
+  )
+}
+
+fn draw_body(pen: Pen, pose: Pose) {
   parts = pose.parts()
   neck = Disc { center: pose.helmet, radius: 6.5 }
   ankle = Disc { center: parts[5].center, radius: 5.6 }
@@ -69,7 +90,7 @@ fn draw_boot(pen: Pen) {
   line(pen, [10.6, -4.2, 10.6, 4.2], 1.4, "#8fe0b8")
 }
 
-pub fn draw_arm(pen: Pen, reach: Arm?, color: Str) {
+fn draw_arm(pen: Pen, reach: Arm?, color: Str) {
   arm = reach else return
   line_through(pen, [arm.shoulder, arm.elbow, arm.hand], arm_radius * 2.0, ink)
   line_through(pen, [arm.shoulder, arm.elbow, arm.hand], arm_radius * 2.0 - 2.0, color)
@@ -78,7 +99,7 @@ pub fn draw_arm(pen: Pen, reach: Arm?, color: Str) {
 }
 
 // She looks along x, and her chin is along y.
-pub fn draw_head(pen: Pen, mood: Mood, is_blinking: Bool) {
+fn draw_head(pen: Pen, mood: Mood, is_blinking: Bool) {
   dot(pen, 0, 0, helmet_radius, ink)
   dot(pen, 0, 0, helmet_radius - 1.0, if mood == :straining { "#f5917c" } else { skin })
   oval(pen, -5.8, 3.0, 3.8, 4.6, "#7a3418")

@@ -1,12 +1,10 @@
 // Paints one frame, from the back to the front.
 import browser
-import math { pi }
-import ../rules/arms
-import ../rules/caver { Caver }
 import ../rules/handover
 import ../rules/hollow { Cellar }
+import ../rules/likeness
 import ../rules/trip { Trip }
-import ../rules/vector { mix, xy }
+import ../rules/vector { xy }
 import ./brush { Pen, placed }
 import ./camera { Camera }
 import ./cellars
@@ -26,6 +24,10 @@ pub fn paint(pen: Pen, trip: Trip, camera: Camera, gloom: F64, seconds: F64) {
 
   claim rock.draw_light.calls.size == 1
 
+  // She's painted once, in the pose whose limits are proved.
+  claim before figure.draw(_, her, _, _) { her.is_true_to(trip) }
+  claim figure.draw.calls.size == 1
+
   look_through(pen, camera)
   (cave, lamp) = (trip.cave(), trip.lamp())
   in_view = cave.stretches.filter(it => camera.shows(it.middle(), it.extent() + 20.0))
@@ -43,11 +45,8 @@ pub fn paint(pen: Pen, trip: Trip, camera: Camera, gloom: F64, seconds: F64) {
   }
 
   draw_props(pen, trip, seconds)
-  if handover.beat_at(trip.seconds_in_cellar()) == :unaware {
-    draw_caver(pen, trip, seconds)
-  } else {
-    draw_visitor(pen, trip, seconds)
-  }
+  is_blinking = seconds.floor_mod(3.7) > 3.55
+  figure.draw(pen, likeness.of(trip, seconds), mood_of(trip), is_blinking)
 
   marks.draw_widths(pen, trip.survey.entries(cave))
   marks.draw_trouble(pen, trip, seconds)
@@ -84,46 +83,8 @@ fn draw_props(pen: Pen, trip: Trip, seconds: F64) {
   }
 }
 
-fn draw_caver(pen: Pen, trip: Trip, seconds: F64) {
-  (cave, pose, stride) = (trip.cave(), trip.caver.pose(), trip.caver.stride())
-  figure.draw_arm(pen, arms.crawling(cave, pose, stride + pi), figure.shaded_suit)
-  figure.draw_body(pen, pose)
-  figure.draw_arm(pen, arms.crawling(cave, pose, stride), figure.suit)
-
-  gaze = mix(pose.heading, trip.lamp().aim, 0.6) + 14.0 * pose.belly.sign
-  is_blinking = seconds.floor_mod(3.7) > 3.55
-  placed(
-    pen,
-    pose.helmet,
-    () => figure.draw_head(pen, mood_of(trip.caver), is_blinking),
-    degrees: gaze,
-    flip: pose.belly.sign,
-  )
-}
-
-// In a cellar she faces the owner, whichever way up she came. She waves, and holds out the survey.
-fn draw_visitor(pen: Pen, trip: Trip, seconds: F64) {
-  (cave, pose) = (trip.cave(), trip.caver.pose())
-  wave = arms.reach(cave, pose, -160.0, -100.0 + 22.0 * (seconds * 7.0).sin())
-  figure.draw_arm(pen, wave, figure.shaded_suit)
-  figure.draw_body(pen, pose)
-
-  is_offering = handover.beat_at(trip.seconds_in_cellar()) == :offering
-  near = if is_offering {
-    arms.reach(cave, pose, -25.0, -55.0)
-  } else {
-    arms.reach(cave, pose, 35.0, -25.0)
-  }
-
-  if is_offering and near is some(arm) {
-    placed(pen, arm.hand + xy(8.0, -13.0), () => owners.draw_survey(pen))
-  }
-
-  figure.draw_arm(pen, near, figure.suit)
-  placed(pen, pose.helmet, () => figure.draw_head(pen, :delighted, false), degrees: -18.0)
-}
-
-fn mood_of(caver: Caver) -> Mood {
-  if caver.trouble() is not none { return :straining }
-  if caver.is_holding_breath() { :puffed } else { :calm }
+fn mood_of(trip: Trip) -> Mood {
+  if handover.beat_at(trip.seconds_in_cellar()) != :unaware { return :delighted }
+  if trip.caver.trouble() is not none { return :straining }
+  if trip.caver.is_holding_breath() { :puffed } else { :calm }
 }

@@ -23,6 +23,11 @@ pub table Joint | least: F64 | most: F64 {
   knees         | -120.0     | 0.0
 }
 
+// Unlike a clamp, this is within the limits even for a NaN.
+pub fn Joint.nearest_bend(self, wanted: F64) -> F64 {
+  if wanted < @least { @least } else if wanted < @most { wanted } else { @most }
+}
+
 // Which way her belly faces, as seen by someone who looks along her toward her helmet.
 pub table Side | sign: F64 {
   right        | 1.0

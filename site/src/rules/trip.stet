@@ -46,6 +46,11 @@ pub fn Trip.cellar(self) -> Cellar? {
   Cellar.all.first_where(cellar => cellar.has(helmet))
 }
 
+// She comes up helmet first, and each owner stands to the east of the hatch.
+pub fn Trip.is_facing_owner(self) -> Bool {
+  @cellar() is not none and @caver.pose().belly == :right
+}
+
 pub fn Trip.passage_name(self) -> Text {
   (cave, helmet) = (@cave(), @caver.pose().helmet)
   roomiest = cave.stretches.max_by(stretch => stretch.air_around(helmet).room_at(helmet))
@@ -94,6 +99,7 @@ pub fn Trip.tick(edit self, effort: Effort, gaze: Vector? = none) {
     @survey.lit.has(i) == ((old @survey).lit.has(i) or @lamp().reaches(@cave(), stretch.middle()))
   }
 
+  if @should_turn_round() { @caver.start_roll() }
   @caver.tick(@possible(effort))
   @bag.follow(@cave(), @caver.pose().boots())
   @bag.catch_on(hollow.roots, @haste(effort))
@@ -108,6 +114,13 @@ pub fn Trip.tick(edit self, effort: Effort, gaze: Vector? = none) {
   } else {
     @ticks_in_cellar += 1
   }
+}
+
+// If she has come up with her back to the owner, she turns once her shoulders are clear of the
+// hatch.
+fn Trip.should_turn_round(self) -> Bool {
+  is_clear = @caver.pose().helmet.y < hollow.cellar_floor - 50.0
+  is_clear and @cellar() is not none and not @is_facing_owner()
 }
 
 // A snagged bag stops her crawling, and in a cellar she hauls herself up to the waist unasked.

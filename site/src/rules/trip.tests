@@ -20,8 +20,9 @@ test "each cellar can be reached, and backed out of all the way to the entrance"
   expect trip.cellar() == cellar and trip.caver.pose().helmet.y < 190
   expect trip.caver.trail.poses.all(pose => is_out_of_rock(pose, trip.cave()))
 
-  // The pilot rolls only when a corner stops her, so this counts the corners that call for it.
-  poses = copy trip.caver.trail.poses
+  // The pilot rolls only when a corner stops her, so this counts the corners that call for it. Her
+  // turn toward the owner isn't one of those.
+  poses = trip.caver.trail.poses.filter(pose => not cellar.has(pose.helmet))
   rolls = List.filled_by(poses.size - 1, i => poses[i].belly != poses[i + 1].belly).count(it => it)
   expect rolls == [1, 2, 2, 4][Int(cellar)]
 

@@ -1,8 +1,14 @@
-import test_tabs { css, wait }
+import test_tabs { BrowserTab, TestColor, css, wait }
 import ./player { helmet, is_still, lead_along, underground }
 import ./rules/pilot
 
 with test_tabs
+
+// Once she's up, the camera shows 390 cm of the cellar, centered 49 east of her helmet and 10
+// below.
+fn color_near_helmet(tab: BrowserTab, east: F64, down: F64) -> TestColor {
+  tab.color_at(css("canvas"), 400 + (east - 49) * 600 / 390, 300 + (down - 10) * 600 / 390)
+}
 
 test "a whole trip: she surfaces, hands over the survey, backs down and comes up again" {
   set_time_limit(10m)
@@ -16,6 +22,11 @@ test "a whole trip: she surfaces, hands over the survey, backs down and comes up
   time = heading.strip_prefix("Up through the jam cellar in ") else panic("she hasn't surfaced")
   expect "0:45" < time < "1:30"
   expect tab.has_text(css(".arrival"), "Mrs. Pickering")
+
+  // She came up with her back to Mrs. Pickering, who is to the east. Her bib and face are that way
+  // now.
+  expect color_near_helmet(tab, 5, 45).g > 190 and color_near_helmet(tab, -5, 45).g < 90
+  expect color_near_helmet(tab, 5, 8).b < 160 and color_near_helmet(tab, -4, -7).b > 230
 
   tab.click("Read the survey")
   expect tab.texts(css("h2")) == ["A survey for Mrs. Pickering"]

@@ -1,6 +1,7 @@
 // What the page tests do with a tab.
 import test_tabs { BrowserTab, css, open_tab, wait }
 import ./rules/pilot
+import ./rules/trip { Trip }
 import ./rules/vector { Vector, xy }
 
 // Few frames make for quick tests, and the game's ticks keep their rate regardless.
@@ -24,6 +25,19 @@ pub fn hold(tab: BrowserTab, key: Str, time: Duration) {
   tab.key_down(key)
   wait(time)
   tab.key_up(key)
+}
+
+// This crawls east, and does the same in a trip of the test's own, which says what should be shown.
+pub fn crawl_beside(tab: BrowserTab, edit twin: Trip, seconds: Int) {
+  hold(tab, "right", 1s * seconds)
+  for _ in 0..seconds * 60 { twin.tick(:crawl(xy(1, 0)), gaze: xy(1, 0)) }
+  rest_beside(tab, edit twin)
+}
+
+// Two seconds is enough for a roll to end, and for the camera to settle.
+pub fn rest_beside(tab: BrowserTab, edit twin: Trip) {
+  wait(2s)
+  pilot.spend(edit twin, 120, :rest)
 }
 
 pub fn is_still(tab: BrowserTab) -> Bool {

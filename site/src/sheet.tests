@@ -1,5 +1,6 @@
 import test_tabs { BrowserTab, css, wait }
-import ./player { helmet, hold, is_still, underground }
+import ./player { crawl_beside, helmet, hold, is_still, underground }
+import ./rules/trip { Trip }
 
 with test_tabs
 
@@ -68,4 +69,16 @@ test "starting over asks first, and then wipes the survey" {
   tab.click("Tear it up")
   tab.press("s")
   expect helmet(tab) == start and passages(tab).size == 2
+}
+
+test "the sheet and its thumbnail draw each surveyed stretch once, and no other" {
+  set_time_limit(120s)
+  tab = underground()
+  var trip = Trip()
+  crawl_beside(tab, edit trip, 5)
+  tab.press("s")
+  outline = plan.outline(trip.survey.stretches(trip.cave()))
+  for selector in [".sheet .air", ".sheet .walls", ".thumbnail .air"] {
+    expect tab.attribute(css(selector), "d") == outline
+  }
 }

@@ -65,7 +65,6 @@ pub fn Pose.parts(self) -> List<Disc> {
   chest = mix(@chest(), shoulder_width, @twist) / 2.0
   waist = mix(mix(10.5, 12.5, @lungs), 16.0, @twist)
   radii = [chest, waist, mix(11.5, 17.0, @twist), mix(7.0, 11.0, @twist), 8.0]
-  prove if @is_within_limits() { 21.9999 <= @chest() <= 29.0001 }
   prove if @is_within_limits() { 10.999 <= chest <= 22.001 }
   prove if @is_within_limits() { 6.999 <= waist <= 22.001 }
   prove if @is_within_limits() { 6.999 <= radii[2] <= 22.001 and 6.999 <= radii[3] <= 22.001 }

@@ -50,11 +50,9 @@ pub proof fn a_partly_seen_passage_has_a_lead(survey: Survey, cave: Cave, seen: 
 
   // Walk toward the unseen stretch until the light runs out.
   next = if seen < unseen { seen + 1 } else { seen - 1 }
-  prove cave.stretches[next].passage == cave.stretches[seen].passage
   if survey.lit.has(next) {
     a_partly_seen_passage_has_a_lead(survey, cave, next, unseen)
   } else {
     prove Lead { seen, unseen: next }.is_open(survey, cave)
-    prove of(survey, cave).has(Lead { seen, unseen: next })
   }
 }

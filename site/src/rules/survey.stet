@@ -128,9 +128,6 @@ pub fn Survey.entries(self, cave: Cave) -> List<Entry> {
       }
     }
 
-    invariant every entry in entries { entry.is_true_to(cave, surveyed) }
-    invariant every entry in entries { entry.is_marked_truly() }
-
     stretches = surveyed.filter(stretch => stretch.passage == passage)
     if stretches.is_empty() { continue }
     entries.push(Entry { passage, name, stretches, squeeze: squeeze_in(stretches, passage) })

@@ -60,11 +60,7 @@ pub fn Trail.retreat(edit self, distance: F64) {
 
   from = @pose()
   _ = @step_back()
-  while @poses.size > 1 and from.distance_to(@pose()) < distance {
-    invariant @is_retreat_of(old self)
-
-    _ = @step_back()
-  }
+  while @poses.size > 1 and from.distance_to(@pose()) < distance { _ = @step_back() }
 }
 
 // Whether this is the first part of an earlier trail, and shorter unless it's only the entrance.

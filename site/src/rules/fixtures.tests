@@ -1,10 +1,11 @@
-// Small caves for the tests. Each begins as a tube that runs east along y = 0.
+// Small caves for the tests, and her outline. Each cave begins as a tube that runs east along y = 0.
+import ./arms { Arm, arm_radius }
 import ./body { Pose }
 import ./cave { Cave }
 import ./caver { Caver }
 import ./passage { Passage, Waypoint, via }
 import ./trail { Trail }
-import ./vector { xy }
+import ./vector { Disc, Vector, toward, xy }
 
 pub fn cave_along(take waypoints: List<Waypoint>) -> Frozen<Cave> {
   Frozen.of(Cave([Passage { name: "Tube", waypoints }]))
@@ -15,4 +16,25 @@ pub fn tube(width: F64) -> Frozen<Cave> { cave_along([via(-200, 0, width), via(9
 // She lies on her front, with her helmet at the origin.
 pub fn caver_in(cave: Frozen<Cave>) -> Caver {
   Caver(Trail.starting_at(cave, Pose { helmet: xy(0, 0) }) else panic("she doesn't fit"))
+}
+
+// Points along both flanks of the shape that a disc sweeps out through these, 60 to each bone.
+pub fn flanks(joints: [Disc]) -> List<Vector> {
+  var points = List<Vector>()
+  for bone in 1..joints.size {
+    (from, to) = (joints[bone - 1], joints[bone])
+    for side in [-1.0, 1.0] {
+      outward = toward((to.center - from.center).degrees() + side * from.spread_to(to))
+      for i in 0..=60 {
+        slice = from.blend(to, F64(i) / 60)
+        points.push(slice.center + outward * slice.radius)
+      }
+    }
+  }
+
+  points
+}
+
+pub fn arm_flanks(arm: Arm) -> List<Vector> {
+  flanks([arm.shoulder, arm.elbow, arm.hand].map(center => Disc { center, radius: arm_radius }))
 }

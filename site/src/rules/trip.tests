@@ -1,4 +1,6 @@
 import ./body { Pose }
+import ./fixtures { arm_flanks, flanks }
+import ./likeness
 import ./pilot { follow, spend, to_ballroom, to_grovel, to_parlor, way_to }
 import ./vector { toward }
 
@@ -9,6 +11,29 @@ fn is_out_of_rock(pose: Pose, cave: Cave) -> Bool {
     slice = parts[i / 9].blend(parts[i / 9 + 1], F64(i % 9) / 8)
     8.all_below(turn => cave.room_at(slice.center + toward(F64(turn) * 45) * slice.radius) >= 0)
   })
+}
+
+test "crawling straight into the Letterbox presses none of her body into the rock" {
+  set_time_limit(120s)
+  var trip = Trip()
+  for _ in 0..420 {
+    trip.tick(:crawl(xy(1, 0)))
+    expect flanks(trip.caver.pose().parts()).filter(point => trip.cave().room_at(point) < 0) == []
+  }
+
+  expect trip.caver.trouble() == :chest_too_thick
+}
+
+test "crawling through the Doormat puts neither arm into the rock" {
+  set_time_limit(120s)
+  var trip = Trip()
+  for _ in 0..300 {
+    trip.tick(:crawl(xy(1, 0)))
+    her = likeness.of(trip, 0)
+    (some(near), some(far)) = (her.near_arm, her.far_arm) else panic("an arm is tucked away")
+    expect (arm_flanks(near) + arm_flanks(far)).filter(point => trip.cave().room_at(point) < 0)
+      == []
+  }
 }
 
 test "each cellar can be reached, and backed out of all the way to the entrance" {

@@ -1,3 +1,4 @@
+import ./fixtures { flanks }
 import ./vector { turn_between, xy }
 
 test "on her front, her hips fold her legs down, and her knees fold her boots up" {
@@ -33,25 +34,13 @@ test "breathing out takes her chest from 29 cm to 22" {
   expect Pose { helmet: xy(0, 0), lungs: 0 }.parts()[1].radius == 11
 }
 
-// The rock check sees only her discs, so this is how far a sharp lip could get in between two.
-test "no point of her outline is more than 5 mm from one of her discs" (
-  bends: [i8; 4],
-  lungs: u8,
-  twist: u8,
-) {
+// It's proved that her discs are in the air. This carries that over to all of her, whatever the
+// rock.
+test "her discs cover every point of her outline" (bends: [i8; 4], lungs: u8, twist: u8) {
   var pose = Pose { helmet: xy(0, 0), lungs: F64(lungs) / 255, twist: F64(twist) / 255 }
   for i in 0..4 { pose.bends[i] = F64(bends[i]) }
-  (parts, discs) = (pose.parts(), pose.discs())
-  for bone in 0..5 {
-    (from, to) = (parts[bone], parts[bone + 1])
-    for side in [-1.0, 1.0] {
-      outward = toward((to.center - from.center).degrees() + side * from.spread_to(to))
-      for i in 0..=48 {
-        slice = from.blend(to, F64(i) / 48)
-        expect discs.any(disc => disc.room_at(slice.center + outward * slice.radius) > -0.5)
-      }
-    }
-  }
+  discs = pose.discs()
+  expect flanks(pose.parts()).count(point => discs.all(disc => disc.room_at(point) < 0)) == 0
 }
 
 test "a step is measured by whichever part of her moves or swells the most" {

@@ -107,9 +107,9 @@ test "each part of her is painted where her pose has it, and nothing is painted 
   discs = her.pose.discs() + near_arm.discs() + far_arm.discs()
   rim = discs
     .flat_map(
-      disc => List.filled_by(24, i => disc.center + toward(F64(i) * 15) * (disc.radius + 1))
+      disc => List.filled_by(24, i => disc.center + toward(F64(i) * 15) * (disc.radius + 0.6))
     )
-    .filter(place => discs.all(disc => disc.room_at(place) < -0.9))
+    .filter(place => discs.all(disc => disc.room_at(place) < -0.5))
   expect rim.size > 100
   expect rim.filter(place => paint_at(tab, trip, place) is not none) == []
 }

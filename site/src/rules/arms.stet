@@ -7,6 +7,7 @@ pub const arm_radius = 4.4
 
 pub data Arm { shoulder: Vector, elbow: Vector, hand: Vector }
 
+// A row of discs that covers the arm.
 pub fn Arm.discs(self) -> List<Disc> {
   // Eight are spread evenly along each bone. Her shoulder is inside her chest.
   claim result.size == 16
@@ -15,7 +16,7 @@ pub fn Arm.discs(self) -> List<Disc> {
       and identical(result[2 * i - 1].center, @elbow.blend(@hand, F64(i) / 8.0))
   }
 
-  claim every disc in result { disc.radius == arm_radius }
+  claim every disc in result { not (disc.radius < arm_radius) }
 
   var discs = List<Disc>()
   for i in 1..=8 {
@@ -23,7 +24,8 @@ pub fn Arm.discs(self) -> List<Disc> {
     discs.push(Disc { center: @elbow.blend(@hand, F64(i) / 8.0), radius: arm_radius })
   }
 
-  discs
+  gap = max(@shoulder.distance_to(@elbow), @elbow.distance_to(@hand)) / 8.0
+  discs.map(disc => disc.padded(gap))
 }
 
 // Whether it's joined to her shoulder, and out of the rock.

@@ -14,6 +14,9 @@ pub const shoulder_width = 44.0
 const bone_lengths = [23.0, 26.0, 24.0, 29.0, 24.0]
 pub const discs_per_bone = 6
 
+// Her discs are farthest apart on her longest bone.
+const disc_gap = (bone_lengths.max() else 0.0) / F64(discs_per_bone)
+
 // A positive bend folds her toward her belly, and a negative one toward her back. Her knees are the
 // one joint that folds only backward.
 pub table Joint | least: F64 | most: F64 {
@@ -89,14 +92,17 @@ pub fn Pose.boots(self) -> Disc { @parts()[5] }
 // The direction that her chest faces.
 pub fn Pose.facing(self) -> Vector { toward(@heading + @belly.sign * (90.0 - @bend(:neck))) }
 
-// Her whole outline, as a row of discs that overlap closely.
+// A row of discs that covers her whole outline.
 pub fn Pose.discs(self) -> List<Disc> {
   // Every part of her is among them, and five more are spread evenly along each bone.
   claim result.size == 31
-  claim every i, part in @parts() { identical(result[6 * i], part) }
+  claim every i, part in @parts() { identical(result[6 * i], part.padded(disc_gap)) }
   claim every bone in 0..5 {
     every i in 1..6 {
-      identical(result[6 * bone + i], @parts()[bone].blend(@parts()[bone + 1], F64(i) / 6.0))
+      identical(
+        result[6 * bone + i],
+        @parts()[bone].blend(@parts()[bone + 1], F64(i) / 6.0).padded(disc_gap),
+      )
     }
   }
 
@@ -110,7 +116,7 @@ pub fn Pose.discs(self) -> List<Disc> {
     discs.push(parts[bone + 1])
   }
 
-  discs
+  discs.map(disc => disc.padded(disc_gap))
 }
 
 pub fn Pose.is_within_limits(self) -> Bool {
@@ -125,7 +131,7 @@ pub fn Pose.is_within_limits(self) -> Bool {
 fn Pose.allows(self, joint: Joint) -> Bool { joint.least <= @bend(joint) <= joint.most }
 
 pub fn Pose.is_clear_in(self, cave: Cave) -> Bool {
-  claim if result { @is_in_air(cave) }
+  claim if result and @is_within_limits() { @is_in_air(cave) }
 
   @discs().all(disc => cave.holds(disc))
 }

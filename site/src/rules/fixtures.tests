@@ -1,4 +1,5 @@
-// Small caves for the tests, and her outline. Each cave begins as a tube that runs east along y = 0.
+// Small caves for the tests, and her outline. Each cave begins as a tube that runs east along y
+// = 0.
 import ./arms { Arm, arm_radius }
 import ./body { Pose }
 import ./cave { Cave }

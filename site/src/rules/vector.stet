@@ -36,6 +36,15 @@ pub fn Disc.blend(self, other: Disc, share: F64) -> Disc {
   Disc { center: @center.blend(other.center, share), radius: mix(@radius, other.radius, share) }
 }
 
+// A row of discs leaves a notch between each two. If their centers are at most `gap` apart, this
+// much padding on each fills the notches, so that the row covers all that a disc sweeps out.
+pub fn Disc.padded(self, gap: F64) -> Disc {
+  claim identical(result.center, @center)
+  claim if 1.0 <= @radius <= 1e6 { not (result.radius < @radius) }
+
+  Disc { center: @center, radius: @radius + gap * gap / (8.0 * @radius) }
+}
+
 // The angle, from the line between two discs' centers, at which a line that grazes both touches
 // them.
 pub fn Disc.spread_to(self, other: Disc) -> F64 {

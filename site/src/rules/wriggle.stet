@@ -9,8 +9,9 @@ const rounds = 3
 const heading_freedom = 2
 const first_bend_freedom = 3
 
-// Springs give a little, so these keep her short of the walls and of her true limits.
-const wall_margin = 0.4
+// Springs give a little, so these keep her short of the walls and of her true limits. A roll
+// ends by straightening her knees from their margin, which moves her boots 0.21 cm toward a wall.
+const wall_margin = 0.3
 const joint_margin = 0.5
 
 // `stride` is how far she is through the cycle of her legs, in radians.

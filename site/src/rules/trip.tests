@@ -168,3 +168,19 @@ test "a passage that she first lights while she's backing out goes on the survey
   for _ in 0..30 { trip.tick(:back_out, gaze: xy(1, 0)) }
   expect trip.survey.entries(trip.cave()).last()?.name == "The Letterbox"
 }
+
+test "looking up as she comes through the Letterbox, she surveys each passage that she lights" {
+  set_time_limit(120s)
+  var trip = Trip()
+  cave = trip.cave()
+  for tick in 0..480 {
+    if tick == 300 { trip.toggle_breath() }
+    trip.tick(:crawl(xy(1, 0)), gaze: xy(0, -1))
+    if tick < 300 { continue }
+    listed = trip.survey.entries(cave).map(entry => entry.name)
+    for corner in trip.lamp().outline(cave) {
+      lit = cave.stretches.max_by(it => it.air_around(corner).room_at(corner)) else panic("no cave")
+      expect listed.has(cave.names[lit.passage])
+    }
+  }
+}

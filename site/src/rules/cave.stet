@@ -138,6 +138,13 @@ pub fn Cave.air_around(self, point: Vector) -> Disc? {
   best
 }
 
+// The position of the stretch that a place is in. Where several overlap, that's the one with the
+// most room around it. It's none deep in the rock.
+pub fn Cave.stretch_at(self, point: Vector) -> Int? {
+  nearby = try @cells.get(cell_of(point))
+  nearby.max_by(index => @stretches[index].air_around(point).room_at(point))
+}
+
 // There's no rock within this distance of the point. It's negative in the rock.
 pub fn Cave.room_at(self, point: Vector) -> F64 {
   @air_around(point)?.room_at(point) else -search_depth

@@ -1,5 +1,6 @@
 import ./fixtures { tube }
 import ./hollow
+import ./survey { Survey }
 import ./vector { xy }
 
 // A lamp in the middle of a stretch of Nether Hollow, or with her helmet against one of its walls.
@@ -35,6 +36,8 @@ fn clearance(cave: Cave, from: Vector, to: Vector) -> F64 {
   steps = from.distance_to(to).to_int_clamped() + 1
   List.filled_by(steps + 1, i => cave.room_at(from.blend(to, F64(i) / F64(steps)))).min() else 0.0
 }
+
+fn room_in(stretch: cave.Stretch, place: Vector) -> F64 { stretch.air_around(place).room_at(place) }
 
 test "in open air, it paints and surveys to 250 cm ahead, and fades to 80 at the sides and behind" {
   (turn, range) = each((0.0, 250.0), (27.0, 250.0), (44.0, 165.0), (60.0, 80.0), (177.0, 80.0))
@@ -79,4 +82,23 @@ test "all through the cave, what's surveyed is what's painted, but for the edge 
   }
 
   expect disputed * 100 < reached
+}
+
+test "all through the cave, the survey draws all the air that's painted lit, and none that's all dark" {
+  set_time_limit(240s)
+  cave = hollow.cave()
+  for lamp in lamps_all_through(cave) {
+    var seen = Survey()
+    seen.record(cave, lamp)
+    drawn = seen.stretches(cave)
+
+    // These are every 3 cm along each painted ray.
+    lit = lamp.outline(cave).flat_map(corner => {
+      steps = (corner.distance_to(lamp.position) / 3).to_int_clamped() + 1
+      List.filled_by(steps + 1, i => corner.blend(lamp.position, F64(i) / F64(steps)))
+    })
+
+    expect lit.first_where(place => drawn.all(it => room_in(it, place) < 0)) == none
+    expect drawn.first_where(it => lit.all(place => room_in(it, place) < 0)) == none
+  }
 }

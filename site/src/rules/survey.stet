@@ -21,6 +21,11 @@ pub fn Survey.record(edit self, cave: Cave, lamp: Lamp) {
     @lit.has(i) == ((old @lit).has(i) or lamp.reaches(cave, stretch.middle()))
   }
 
+  // Wherever she's seen to light a wall, or her light is seen to fade, the place is on the survey.
+  claim every corner in lamp.outline(cave) {
+    if cave.stretch_at(corner) is some(i) { @lit.has(i) }
+  }
+
   for i, stretch in cave.stretches {
     invariant every k, other in cave.stretches {
       @lit.has(k) == ((old @lit).has(k) or (k < i and lamp.reaches(cave, other.middle())))

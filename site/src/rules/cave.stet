@@ -7,6 +7,9 @@ const cell_size = 40.0
 // How far into the rock a point can be, and still find the air beside it.
 const search_depth = 12.0
 
+// A line is tried this often to find the stretches that it's in. Most are twice as long.
+const line_step = 10.0
+
 // The air that a disc sweeps out as it slides, and swells or shrinks, from one station to the next.
 pub data Stretch { passage: Int, from: Disc, to: Disc }
 
@@ -143,6 +146,28 @@ pub fn Cave.air_around(self, point: Vector) -> Disc? {
 pub fn Cave.stretch_at(self, point: Vector) -> Int? {
   nearby = try @cells.get(cell_of(point))
   nearby.max_by(index => @stretches[index].air_around(point).room_at(point))
+}
+
+// The positions of the stretches that a straight line goes through, some of them more than once.
+pub fn Cave.stretches_along(self, from: Vector, to: Vector) -> List<Int> {
+  claim if @stretch_at(from) is some(index) { result.has(index) }
+  claim every index in result { @is_on_line(index, from, to) }
+
+  var found = List<Int>()
+  steps = (from.distance_to(to) / line_step).ceil().to_int_clamped(1, 1000)
+  for step in 0..=steps {
+    place = if step == 0 { from } else { from.blend(to, F64(step) / F64(steps)) }
+    if @stretch_at(place) is some(index) { found.push(index) }
+  }
+
+  found
+}
+
+pub spec fn Cave.is_on_line(self, index: Int, from: Vector, to: Vector) -> Bool {
+  @stretch_at(from) == index
+    or (any share: F64 {
+      0.0 <= share <= 1.0 and @stretch_at(from.blend(to, share)) == index
+    })
 }
 
 // There's no rock within this distance of the point. It's negative in the rock.

@@ -15,11 +15,12 @@ fn Lamp.range_toward(self, degrees: F64) -> F64 {
   mix(beam_range, glow_range, fade.clamp(0.0, 1.0))
 }
 
-// How far the light goes in a direction. Both the survey and the picture go by this.
+// How far the light goes in a direction.
 pub fn Lamp.throw(self, cave: Cave, degrees: F64) -> F64 {
   cave.sight(@position, toward(degrees), @range_toward(degrees))
 }
 
+// Whether light falls on one spot, such as a find.
 pub fn Lamp.reaches(self, cave: Cave, point: Vector) -> Bool {
   claim result == (@position.distance_to(point) <= @throw(cave, (point - @position).degrees()))
 
@@ -33,9 +34,9 @@ pub spec fn turn_to_ray(ray: Int) -> F64 {
   if ray < 80 { -60.0 + 1.5 * F64(ray) } else { 60.0 + 6.0 * F64(ray - 80) }
 }
 
-// The edge of the light, as a polygon.
+// The edge of the light, as a polygon. Both the picture and the survey go by this.
 pub fn Lamp.outline(self, cave: Cave) -> List<Vector> {
-  // Along each ray, the painted light ends just where the light that surveys does.
+  // Each corner is just as far along its ray as the light goes.
   claim result.size == 120
   claim every ray, corner in result { @ends_at(cave, @aim + turn_to_ray(ray), corner) }
 
@@ -46,4 +47,23 @@ pub fn Lamp.outline(self, cave: Cave) -> List<Vector> {
 
 pub spec fn Lamp.ends_at(self, cave: Cave, degrees: F64, point: Vector) -> Bool {
   identical(point, @position + toward(degrees) * @throw(cave, degrees))
+}
+
+// The positions of the stretches that the painted rays go through.
+pub fn Lamp.lit_stretches(self, cave: Cave) -> Set<Int> {
+  // It has the stretch that each ray ends in, and none that's off the rays.
+  claim every corner in @outline(cave) {
+    if cave.stretch_at(corner) is some(index) { result.has(index) }
+  }
+
+  claim every index in result {
+    any corner in @outline(cave) { cave.is_on_line(index, corner, @position) }
+  }
+
+  var lit = Set<Int>()
+  for corner in @outline(cave) {
+    for index in cave.stretches_along(corner, @position) { lit.add(index) }
+  }
+
+  lit
 }

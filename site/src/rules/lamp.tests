@@ -39,7 +39,7 @@ fn clearance(cave: Cave, from: Vector, to: Vector) -> F64 {
 
 fn room_in(stretch: cave.Stretch, place: Vector) -> F64 { stretch.air_around(place).room_at(place) }
 
-test "in open air, it paints and surveys to 250 cm ahead, and fades to 80 at the sides and behind" {
+test "in open air, it paints and finds things to 250 cm ahead, and fades to 80 at the sides and behind" {
   (turn, range) = each((0.0, 250.0), (27.0, 250.0), (44.0, 165.0), (60.0, 80.0), (177.0, 80.0))
   (cave, lamp) = (tube(600), Lamp { position: xy(100, 0), aim: 730 })
   way = toward(10 + turn * each(-1.0, 1.0))
@@ -66,7 +66,7 @@ test "all through the cave, it reaches what's in range and in plain sight, and n
 }
 
 // The beam's rays are 6.6 cm apart at its end, so a shadow's edge can be painted that far out.
-test "all through the cave, what's surveyed is what's painted, but for the edge of a shadow" {
+test "all through the cave, it finds things just where it's painted, but for the edge of a shadow" {
   set_time_limit(240s)
   cave = hollow.cave()
   var reached = 0, disputed = 0

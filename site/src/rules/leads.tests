@@ -26,7 +26,7 @@ fn marks_after(looks: [(F64, F64)]) -> List<Text> {
 expect marks_after([]).is_empty()
 
 test "a passage goes on behind her as well as ahead" {
-  expect marks_after([(132.0, 0.0)]) == ["14,0", "404,0"]
+  expect marks_after([(132.0, 0.0)]) == ["14,0", "426,0"]
 }
 
 test "a dead end has no mark, but the end of a passage that leads into an unseen one has" {
@@ -34,11 +34,11 @@ test "a dead end has no mark, but the end of a passage that leads into an unseen
 }
 
 test "a gap in the middle of a passage is marked from both sides" {
-  expect marks_after([(0.0, 180.0), (352.0, 0.0)]) == ["118,0", "234,0", "624,0"]
+  expect marks_after([(0.0, 180.0), (352.0, 0.0)]) == ["118,0", "234,0", "646,0"]
 }
 
 test "where the light stops at a fork, both ways go on" {
-  expect marks_after([(0.0, 0.0), (200.0, 0.0), (404.0, 0.0)]) == ["690,0", "660,-30"]
+  expect marks_after([(0.0, 0.0), (200.0, 0.0), (389.0, 0.0)]) == ["690,0", "660,-30"]
 }
 
 test "each stretch of Nether Hollow but the first leads on from one that it touches" {

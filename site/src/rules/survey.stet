@@ -15,10 +15,10 @@ pub fn Survey.new() -> Survey {
   Survey { lit: Set() }
 }
 
-// A stretch counts as reached when light falls on its middle.
+// A stretch counts as reached when a painted ray of her light goes into it.
 pub fn Survey.record(edit self, cave: Cave, lamp: Lamp) {
-  claim every i, stretch in cave.stretches {
-    @lit.has(i) == ((old @lit).has(i) or lamp.reaches(cave, stretch.middle()))
+  claim every i: Int {
+    @lit.has(i) == ((old @lit).has(i) or lamp.lit_stretches(cave).has(i))
   }
 
   // Wherever she's seen to light a wall, or her light is seen to fade, the place is on the survey.
@@ -26,13 +26,7 @@ pub fn Survey.record(edit self, cave: Cave, lamp: Lamp) {
     if cave.stretch_at(corner) is some(i) { @lit.has(i) }
   }
 
-  for i, stretch in cave.stretches {
-    invariant every k, other in cave.stretches {
-      @lit.has(k) == ((old @lit).has(k) or (k < i and lamp.reaches(cave, other.middle())))
-    }
-
-    if not @lit.has(i) and lamp.reaches(cave, stretch.middle()) { @lit.add(i) }
-  }
+  for i in lamp.lit_stretches(cave) { @lit.add(i) }
 }
 
 // The stretches that go on the sheet.

@@ -25,10 +25,11 @@ expect seen_from([]).is_empty()
 
 test "the lamp reaches far ahead and a little behind, but not through rock or round a corner" {
   entries = seen_from([lamp_at(0, 0)])
-  expect entries.map(entry => entry.name) == ["Crawl", "Pinch"]
+  expect entries.map(entry => entry.name) == ["Crawl", "Pinch", "Chimney"]
 
-  // The stretches are 22 cm long. Crawl has ten ahead and four in the glow, and Pinch has one.
-  expect entries.map(entry => meters(entry.stretches).to_fixed(2)) == ["3.08", "0.22"]
+  // The stretches are 22 cm long or just under. Crawl has ten ahead and four in the glow, Pinch has
+  // the two that 30 cm of light goes into, and Chimney has only its mouth.
+  expect entries.map(entry => meters(entry.stretches).to_fixed(2)) == ["3.08", "0.44", "0.21"]
 }
 
 test "what was seen stays on the survey, and is counted once" {

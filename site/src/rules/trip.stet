@@ -22,8 +22,8 @@ pub type Trip {
 pub fn Trip.new() -> Trip {
   // She starts at the entrance, with just what she can see from there on the survey.
   claim identical(result.caver.trail.poses[..], [hollow.start])
-  claim every i, stretch in result.cave().stretches {
-    result.survey.lit.has(i) == result.lamp().reaches(result.cave(), stretch.middle())
+  claim every i: Int {
+    result.survey.lit.has(i) == result.lamp().lit_stretches(result.cave()).has(i)
   }
 
   trail = Trail.starting_at(hollow.cave(), hollow.start) else panic("she starts in the rock")
@@ -52,9 +52,9 @@ pub fn Trip.is_facing_owner(self) -> Bool {
 }
 
 pub fn Trip.passage_name(self) -> Text {
-  (cave, helmet) = (@cave(), @caver.pose().helmet)
-  roomiest = cave.stretches.max_by(stretch => stretch.air_around(helmet).room_at(helmet))
-  cave.names[roomiest?.passage else panic("the cave is empty")]
+  cave = @cave()
+  index = cave.stretch_at(@caver.pose().helmet) else panic("she's in the rock")
+  cave.names[cave.stretches[index].passage]
 }
 
 // The way that her helmet has come, less whatever she has backed out of.
@@ -95,8 +95,8 @@ pub fn Trip.tick(edit self, effort: Effort, gaze: Vector? = none) {
   claim @caver.trail.is_advance_of(old @caver.trail) or @caver.trail.is_retreat_of(old @caver.trail)
 
   // Whatever she does, the survey gains just what her lamp reaches from where she ends up.
-  claim every i, stretch in @cave().stretches {
-    @survey.lit.has(i) == ((old @survey).lit.has(i) or @lamp().reaches(@cave(), stretch.middle()))
+  claim every i: Int {
+    @survey.lit.has(i) == ((old @survey).lit.has(i) or @lamp().lit_stretches(@cave()).has(i))
   }
 
   if @should_turn_round() { @caver.start_roll() }
@@ -141,8 +141,8 @@ fn Trip.haste(self, effort: Effort) -> F64 {
 
 fn Trip.look_around(edit self) {
   claim identical(self, Trip { ..old self, survey: @survey, finds: @finds })
-  claim every i, stretch in @cave().stretches {
-    @survey.lit.has(i) == ((old @survey).lit.has(i) or @lamp().reaches(@cave(), stretch.middle()))
+  claim every i: Int {
+    @survey.lit.has(i) == ((old @survey).lit.has(i) or @lamp().lit_stretches(@cave()).has(i))
   }
 
   (cave, lamp) = (@cave(), @lamp())

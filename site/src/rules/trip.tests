@@ -163,7 +163,7 @@ test "she can back down from one cellar, bag and all, and go on to another" {
 test "a passage that she first lights while she's backing out goes on the survey" {
   var trip = Trip()
   for _ in 0..60 { trip.tick(:rest, gaze: xy(0, 1)) }
-  for _ in 0..150 { trip.tick(:crawl(xy(1, 0)), gaze: xy(0, 1)) }
+  for _ in 0..110 { trip.tick(:crawl(xy(1, 0)), gaze: xy(0, 1)) }
   expect trip.survey.entries(trip.cave()).last()?.name == "The Doormat"
   for _ in 0..30 { trip.tick(:back_out, gaze: xy(1, 0)) }
   expect trip.survey.entries(trip.cave()).last()?.name == "The Letterbox"

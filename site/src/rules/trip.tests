@@ -2,6 +2,7 @@ import ./body { Pose }
 import ./fixtures { arm_flanks, flanks }
 import ./likeness
 import ./pilot { follow, spend, to_ballroom, to_grovel, to_parlor, way_to }
+import ./plan
 import ./vector { toward }
 
 // This goes round her outline point by point, where the Trail compares whole discs.
@@ -183,4 +184,18 @@ test "looking up as she comes through the Letterbox, she surveys each passage th
       expect listed.has(cave.names[lit.passage])
     }
   }
+}
+
+// She has got this far below a hatch, and is looking straight up at it.
+fn under_hatch(cellar: Cellar, depth: F64) -> Trip {
+  pose = Pose { helmet: cellar.hatch() + xy(0, depth), heading: -90 }
+  trail = Trail.starting_at(hollow.cave(), pose) else panic("she doesn't fit")
+  var trip = Trip { caver: Caver(trail), bag: Bag(pose.boots().center) }
+  trip.tick(:rest)
+  trip
+}
+
+test "half a meter under Mr. Okafor's shut hatch, her survey doesn't have his house" {
+  trip = under_hatch(:railway, 50)
+  expect plan.cellars(trip.survey.entries(trip.cave())) == []
 }

@@ -199,3 +199,13 @@ test "half a meter under Mr. Okafor's shut hatch, her survey doesn't have his ho
   trip = under_hatch(:railway, 50)
   expect plan.cellars(trip.survey.entries(trip.cave())) == []
 }
+
+test "her light gets into a cellar, and the cellar onto the sheet, just when its hatch lifts" {
+  (cellar, depth) = (each(Cellar.all), F64(each(1, 10, 17, 19, 25, 32)))
+  var trip = under_hatch(cellar, depth)
+  for turn in -80..=80 { trip.tick(:rest, gaze: toward(F64(turn) - 90)) }
+  (cave, is_lifted) = (trip.cave(), depth < 18)
+  expect trip.lamp().outline(cave).any(corner => corner.y < hollow.cellar_floor - 0.01) == is_lifted
+  expect plan.cellars(trip.survey.entries(cave)) == (if is_lifted { [cellar] } else { [] })
+  expect plan.question_marks(trip.survey, cave, 10).any(mark => cellar.has(mark)) == not is_lifted
+}

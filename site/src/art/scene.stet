@@ -63,10 +63,7 @@ fn look_through(pen: Pen, camera: Camera) {
 }
 
 fn draw_cellar(pen: Pen, cellar: Cellar, trip: Trip, seconds: F64) {
-  // Her helmet pushes the hatch open.
-  below = trip.caver.pose().helmet - cellar.hatch()
-  opened = if below.x.abs() < 80.0 { ((18.0 - below.y) / 26.0).clamp(0.0, 1.0) } else { 0.0 }
-  cellars.draw_room(pen, cellar, opened, seconds)
+  cellars.draw_room(pen, cellar, cellar.hatch_lift(trip.caver.pose().helmet), seconds)
   visit = if trip.cellar() == cellar { trip.seconds_in_cellar() } else { 0.0 }
   placed(pen, xy(92.0, 0.0), () => owners.draw(pen, cellar, visit))
 }

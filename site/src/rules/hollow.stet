@@ -20,6 +20,12 @@ pub fn Cellar.has(self, point: Vector) -> Bool {
   point.y < cellar_floor and point.x.is_near(@hatch_x, 80.0)
 }
 
+// Her helmet pushes the hatch open. This runs from 0, with it shut, to 1.
+pub fn Cellar.hatch_lift(self, helmet: Vector) -> F64 {
+  below = helmet - @hatch()
+  if below.x.abs() < 80.0 { ((18.0 - below.y) / 26.0).clamp(0.0, 1.0) } else { 0.0 }
+}
+
 // These are worth a detour. Each is found when her lamp reaches it.
 pub table Find | x: F64 | y: F64 | label: Str {
   bats         | 1000.0 | 250.0  | "three sleeping bats"

@@ -1,11 +1,13 @@
-// Her lamp throws a long beam, and a short glow all around. Rock stops both.
+// Her lamp throws a long beam, and a short glow all around. Rock stops both, and so does a hatch.
 import ./cave { Cave }
 import ./vector { Vector, mix, toward, turn_between }
 
 pub const beam_range = 250.0
 pub const glow_range = 80.0
+const hatch_width = 56.0
 
-pub data Lamp { position: Vector, aim: F64 }
+// `shut_hatches` has the middle of each one's underside.
+pub data Lamp { position: Vector, aim: F64, shut_hatches: List<Vector> = [] }
 
 // The beam is at full range within 28 degrees of its aim, and has faded to the glow by 60.
 fn Lamp.range_toward(self, degrees: F64) -> F64 {
@@ -17,7 +19,17 @@ fn Lamp.range_toward(self, degrees: F64) -> F64 {
 
 // How far the light goes in a direction.
 pub fn Lamp.throw(self, cave: Cave, degrees: F64) -> F64 {
-  cave.sight(@position, toward(degrees), @range_toward(degrees))
+  claim result.is_nan() or result <= beam_range
+
+  way = toward(degrees)
+  var range = @range_toward(degrees)
+  for hatch in @shut_hatches {
+    distance = (hatch.y - @position.y) / way.y
+    is_in_the_way = (@position.x + way.x * distance - hatch.x).abs() < hatch_width / 2.0
+    if is_in_the_way and 0.0 <= distance < range { range = distance }
+  }
+
+  cave.sight(@position, way, range)
 }
 
 // Whether light falls on one spot, such as a find.

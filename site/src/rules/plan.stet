@@ -9,14 +9,14 @@ pub data Frame { corner: Vector, size: Vector }
 
 // The cellars that her lamp has shone up into.
 pub fn cellars(entries: [Entry]) -> List<Cellar> {
-  Cellar.all.filter(
-    cellar => entries.any(entry => entry.stretches.any(it => cellar.has(it.middle())))
-  )
+  Cellar.all.filter(cellar => entries.any(entry => entry.stretches.any(it => is_in(cellar, it))))
 }
 
-fn is_in_a_cellar(stretch: Stretch) -> Bool {
-  Cellar.all.any(cellar => cellar.has(stretch.middle()))
-}
+// A stretch that starts under the hatch isn't in the cellar, since it can be lit with the hatch
+// shut.
+fn is_in(cellar: Cellar, stretch: Stretch) -> Bool { cellar.has(stretch.from.center) }
+
+fn is_in_a_cellar(stretch: Stretch) -> Bool { Cellar.all.any(cellar => is_in(cellar, stretch)) }
 
 // A frame around all that has been surveyed, with a margin for the labels.
 pub fn frame(entries: [Entry]) -> Frame {

@@ -37,7 +37,13 @@ pub fn Trip.cave(self) -> Frozen<Cave> { @caver.trail.cave }
 pub fn Trip.lamp(self) -> Lamp {
   claim identical(result.position, @caver.pose().helmet)
 
-  Lamp { position: @caver.pose().helmet, aim: @caver.pose().heading + @glance }
+  pose = @caver.pose()
+  shut = Cellar.all.filter(cellar => cellar.hatch_lift(pose.helmet) == 0.0)
+  Lamp {
+    position: pose.helmet,
+    aim: pose.heading + @glance,
+    shut_hatches: shut.map(cellar => cellar.hatch()),
+  }
 }
 
 // The cellar whose floor her helmet has come up through.

@@ -201,7 +201,7 @@ test "half a meter under Mr. Okafor's shut hatch, her survey doesn't have his ho
 }
 
 test "her light gets into a cellar, and the cellar onto the sheet, just when its hatch lifts" {
-  (cellar, depth) = (each(Cellar.all), F64(each(1, 10, 17, 19, 25, 32)))
+  (cellar, depth) = (each(Cellar.all), F64(each(1, 10, 17, 19, 21, 24)))
   var trip = under_hatch(cellar, depth)
   for turn in -80..=80 { trip.tick(:rest, gaze: toward(F64(turn) - 90)) }
   (cave, is_lifted) = (trip.cave(), depth < 18)

@@ -49,3 +49,13 @@ test "a whole trip: she surfaces, hands over the survey, backs down and comes up
   tab.click("Go underground")
   expect tab.texts(css("h1")) == ["Badger Pot"]
 }
+
+test "she can back out of a cellar while its owner is still startled" {
+  set_time_limit(10m)
+  tab = underground()
+  lead_along(tab, pilot.way_to(:jam))
+  wait(1s)
+  expect helmet(tab).y < 250
+  player.hold(tab, "b", 3s)
+  expect helmet(tab).y > 300 and tab.texts(css("h1")) == ["Pickle Chimney"]
+}

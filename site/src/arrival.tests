@@ -50,12 +50,24 @@ test "a whole trip: she surfaces, hands over the survey, backs down and comes up
   expect tab.texts(css("h1")) == ["Badger Pot"]
 }
 
-test "she can back out of a cellar while its owner is still startled" {
+test "at each moment of the handover, B and a press behind her both back her out of the cellar" {
   set_time_limit(10m)
   tab = underground()
   lead_along(tab, pilot.way_to(:jam))
-  wait(1s)
-  expect helmet(tab).y < 250
-  player.hold(tab, "b", 3s)
-  expect helmet(tab).y > 300 and tab.texts(css("h1")) == ["Pickle Chimney"]
+  for time_indoors in [200ms, 1s, 3s, 5s] {
+    for is_by_key in [true, false] {
+      while helmet(tab).y >= 250 { player.hold(tab, "up", 200ms) }
+      wait(time_indoors)
+      if is_by_key {
+        player.hold(tab, "b", 2s)
+      } else {
+        tab.point_at(css("canvas"), 380, 590)
+        tab.pointer_down()
+        wait(2s)
+        tab.pointer_up()
+      }
+
+      expect helmet(tab).y > 250 and tab.texts(css("h1")) == ["Pickle Chimney"]
+    }
+  }
 }

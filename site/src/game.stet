@@ -50,6 +50,11 @@ pub fn advance(seconds: F64) -> Bool {
 }
 
 fn tick() {
+  // Wherever she is, a tick is given what the player asks for, unless she's backing out anyway.
+  claim before Trip.tick(effort: given) {
+    given is :back_out or last controls.effort returned given
+  }
+
   pose = @trip.caver.pose()
   match @phase {
     :title => {}

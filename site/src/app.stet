@@ -22,8 +22,9 @@ const commands = [
 var listener = shortcuts.Listener()
 
 fn press_key(event: KeyEvent) {
-  if game.phase != :underground { return }
+  if game.phase == :title { return }
   controls.hold_key(event)
+  if game.phase != :underground { return }
 
   // Shift makes her creep, and mustn't turn these into other shortcuts.
   shortcut = @listener.press(KeyEvent { ..event, shift: false }, commands) else return

@@ -70,4 +70,11 @@ test "at each moment of the handover, B and a press behind her both back her out
       expect helmet(tab).y > 250 and tab.texts(css("h1")) == ["Pickle Chimney"]
     }
   }
+
+  // A pointer that's held still as she rises to it doesn't send her back down.
+  while helmet(tab).y > 280 { player.hold(tab, "up", 200ms) }
+  tab.point_at(css("canvas"), 400, 210)
+  tab.pointer_down()
+  wait(10s)
+  expect tab.is_visible("Read the survey") and helmet(tab).y <= 190
 }

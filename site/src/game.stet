@@ -61,7 +61,7 @@ fn tick() {
     :underground if @is_reading_survey => {}
     _ if @is_going_back_down => back_down_the_shaft()
     :underground => @trip.tick(controls.effort(pose, @shot), gaze: controls.gaze(pose, @shot))
-    :surfaced(_) => @trip.tick(:rest)
+    :surfaced(_) => @trip.tick(controls.effort(pose, @shot))
   }
 
   @gloom = mix(@gloom, if @phase == :underground { 1.0 } else { 0.0 }, 0.03)

@@ -115,9 +115,10 @@ pub fn Trip.tick(edit self, effort: Effort, gaze: Vector? = none) {
   @glance += (wanted.clamp(-65.0, 65.0) - @glance) * 0.12
   @look_around()
 
+  // The handover waits while she's backing away from it.
   if @cellar() is none {
     (@ticks_underground, @ticks_in_cellar) = (@ticks_underground + 1, 0)
-  } else {
+  } else if not @caver.is_backing() {
     @ticks_in_cellar += 1
   }
 }

@@ -209,3 +209,14 @@ test "her light gets into a cellar, and the cellar onto the sheet, just when its
   expect plan.cellars(trip.survey.entries(cave)) == (if is_lifted { [cellar] } else { [] })
   expect plan.question_marks(trip.survey, cave, 10).any(mark => cellar.has(mark)) == not is_lifted
 }
+
+test "if she backs partway out of a cellar, the handover waits, and she comes up again to finish it" {
+  var trip = under_hatch(:railway, 10)
+  spend(edit trip, 20, :crawl(xy(0, -1)))
+  spend(edit trip, 100, :rest)
+  waited = trip.ticks_in_cellar
+  spend(edit trip, 30, :back_out)
+  expect trip.cellar() == :railway and trip.ticks_in_cellar == waited
+  spend(edit trip, 50, :rest)
+  expect likeness.of(trip, 0).is_offering and trip.caver.pose().helmet.y < 190
+}

@@ -52,3 +52,23 @@ test "leaving the window lets go of the keys" {
   tab.show()
   expect is_still(tab)
 }
+
+test "Shift slows her when she's led by the pointer, as the tip about roots says" {
+  tab = underground()
+  start = helmet(tab)
+  tab.key_down("shift")
+  tab.point_at(css("canvas"), 700, 300)
+  tab.pointer_down()
+  wait(2s)
+  expect 40 <= helmet(tab).x - start.x <= 60
+}
+
+test "Shift still slows her if it's been held since before she read the survey" {
+  tab = underground()
+  start = helmet(tab)
+  tab.key_down("shift")
+  tab.press("s")
+  tab.click("Fold it up")
+  hold(tab, "right", 2s)
+  expect 40 <= helmet(tab).x - start.x <= 60
+}

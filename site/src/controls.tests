@@ -1,4 +1,4 @@
-import test_tabs { css, wait }
+import test_tabs { BrowserTab, css, wait }
 import ./player { helmet, hold, is_still, underground }
 
 with test_tabs
@@ -71,4 +71,47 @@ test "Shift still slows her if it's been held since before she read the survey" 
   tab.click("Fold it up")
   hold(tab, "right", 2s)
   expect 40 <= helmet(tab).x - start.x <= 60
+}
+
+type Steering = arrows | mouse | finger
+type Interruption = nothing | the_survey | another_window | a_new_trip
+
+// How far she gets in two seconds of being steered east as hard as it allows.
+fn distance_led(tab: BrowserTab, steering: Steering) -> F64 {
+  start = helmet(tab)
+  match steering {
+    :arrows => hold(tab, "right", 2s)
+    :mouse => {
+      tab.point_at(css("canvas"), 700, 300)
+      tab.pointer_down()
+      wait(2s)
+      tab.pointer_up()
+    }
+    :finger => {
+      tab.finger_down(css("canvas"), 700, 300)
+      wait(2s)
+      tab.finger_up()
+    }
+  }
+
+  helmet(tab).x - start.x
+}
+
+test "she creeps just while Shift is down, however she's steered and whenever it went down" {
+  (steering, interruption) = (each(Steering.all), each(Interruption.all))
+  tab = underground()
+  tab.key_down("shift")
+  match interruption {
+    :nothing => {}
+    :the_survey => for label in ["Survey", "Fold it up"] { tab.click(label) }
+    :a_new_trip => for label in ["Survey", "Start over", "Tear it up"] { tab.click(label) }
+    :another_window => {
+      tab.hide()
+      tab.show()
+    }
+  }
+
+  expect 40 <= distance_led(tab, steering) <= 60
+  tab.key_up("shift")
+  expect 90 <= distance_led(tab, steering) <= 120
 }

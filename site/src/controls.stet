@@ -5,7 +5,7 @@ import ./rules/caver { Effort }
 import ./rules/steering
 import ./rules/vector { Vector, xy }
 
-const keys_to_hold = ["arrowleft", "arrowright", "arrowup", "arrowdown", "shift", "b"]
+const keys_to_hold = ["arrowleft", "arrowright", "arrowup", "arrowdown", "b"]
 
 // This is in pixels, so that she keeps crawling as the camera moves on under a still pointer.
 var pointer: Vector? = none
@@ -15,6 +15,9 @@ var pressed_by: Int? = none
 var held_keys = Set<Text>()
 var is_back_button_held = false
 
+// This goes by each event's word on Shift, since a Shift that stays down is reported only once.
+var is_creeping = false
+
 pub fn press(event: PointerEvent) {
   if event.button != 0 or @pressed_by is not none { return }
   @pressed_by = event.id
@@ -22,6 +25,8 @@ pub fn press(event: PointerEvent) {
 }
 
 pub fn point(event: PointerEvent) {
+  // A finger's events may leave Shift out.
+  if event.shift or not event.touch { @is_creeping = event.shift }
   if @pressed_by is none or @pressed_by == event.id { @pointer = xy(event.x, event.y) }
 }
 
@@ -31,6 +36,7 @@ pub fn release(event: PointerEvent) {
 }
 
 pub fn hold_key(event: KeyEvent) {
+  @is_creeping = event.shift
   key = event.key.lower_ascii()
   if not keys_to_hold.has(key) or event.ctrl or event.alt or event.meta { return }
   event.prevent_default()
@@ -38,7 +44,10 @@ pub fn hold_key(event: KeyEvent) {
   @held_keys.add(key)
 }
 
-pub fn release_key(event: KeyEvent) { @held_keys.swap_remove(event.key.lower_ascii()) }
+pub fn release_key(event: KeyEvent) {
+  @is_creeping = event.shift
+  @held_keys.swap_remove(event.key.lower_ascii())
+}
 
 pub fn hold_back_button(is_held: Bool) { @is_back_button_held = is_held }
 
@@ -51,6 +60,7 @@ task release_on_leaving {
   loop {
     await Window.wait_for(["blur"])
     release_all()
+    @is_creeping = false
   }
 }
 
@@ -61,9 +71,13 @@ pub fn target(camera: Camera) -> Vector? {
 
 pub fn effort(pose: Pose, camera: Camera) -> Effort {
   if @is_back_button_held or @held_keys.has("b") { return :back_out }
-  if target(camera) is some(place) { return steering.toward_pointer(pose, place) }
+  wanted = if target(camera) is some(place) {
+    steering.toward_pointer(pose, place)
+  } else {
+    steering.along(pose, arrows())
+  }
 
-  steering.along(pose, arrows() * (if @held_keys.has("shift") { 0.5 } else { 1.0 }))
+  if @is_creeping { steering.at_a_creep(wanted) } else { wanted }
 }
 
 // Which way to shine her lamp. It follows the pointer even while she lies still.

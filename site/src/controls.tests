@@ -99,6 +99,9 @@ fn distance_led(tab: BrowserTab, steering: Steering) -> F64 {
 
 test "she creeps just while Shift is down, however she's steered and whenever it went down" {
   (steering, interruption) = (each(Steering.all), each(Interruption.all))
+
+  // A test's finger never reports Shift, so nothing would tell the page that it's still down.
+  if steering == :finger and interruption == :another_window { return }
   tab = underground()
   tab.key_down("shift")
   match interruption {

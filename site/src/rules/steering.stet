@@ -7,6 +7,9 @@ import ./vector { Vector, turn_between }
 const still_distance = 5.0
 const hurry_distance = 85.0
 
+// This is slow enough for her bag to slide over a root.
+const creeping_pace = 0.5
+
 pub fn toward_pointer(pose: Pose, pointer: Vector) -> Effort {
   offset = pointer - pose.helmet
   if offset.length() < still_distance { return :rest }
@@ -23,4 +26,8 @@ pub fn along(pose: Pose, direction: Vector) -> Effort {
   ahead = pose.helmet - pose.parts()[2].center
   turn = turn_between(ahead.degrees(), direction.degrees()).abs()
   if turn < 120.0 { :crawl(direction) } else if turn < 140.0 { :rest } else { :back_out }
+}
+
+pub fn at_a_creep(effort: Effort) -> Effort {
+  if effort is :crawl(direction) { :crawl(direction.limited_to(creeping_pace)) } else { effort }
 }

@@ -71,6 +71,17 @@ test "Back out works while it's held, and stops even if it's let go off the butt
   expect 40 <= farthest - helmet(tab).x <= 100 and is_still(tab)
 }
 
+test "Back out goes on working when the arrow that was leading her is let go" {
+  tab = underground()
+  tab.key_down("right")
+  wait(4s)
+  tab.hover("Back out")
+  tab.pointer_down()
+  wait(400ms)
+  tab.key_up("right")
+  expect not is_still(tab)
+}
+
 test "hurrying down the Coal Chute snags her bag, until she backs up to it" {
   set_time_limit(180s)
   tab = underground()

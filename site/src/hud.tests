@@ -82,6 +82,48 @@ test "Back out goes on working when the arrow that was leading her is let go" {
   expect not is_still(tab)
 }
 
+// All but the last are ways to back out.
+type Grip = mouse | finger | other_finger | enter | b | shift
+
+fn take_hold(tab: BrowserTab, grip: Grip) {
+  match grip {
+    :mouse => {
+      tab.hover("Back out")
+      tab.pointer_down()
+    }
+    :finger => tab.finger_down("Back out", 20, 20)
+    :other_finger => tab.finger_down("Back out", 60, 20, finger: 2)
+    :enter | :b | :shift => tab.key_down(grip.name)
+  }
+}
+
+fn let_go(tab: BrowserTab, grip: Grip) {
+  match grip {
+    :mouse => tab.pointer_up()
+    :finger => tab.finger_up()
+    :other_finger => tab.finger_up(finger: 2)
+    :enter | :b | :shift => tab.key_up(grip.name)
+  }
+}
+
+test "she backs out for as long as any way of asking is held, whatever else comes and goes" {
+  set_time_limit(120s)
+  held = each(Grip.mouse, Grip.finger, Grip.enter, Grip.b)
+  tab = underground()
+  hold(tab, "right", 5s)
+  tab.focus("Back out")
+  for passing in Grip.all.filter(grip => grip != held) {
+    take_hold(tab, held)
+    take_hold(tab, passing)
+    let_go(tab, passing)
+    start = helmet(tab)
+    wait(600ms)
+    expect (passing, helmet(tab).x <= start.x - 20) == (passing, true)
+    let_go(tab, held)
+    expect is_still(tab)
+  }
+}
+
 test "hurrying down the Coal Chute snags her bag, until she backs up to it" {
   set_time_limit(180s)
   tab = underground()

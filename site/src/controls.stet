@@ -13,7 +13,9 @@ var pointer: Vector? = none
 // The id of the mouse or finger that's steering. Another finger is free to work the buttons.
 var pressed_by: Int? = none
 var held_keys = Set<Text>()
-var is_back_button_held = false
+
+// The ids of the mouse and fingers that are on the Back out button.
+var on_back_button = Set<Int>()
 
 // This goes by each event's word on Shift, since a Shift that stays down is reported only once.
 var is_creeping = false
@@ -31,6 +33,7 @@ pub fn point(event: PointerEvent) {
 }
 
 pub fn release(event: PointerEvent) {
+  @on_back_button.swap_remove(event.id)
   if @pressed_by == event.id { @pressed_by = none }
   if event.touch and @pressed_by is none { @pointer = none }
 }
@@ -49,10 +52,13 @@ pub fn release_key(event: KeyEvent) {
   @held_keys.swap_remove(event.key.lower_ascii())
 }
 
-pub fn hold_back_button(is_held: Bool) { @is_back_button_held = is_held }
+pub fn press_back_button(event: PointerEvent) { @on_back_button.add(event.id) }
+
+// Enter counts as held only if it went down on the Back out button.
+pub fn hold_enter_on_back_button() { @held_keys.add("enter") }
 
 pub fn release_all() {
-  (@pointer, @pressed_by, @held_keys, @is_back_button_held) = (none, none, Set(), false)
+  (@pointer, @pressed_by, @held_keys, @on_back_button) = (none, none, Set(), Set())
 }
 
 // A key or a button that's let go in another window is never reported.
@@ -70,7 +76,7 @@ pub fn target(camera: Camera) -> Vector? {
 }
 
 pub fn effort(pose: Pose, camera: Camera) -> Effort {
-  if @is_back_button_held or @held_keys.has("b") { return :back_out }
+  if @on_back_button.size > 0 or @held_keys.has("b") or @held_keys.has("enter") { return :back_out }
   wanted = if target(camera) is some(place) {
     steering.toward_pointer(pose, place)
   } else {

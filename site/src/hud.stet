@@ -46,14 +46,12 @@ view BackButton() {
   <button
     class="move"
     aria-label="Back out"
-    on.pointerdown={controls.hold_back_button(true)}
+    on.pointerdown={controls.press_back_button(event)}
     on.pointermove={}
-    on.pointerup={controls.hold_back_button(false)}
-    on.pointercancel={controls.hold_back_button(false)}
+    on.pointerup={controls.release(event)}
+    on.pointercancel={controls.release(event)}
     on.contextmenu={event.prevent_default()}
-    on.keydown.enter={controls.hold_back_button(true)}
-    on.keyup={controls.hold_back_button(false)}
-    on.blur={controls.hold_back_button(false)}
+    on.keydown.enter={controls.hold_enter_on_back_button()}
   >
     <span><Icon name={icons.undo_2}/>"Back out"</span>
     <small>"hold" <KeyCaps keys="b"/></small>

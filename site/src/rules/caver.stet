@@ -89,7 +89,7 @@ fn Caver.back_out(edit self) {
   claim @trail.is_retreat_of(old @trail)
 
   from = @pose()
-  @trail.retreat(min(0.6 + F64(@ticks_backing) / 90.0, 4.0))
+  @trail.retreat(min(0.6 + F64(@ticks_backing) / 90.0, trail.fastest_retreat))
   @odometer -= from.helmet.distance_to(@pose().helmet)
   @ticks_backing += 1
   (@roll, @pace, @ticks_jammed, @ticks_wedged) = (:flat, 0.0, 0, 0)

@@ -6,6 +6,9 @@ import ./cave { Cave }
 // This is less than her thinnest part's radius, so that she can't hop through a thin wall.
 pub const longest_step = 6.0
 
+// How far she backs in a tick, at most, before her last step.
+pub const fastest_retreat = 4.0
+
 pub type Trail { pub readonly cave: Frozen<Cave>, pub readonly poses: List<Pose> }
   claim @poses.size >= 1
   // Her knees never bend the wrong way, and neither they nor her back go too far.
@@ -56,6 +59,8 @@ pub fn Trail.step_back(edit self) -> Bool {
 
 // Takes back one step, and then more until some part of her has moved by `distance`.
 pub fn Trail.retreat(edit self, distance: F64) {
+  require distance <= fastest_retreat
+
   claim @is_retreat_of(old self)
 
   from = @pose()
@@ -64,10 +69,14 @@ pub fn Trail.retreat(edit self, distance: F64) {
 }
 
 // Whether this is the first part of an earlier trail, and shorter unless it's only the entrance.
+// She hasn't jumped there, since each pose that she passed over is within 4 cm of where she was.
 pub spec fn Trail.is_retreat_of(self, earlier: Trail) -> Bool {
   identical(@cave, earlier.cave)
     and @poses.size <= max(earlier.poses.size - 1, 1)
     and identical(@poses[..], earlier.poses[..@poses.size])
+    and (every i in @poses.size..earlier.poses.size - 1 {
+      earlier.pose().distance_to(earlier.poses[i]) < 4.0
+    })
 }
 
 // Whether this is the whole of an earlier trail, with or without more steps on its end.

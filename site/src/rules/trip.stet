@@ -141,8 +141,10 @@ fn Trip.possible(self, effort: Effort) -> Effort {
   if @bag.is_holding_her() { :rest } else { effort }
 }
 
-// A slope can carry her faster than the player asked, which isn't held against them.
+// A slope can carry her faster than the player asked, which isn't held against them. Nor is the way
+// that she hauls herself up in a cellar.
 fn Trip.haste(self, effort: Effort) -> F64 {
+  if @cellar() is not none { return 0.0 }
   if effort is :crawl(direction) { min(direction.length(), @caver.pace) } else { 0.0 }
 }
 

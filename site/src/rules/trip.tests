@@ -220,3 +220,15 @@ test "if she backs partway out of a cellar, the handover waits, and she comes up
   spend(edit trip, 50, :rest)
   expect likeness.of(trip, 0).is_offering and trip.caver.pose().helmet.y < 190
 }
+
+test "once she's in a cellar, asking her to hurry changes nothing, even with a root by her bag" {
+  set_time_limit(240s)
+  var trip = Trip()
+  follow(edit trip, to_ballroom + ["The Mangle"])
+  follow(edit trip, way_to(:crypt), pace: 0.5)
+  var left_alone = copy trip
+  spend(edit left_alone, 120, :rest)
+  spend(edit trip, 120, :crawl(xy(0, -1)))
+  expect trip.bag.snagged_on is none and trip.bag.snapped_roots == left_alone.bag.snapped_roots
+  expect trip.caver.pose() == left_alone.caver.pose()
+}

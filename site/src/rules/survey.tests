@@ -52,12 +52,22 @@ test "a width that rounds to 29 cm is a squeeze, and one that rounds to 30 isn't
   expect marks == [some(29), some(29), none, none]
 }
 
+fn all_lit(cave: Cave) -> Survey {
+  Survey { lit: Set.of(List.filled_by(cave.stretches.size, i => i)) }
+}
+
 test "with all of Nether Hollow lit, the sheet has its twenty passages and six squeezes" {
   cave = hollow.cave()
-  entries = Survey { lit: Set.of(List.filled_by(cave.stretches.size, i => i)) }.entries(cave)
+  entries = all_lit(cave).entries(cave)
   expect entries.size == 20 and entries.flat_map(entry => entry.stretches) == cave.stretches
   expect entries.filter_map(entry => entry.squeeze.map(it => "{entry.name} {width(it)}")) == [
     "The Letterbox 26", "Fossil Alley 25", "Pickle Chimney 27", "The Jewel Box 24",
     "The Branch Line 25", "The Mangle 24",
   ]
+}
+
+test "the Belfry's length counts from the wall of Pancake Parlor" {
+  entries = all_lit(hollow.cave()).entries(hollow.cave())
+  expect entries[3].name == "Pancake Parlor" and meters(entries[3].stretches).to_fixed(1) == "1.9"
+  expect entries[4].name == "The Belfry" and meters(entries[4].stretches).to_fixed(1) == "2.9"
 }

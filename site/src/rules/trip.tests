@@ -232,3 +232,29 @@ test "once she's in a cellar, asking her to hurry changes nothing, even with a r
   expect trip.bag.snagged_on is none and trip.bag.snapped_roots == left_alone.bag.snapped_roots
   expect trip.caver.pose() == left_alone.caver.pose()
 }
+
+test "with her helmet just into the Letterbox, the survey doesn't have the Belfry" {
+  set_time_limit(120s)
+  var trip = Trip()
+  line = pilot.line_along(to_parlor)
+  while trip.caver.pose().helmet.x < 530 {
+    trip.tick(:crawl(pilot.way_on(line, trip.caver.pose().helmet) else panic("she overshot")))
+  }
+
+  expect trip.survey.entries(trip.cave()).map(entry => entry.name) == to_parlor
+}
+
+test "off the middle of a chamber, she's still said to be in the chamber" {
+  (helmet, name) = each(
+    (xy(772, 397), "Pancake Parlor"),
+    (xy(1663, 556), "Piccadilly"),
+    (xy(2169, 653), "The Long Grovel"),
+    (xy(2156, 633), "The Long Grovel"),
+    (xy(2712, 875), "The Ballroom"),
+    (xy(795, 305), "The Belfry"),
+  )
+  cave = hollow.cave()
+  poses = List.filled_by(90, i => Pose { helmet, heading: F64(i) * 4 })
+  trail = poses.filter_map(pose => Trail.starting_at(cave, pose)).first() else panic("no room")
+  expect Trip { caver: Caver(trail), bag: Bag(helmet) }.passage_name() == name
+}

@@ -20,6 +20,7 @@ var is_going_back_down = false
 live cavern = @trip.cave()
 live surveyed = @trip.survey
 pub live entries = @surveyed.entries(@cavern)
+pub live surveyed_air = @surveyed.air(@cavern)
 
 pub live phase: Phase = if not @has_started {
   :title

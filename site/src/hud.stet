@@ -10,7 +10,11 @@ import ./sheet { Thumbnail }
 pub view Hud() {
   <Whereabouts/>
   <button class="thumbnail" aria-label="Survey" on.click={game.open_survey()}>
-    <Thumbnail entries={game.entries} helmet={game.trip.caver.pose().helmet}/>
+    <Thumbnail
+      entries={game.entries}
+      air={game.surveyed_air}
+      helmet={game.trip.caver.pose().helmet}
+    />
     <span>"Survey" <KeyCaps keys="s"/></span>
   </button>
   <footer class="moves">

@@ -16,7 +16,12 @@ pub view Sheet(surveyed: Survey, cave: Frozen<Cave>, route: List<Vector>) {
 
   <figure class="sheet">
     <Zoomable class="paper" label="Survey drawing">
-      <Drawing entries={@entries} helmet={route[route.size - 1]} unit={@unit}>
+      <Drawing
+        entries={@entries}
+        air={surveyed.air(cave)}
+        helmet={route[route.size - 1]}
+        unit={@unit}
+      >
         <polyline class="route" points={route.map(plan.pair).join(" ")}/>
         for i, entry in @entries {
           <Number number={i + 1} place={plan.number_place(entry, @entries)} unit={@unit}/>
@@ -46,15 +51,21 @@ pub view Sheet(surveyed: Survey, cave: Frozen<Cave>, route: List<Vector>) {
   </figure>
 }
 
-pub view Thumbnail(entries: List<Entry>, helmet: Vector) {
+pub view Thumbnail(entries: List<Entry>, air: List<Stretch>, helmet: Vector) {
   live unit = plan.frame(entries).size.x / 22.0
 
-  <Drawing entries={entries} helmet={helmet} unit={@unit}></Drawing>
+  <Drawing entries={entries} air={air} helmet={helmet} unit={@unit}></Drawing>
 }
 
-view Drawing(entries: List<Entry>, helmet: Vector, unit: F64, children: view()) {
+view Drawing(
+  entries: List<Entry>,
+  air: List<Stretch>,
+  helmet: Vector,
+  unit: F64,
+  children: view(),
+) {
   live frame = plan.frame(entries)
-  live outline = entries.map(entry => plan.outline(entry.stretches)).join("")
+  live outline = plan.outline(air)
   live cellars = plan.cellars(entries)
 
   <svg

@@ -77,7 +77,7 @@ test "the sheet and its thumbnail draw each surveyed stretch once, and no other"
   var trip = Trip()
   crawl_beside(tab, edit trip, 5)
   tab.press("s")
-  outline = plan.outline(trip.survey.stretches(trip.cave()))
+  outline = plan.outline(trip.survey.air(trip.cave()))
   for selector in [".sheet .air", ".sheet .walls", ".thumbnail .air"] {
     expect tab.attribute(css(selector), "d") == outline
   }

@@ -30,8 +30,8 @@ pub fn paint(pen: Pen, trip: Trip, camera: Camera, gloom: F64, seconds: F64) {
 
   look_through(pen, camera)
   (cave, lamp) = (trip.cave(), trip.lamp())
-  in_view = cave.stretches.filter(it => camera.shows(it.middle(), it.extent() + 20.0))
-  surveyed = trip.survey.stretches(cave).filter(it => camera.shows(it.middle(), it.extent()))
+  in_view = cave.air.filter(it => camera.shows(it.middle(), it.extent() + 20.0))
+  surveyed = trip.survey.air(cave).filter(it => camera.shows(it.middle(), it.extent()))
 
   rock.draw_beds(pen, camera)
   rock.draw_passages(pen, in_view, surveyed, lamp)

@@ -30,6 +30,9 @@ pub fn Stretch.air_around(self, point: Vector) -> Disc {
   @from.blend(@to, ((offset.dot(axis) + lean) / length).clamp(0.0, 1.0))
 }
 
+// How far a point is inside the stretch. It's negative outside.
+pub fn Stretch.room_at(self, point: Vector) -> F64 { @air_around(point).room_at(point) }
+
 pub fn Stretch.holds(self, disc: Disc) -> Bool {
   // A disc that passes is wholly inside one of the discs that the stretch sweeps out.
   claim if result {
@@ -48,8 +51,16 @@ spec fn encloses(outer: Disc, inner: Disc) -> Bool {
 
 pub type Cave {
   pub readonly names: List<Text>,
+  // The positions in `names` of the passages that leave another through its wall.
+  pub readonly side_passages: Set<Int>,
+  // The air as it's laid out, which gives the rock its shape. A side passage's starts in the middle
+  // of its chamber, so that it has a flared mouth.
+  pub readonly air: List<Stretch>,
+  // What's named, measured and surveyed. It's the same, but a side passage starts at the wall.
   pub readonly stretches: List<Stretch>,
-  // For each square of a grid, the positions in `stretches` of those that come near it.
+  // For each piece of `air`, the position in `stretches` of the one that it counts as.
+  pub readonly owners: List<Int>,
+  // For each square of a grid, the positions in `air` of the pieces that come near it.
   cells: Map<Int, List<Int>>,
 }
   // Each stretch belongs to a passage, and a passage's stretches come one after another.
@@ -57,21 +68,58 @@ pub type Cave {
   claim every later in 0..@stretches.size {
     every earlier in 0..later { @stretches[earlier].passage <= @stretches[later].passage }
   }
+  // Each piece of air counts as a stretch of its own passage.
+  claim @owners.size == @air.size
+  claim every piece, owner in @owners {
+    0 <= owner < @stretches.size and @stretches[owner].passage == @air[piece].passage
+  }
 
 pub fn Cave.new(passages: [Passage]) -> Cave {
-  var stretches = List<Stretch>()
+  var air = List<Stretch>(), stretches = List<Stretch>(), owners = List<Int>()
+  var side_passages = Set<Int>()
   for index, passage in passages {
     stations = passage.stations()
+    start = stations[0].center
+    is_side =
+      passages[..index].all(earlier => not earlier.ends_at(start)) and is_in(stretches, start)
+    if is_side { side_passages.add(index) }
+
+    (from, first_end) = if is_side { mouth(stations, stretches) } else { (stations[0], 1) }
+    stretches.push(Stretch { passage: index, from, to: stations[first_end] })
     for i in 1..stations.size {
-      stretches.push(Stretch { passage: index, from: stations[i - 1], to: stations[i] })
+      piece = Stretch { passage: index, from: stations[i - 1], to: stations[i] }
+      if i > first_end { stretches.push(piece) }
+      air.push(piece)
+      owners.push(stretches.size - 1)
     }
   }
 
   Cave {
     names: passages.map(passage => passage.name),
-    cells: sort_into_cells(stretches),
+    side_passages,
+    cells: sort_into_cells(air),
+    air,
     stretches,
+    owners,
   }
+}
+
+fn is_in(stretches: [Stretch], point: Vector) -> Bool {
+  stretches.any(it => it.room_at(point) >= 0.0)
+}
+
+// Where the middle of a side passage meets its chamber's wall, and the position of the station that
+// its first stretch runs to. That's far enough out that a ray can't step over the stretch.
+fn mouth(stations: [Disc], chamber: [Stretch]) -> (Disc, Int) {
+  beyond = stations.find_where(it => not is_in(chamber, it.center)) else panic("it never leaves")
+  var inside = stations[beyond - 1], outside = stations[beyond]
+  for _ in 0..20 {
+    halfway = inside.blend(outside, 0.5)
+    if is_in(chamber, halfway.center) { inside = halfway } else { outside = halfway }
+  }
+
+  is_too_near = inside.center.distance_to(stations[beyond].center) < line_step
+  (inside, if is_too_near { beyond + 1 } else { beyond })
 }
 
 fn cell_of(point: Vector) -> Int {
@@ -89,7 +137,7 @@ fn sort_into_cells(stretches: [Stretch]) -> Map<Int, List<Int>> {
     for row in -span..=span {
       for column in -span..=span {
         center = (home + xy(F64(column), F64(row)) + 0.5) * cell_size
-        if stretch.air_around(center).room_at(center) > -(cell_size * 0.71 + search_depth) {
+        if stretch.room_at(center) > -(cell_size * 0.71 + search_depth) {
           cells.get_or_insert(cell_of(center), []).push(index)
         }
       }
@@ -100,7 +148,7 @@ fn sort_into_cells(stretches: [Stretch]) -> Map<Int, List<Int>> {
 }
 
 // The position of the stretch that this one leads on from. A passage's first stretch leads on from
-// the nearest stretch of an earlier passage, if it starts in the air of one.
+// the stretch of an earlier passage that it starts in, if there is one.
 pub fn Cave.stretch_before(self, index: Int) -> Int? {
   require 0 <= index < @stretches.size
 
@@ -110,10 +158,15 @@ pub fn Cave.stretch_before(self, index: Int) -> Int? {
   }
 
   if index > 0 and @stretches[index - 1].passage == @stretches[index].passage { return index - 1 }
-  mouth = @stretches[index].from.center
-  nearest =
-    try List.filled_by(index, i => i).min_by(i => @stretches[i].to.center.distance_to(mouth))
-  if @stretches[nearest].to.room_at(mouth) > 0.0 { nearest } else { none }
+  start = @stretches[index].from.center
+  roomiest = try List.filled_by(index, i => i).max_by(i => @stretches[i].room_at(start))
+  if @stretches[roomiest].room_at(start) >= 0.0 { roomiest } else { none }
+}
+
+// Whether this is the position of a side passage's first stretch, which starts on a wall.
+pub fn Cave.is_mouth(self, index: Int) -> Bool {
+  passage = @stretches[index].passage
+  @side_passages.has(passage) and @stretches[index - 1].passage != passage
 }
 
 // Whether the whole of a disc is in the air.
@@ -122,18 +175,18 @@ pub fn Cave.holds(self, disc: Disc) -> Bool {
   claim if result { @has_air_for(disc) }
 
   nearby = @cells.get(cell_of(disc.center)) else return false
-  nearby.any(index => @stretches[index].holds(disc))
+  nearby.any(index => @air[index].holds(disc))
 }
 
 pub spec fn Cave.has_air_for(self, disc: Disc) -> Bool {
-  any stretch in @stretches { stretch.holds(disc) }
+  any piece in @air { piece.holds(disc) }
 }
 
 // The disc of air that has the most room around a point. It's none deep in the rock.
 pub fn Cave.air_around(self, point: Vector) -> Disc? {
   var best: Disc? = none, most_room = -F64.infinity()
   for index in try @cells.get(cell_of(point)) {
-    air = @stretches[index].air_around(point)
+    air = @air[index].air_around(point)
     room = air.room_at(point)
     if room > most_room { (best, most_room) = (air, room) }
   }
@@ -142,10 +195,31 @@ pub fn Cave.air_around(self, point: Vector) -> Disc? {
 }
 
 // The position of the stretch that a place is in. Where several overlap, that's the one with the
-// most room around it. It's none deep in the rock.
+// most room around it, except that a side passage gives way to its chamber. It's none deep in the
+// rock.
 pub fn Cave.stretch_at(self, point: Vector) -> Int? {
+  // Air that's inside a chamber is never a side passage's.
+  claim if result is some(index) and @is_in_chamber(point) {
+    not @side_passages.has(@stretches[index].passage)
+  }
+
   nearby = try @cells.get(cell_of(point))
-  nearby.max_by(index => @stretches[index].air_around(point).room_at(point))
+  best = nearby.max_by(index => {
+    room = @air[index].room_at(point)
+    (room >= 0.0 and not @side_passages.has(@air[index].passage), room)
+  })
+
+  @owners[try best]
+}
+
+// Whether the grid has air at this place that isn't a side passage's.
+pub spec fn Cave.is_in_chamber(self, point: Vector) -> Bool {
+  nearby = @cells.get(cell_of(point)) else return false
+  any index in nearby {
+    0 <= index < @air.size
+      and @air[index].room_at(point) >= 0.0
+      and not @side_passages.has(@air[index].passage)
+  }
 }
 
 // The positions of the stretches that a straight line goes through, some of them more than once.

@@ -1,6 +1,7 @@
 // Where the side passages begin. These go by the passages as they're laid out, and not by the Cave.
 import ./cave { Stretch }
 import ./lamp { Lamp }
+import ./plan
 import ./survey { Survey }
 
 data Fork { side: Text, chamber: Text }
@@ -25,7 +26,7 @@ fn laid_out(name: Str) -> List<Stretch> {
 }
 
 fn room_in(stretches: [Stretch], place: Vector) -> F64 {
-  stretches.map(it => it.air_around(place).room_at(place)).max() else panic("no stretches")
+  stretches.map(it => it.room_at(place)).max() else panic("no stretches")
 }
 
 // These are every millimeter along the middle of the side passage, from the chamber's wall on.
@@ -109,4 +110,31 @@ test "from anywhere in a chamber, a side passage is listed just when her light g
   }
 
   expect listings.size == 2
+}
+
+test "a ? marks an unlit side passage's mouth, just when that part of its chamber is surveyed" {
+  set_time_limit(120s)
+  fork = each(forks)
+  (hollow, chamber) = (cave(), laid_out(fork.chamber))
+  mouth = fork.past_the_wall()[0]
+  beside = chamber.max_by(it => it.room_at(mouth)) else panic("no chamber")
+  var markings = Set<Bool>()
+  for lamp in fork.lamps() + [Lamp { position: start.helmet, aim: 0 }] {
+    var seen = Survey()
+    seen.record(hollow, lamp)
+    if seen.entries(hollow).any(entry => entry.name == fork.side) { continue }
+    is_marked = plan.question_marks(seen, hollow, 10)
+      .any(mark => mark.distance_to(mouth).is_near(10, 0.2) and room_in(chamber, mark) < 0)
+    expect (lamp, is_marked) == (lamp, seen.stretches(hollow).any(it => it.from == beside.from))
+    markings.add(is_marked)
+  }
+
+  expect markings.size == 2
+}
+
+test "the rock has the shape that's laid out, and just seven passages start at a wall" {
+  hollow = cave()
+  expect hollow.air.map(it => Stretch { ..it, passage: 0 })
+    == hollow.names.flat_map(name => laid_out(name))
+  expect hollow.side_passages.map(i => hollow.names[i]) == forks.map(fork => fork.side)
 }

@@ -90,7 +90,7 @@ test "all through the cave, the survey draws all the air that's painted lit, and
   for lamp in lamps_all_through(cave) {
     var seen = Survey()
     seen.record(cave, lamp)
-    drawn = seen.stretches(cave)
+    (listed, drawn) = (seen.stretches(cave), seen.air(cave))
 
     // These are every 3 cm along each painted ray.
     lit = lamp.outline(cave).flat_map(corner => {
@@ -99,6 +99,6 @@ test "all through the cave, the survey draws all the air that's painted lit, and
     })
 
     expect lit.first_where(place => drawn.all(it => room_in(it, place) < 0)) == none
-    expect drawn.first_where(it => lit.all(place => room_in(it, place) < 0)) == none
+    expect listed.first_where(it => lit.all(place => room_in(it, place) < 0)) == none
   }
 }

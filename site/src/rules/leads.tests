@@ -45,7 +45,12 @@ test "each stretch of Nether Hollow but the first leads on from one that it touc
   cave = hollow.cave()
   for index in 1..cave.stretches.size {
     before = cave.stretch_before(index) else panic("stretch {index} is cut off")
-    expect cave.stretches[before].to.center.distance_to(cave.stretches[index].from.center) < 25
+    start = cave.stretches[index].from.center
+    if cave.is_mouth(index) {
+      expect cave.stretches[before].room_at(start).is_near(0, 0.001)
+    } else {
+      expect cave.stretches[before].to.center.distance_to(start) < 0.001
+    }
   }
 }
 

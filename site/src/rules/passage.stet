@@ -1,5 +1,5 @@
 // A passage is sketched as a few waypoints, and smoothed here into a close row of discs.
-import ./vector { Disc, xy }
+import ./vector { Disc, Vector, xy }
 
 const station_gap = 22.0
 
@@ -15,6 +15,8 @@ pub fn via(x: F64, y: F64, width: F64) -> Waypoint {
 pub fn elbow(x: F64, y: F64, width: F64) -> Waypoint {
   Waypoint { ..via(x, y, width), rounding: 20.0 }
 }
+
+pub fn Passage.ends_at(self, place: Vector) -> Bool { @waypoints.last()?.disc.center == place }
 
 pub fn Passage.stations(self) -> List<Disc> {
   var stations: List<Disc> = [@waypoints[0].disc]

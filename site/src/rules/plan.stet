@@ -55,11 +55,18 @@ fn is_indoors(lead: Lead, cave: Cave) -> Bool {
   is_in_a_cellar(cave.stretches[lead.seen]) and is_in_a_cellar(cave.stretches[lead.unseen])
 }
 
-// Two stretches meet where the later one starts.
+// Two stretches meet where the later one starts. What's drawn has a round end there, unless that's
+// a chamber's wall.
 fn beyond(lead: Lead, cave: Cave, gap: F64) -> Vector {
   later = cave.stretches[max(lead.seen, lead.unseen)]
   way = if lead.unseen > lead.seen { later.direction() } else { -later.direction() }
-  later.from.center + way * (later.from.radius + gap)
+  bulge = if cave.is_mouth(lead.unseen) and lead.unseen > lead.seen {
+    0.0
+  } else {
+    later.from.radius
+  }
+
+  later.from.center + way * (bulge + gap)
 }
 
 // An SVG path that covers the air of these stretches.

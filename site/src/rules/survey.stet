@@ -54,6 +54,21 @@ pub fn Survey.stretches(self, cave: Cave) -> List<Stretch> {
   drawn
 }
 
+// The air to draw for those stretches, which takes in the flare of a side passage's mouth.
+pub fn Survey.air(self, cave: Cave) -> List<Stretch> {
+  claim identical(
+    result[..],
+    range_list(0, cave.air.size).filter(i => @lit.has(cave.owners[i])).map(i => cave.air[i]),
+  )
+
+  var drawn = List<Stretch>()
+  for i, piece in cave.air {
+    if @lit.has(cave.owners[i]) { drawn.push(piece) }
+  }
+
+  drawn
+}
+
 pub fn narrow_end(stretch: Stretch) -> Disc {
   if stretch.to.radius < stretch.from.radius { stretch.to } else { stretch.from }
 }

@@ -7,9 +7,14 @@ import ./controls
 import ./game
 import ./hud { Hud }
 import ./papers { SurveyDialog }
+import ./rules/trip { Trip }
 import ./sound
 import ./stage { Stage }
 import ./title { Title }
+
+// Nothing on the page throws a trip away for a new one until the player has said yes.
+claim before game.discard_trip() { dialog.confirm returned true }
+claim never uses Trip.new except [game.first_trip, game.discard_trip]
 
 type Shortcut = breathe | roll | survey
 

@@ -1,4 +1,6 @@
 // What the owner has to say, once they've been handed the survey.
+import widgets/dialog
+import ./controls
 import ./game
 import ./rules/advice
 import ./rules/handover
@@ -11,7 +13,21 @@ pub view Arrival(cellar: Cellar) {
     <div class="row">
       <button class="primary" autofocus on.click={game.open_survey()}>"Read the survey"</button>
       <button on.click={game.go_back_down()}>"Back down for another cellar"</button>
-      <button on.click={game.go_home()}>"Go home"</button>
+      <button on.click={await go_home()}>"Go home"</button>
     </div>
   </section>
+}
+
+fn go_home() {
+  // A key that's still held would back her out while the question is open.
+  controls.release_all()
+  detail = "This trip and its survey will be lost. The logbook keeps the visit."
+  if await dialog.confirm(
+    "Go home?",
+    detail: detail,
+    accept: "End the trip",
+    is_destructive: true,
+  ) {
+    game.go_home()
+  }
 }

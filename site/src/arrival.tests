@@ -37,7 +37,26 @@ test "a whole trip: she surfaces, hands over the survey, backs down and comes up
 
   // Badger Pot, the Belfry, Fossil Alley and the Long Grovel all go on.
   expect tab.count(css(".goes-on")) == 4
+  sheet = tab.texts(css(".sheet"))
   tab.press("escape")
+
+  // Going home asks first, and nothing that's held or pressed meanwhile moves her.
+  surfaced_at = helmet(tab)
+  for is_by_escape in [true, false] {
+    tab.key_down("b")
+    tab.click("Go home")
+    tab.key_down("down")
+    wait(2s)
+    expect tab.is_visible("This trip and its survey will be lost. The logbook keeps the visit.")
+    tab.key_up("b")
+    tab.key_up("down")
+    if is_by_escape { tab.press("escape") } else { tab.click("Cancel") }
+    wait(1s)
+    expect tab.texts(css("h1")) == [heading] and helmet(tab) == surfaced_at
+    tab.click("Read the survey")
+    expect tab.texts(css(".sheet")) == sheet
+    tab.press("escape")
+  }
 
   tab.click("Back down for another cellar")
   wait(4s)
@@ -45,9 +64,12 @@ test "a whole trip: she surfaces, hands over the survey, backs down and comes up
 
   player.hold(tab, "up", 6s)
   tab.click("Go home")
+  tab.click("End the trip")
   expect tab.texts(css(".logbook .done")) == ["Mrs. Pickering {time}"]
   tab.click("Go underground")
   expect tab.texts(css("h1")) == ["Badger Pot"]
+  tab.click("Survey")
+  expect tab.count(css(".sheet li")) == 2
 }
 
 test "at each moment of the handover, B and a press behind her both back her out of the cellar" {

@@ -9,7 +9,7 @@ import ./rules/vector { Vector, mix, xy }
 
 pub type Phase = title | underground | surfaced(Cellar)
 
-pub var trip = Trip()
+pub var trip = first_trip()
 pub var shot: Camera = title_shot()
 pub var gloom = 0.0
 pub var is_reading_survey = false
@@ -35,6 +35,8 @@ pub live has_handed_over =
 
 // Ticks come at a fixed rate and frames don't, so part of a tick is carried to the next frame.
 var ticks_owed = 0.0
+
+pub fn first_trip() -> Trip { Trip() }
 
 fn window_size() -> Vector {
   (width, height) = Window.size()
@@ -95,10 +97,15 @@ fn title_shot() -> Camera {
   camera.framing(xy(740.0, -60.0), xy(1860.0, 1150.0), screen)
 }
 
+// The first screen always has a fresh trip behind it.
 pub fn start() {
   controls.release_all()
-  @trip = Trip()
   (@has_started, @is_reading_survey) = (true, false)
+}
+
+pub fn start_over() {
+  discard_trip()
+  start()
 }
 
 pub fn toggle_breath() { @trip.toggle_breath() }
@@ -117,4 +124,9 @@ pub fn go_back_down() {
   @is_going_back_down = true
 }
 
-pub fn go_home() { (@trip, @has_started) = (Trip(), false) }
+pub fn go_home() {
+  discard_trip()
+  @has_started = false
+}
+
+pub fn discard_trip() { @trip = Trip() }

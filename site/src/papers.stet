@@ -26,7 +26,7 @@ fn start_over() {
     accept: "Tear it up",
     is_destructive: true,
   ) {
-    game.start()
+    game.start_over()
   }
 }
 

@@ -94,17 +94,22 @@ canvas { position: fixed; inset: 0; width: 100%; height: 100%; touch-action: non
   background: linear-gradient(#2b7bd61c 1px, #0000 0) 0 0 / 16px 16px, linear-gradient(90deg, #2b7bd61c 1px, #0000 0) 0 0 / 16px 16px, #fffaec;
 }
 .paper .plan { display: block; width: 100%; height: max(40vh, 14rem) }
+
+/* Lines stay as thin however far the sheet is zoomed in. */
+.plan { --line: calc(1px / var(--zoom, 1)); stroke-width: var(--line) }
 .plan * { vector-effect: non-scaling-stroke; stroke-linejoin: round }
-.plan text { fill: var(--ink); text-anchor: middle; dominant-baseline: central }
-.plan .walls { stroke: var(--ink); stroke-width: 3 }
+.plan text { fill: var(--ink); text-anchor: middle; dominant-baseline: central; text-rendering: geometricPrecision }
+.plan .walls { stroke: var(--ink); stroke-width: calc(3 * var(--line)) }
 .plan .air { fill: #e6c68c }
-.plan .house { fill: #f0b9a8; stroke: var(--ink); stroke-width: 1.5 }
+.plan .house { fill: #f0b9a8; stroke: var(--ink); stroke-width: calc(1.5 * var(--line)) }
 .plan .station { fill: #fffaec; stroke: var(--ink) }
-.plan .scale { fill: none; stroke: var(--ink); stroke-width: 2 }
-.plan .route { fill: none; stroke: #1f5fb0; stroke-width: 2; stroke-dasharray: 5 3 }
+.plan .scale { fill: none; stroke: var(--ink); stroke-width: calc(2 * var(--line)) }
+.plan .route { fill: none; stroke: #1f5fb0; stroke-width: calc(2 * var(--line)); stroke-dasharray: calc(5 * var(--line)) calc(3 * var(--line)) }
+.plan .start { fill: #1f5fb0; font-weight: bold }
+.plan .leader { stroke: var(--ink) }
 .plan .her { fill: #e5482d; stroke: var(--ink) }
-.squeeze polyline { stroke: #c02616; stroke-width: 2 }
-.squeeze text { fill: #c02616; font-weight: bold; stroke: #fffaec; stroke-width: 3; paint-order: stroke }
+.squeeze polyline { stroke: #c02616; stroke-width: calc(2 * var(--line)) }
+.squeeze text { fill: #c02616; font-weight: bold; stroke: #fffaec; stroke-width: calc(3 * var(--line)); paint-order: stroke }
 
 @keyframes rise { from { opacity: 0; translate: 0 .6rem } }
 

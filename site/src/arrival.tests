@@ -1,5 +1,6 @@
 import test_tabs { BrowserTab, TestColor, css, wait }
 import ./player { helmet, is_still, lead_along, underground }
+import ./rules/hollow { Cellar }
 import ./rules/pilot
 
 with test_tabs
@@ -99,4 +100,32 @@ test "at each moment of the handover, B and a press behind her both back her out
   tab.pointer_down()
   wait(10s)
   expect tab.is_visible("Read the survey") and helmet(tab).y <= 190
+}
+
+// A small window makes for a quick trip.
+fn surfaced_in(cellar: Cellar) -> BrowserTab {
+  tab = underground()
+  tab.resize(400, 400)
+  lead_along(tab, pilot.way_to(cellar))
+  wait(4s)
+  expect tab.has_text(css(".arrival"), cellar.owner)
+  tab
+}
+
+fn expect_a_good_arrival(cellar: Cellar) {
+  tab = surfaced_in(cellar)
+  tab.resize(390, 800)
+  tab.click("Read the survey")
+  wait(1s)
+  player.expect_legible_sheet(tab)
+}
+
+test "arriving in the jam cellar" {
+  set_time_limit(15m)
+  expect_a_good_arrival(:jam)
+}
+
+test "arriving in the crypt" {
+  set_time_limit(15m)
+  expect_a_good_arrival(:crypt)
 }

@@ -1,5 +1,5 @@
 // What the page tests do with a tab.
-import test_tabs { BrowserTab, css, open_tab, wait }
+import test_tabs { BoundingBox, BrowserTab, css, open_tab, wait }
 import ./rules/pilot
 import ./rules/trip { Trip }
 import ./rules/vector { Vector, xy }
@@ -44,6 +44,39 @@ pub fn is_still(tab: BrowserTab) -> Bool {
   before = helmet(tab)
   wait(1s)
   helmet(tab) == before
+}
+
+// Reads back the open survey: its lettering is big enough, and no label is on another.
+pub fn expect_legible_sheet(tab: BrowserTab) {
+  boxes = tab.bounding_boxes(css(".sheet text"))
+  expect boxes.size > tab.count(css(".sheet li"))
+  for i, box in boxes {
+    // A digit is about three fifths as high as its box.
+    expect box.height >= 16 and boxes[..i].all(other => not other.overlaps(box))
+  }
+
+  for ring in tab.bounding_boxes(css(".sheet .station")) {
+    expect boxes.count(box => box.overlaps(ring)) == 1
+  }
+
+  paper = tab.bounding_box(css(".paper"))
+  expect [".sheet .her", ".sheet .scale"].all(it => encloses(paper, tab.bounding_box(css(it))))
+
+  // The dashes start at their west end, just above the word.
+  (start, route) = (tab.bounding_box(css(".start")), tab.bounding_box(css(".route")))
+  expect tab.texts(css(".start")) == ["Start"] and start.x < route.x < start.x + start.width
+
+  if tab.is_enabled("Show all") {
+    tab.click("Show all")
+    wait(1s)
+  }
+
+  expect tab.bounding_boxes(css(".sheet text, .sheet .air")).all(box => encloses(paper, box))
+}
+
+fn encloses(outer: BoundingBox, inner: BoundingBox) -> Bool {
+  outer.x <= inner.x <= outer.x + outer.width - inner.width
+    and outer.y <= inner.y <= outer.y + outer.height - inner.height
 }
 
 pub fn tip(tab: BrowserTab) -> Text { tab.texts(css(".tip")).join("") }

@@ -1,41 +1,50 @@
 // The survey, as a sheet of paper and as a thumbnail.
-import extra/zoomable { Zoomable }
+import browser
+import extra/zoomable { Zoom, Zoomable }
 import ./rules/cave { Cave, Stretch }
+import ./rules/labels { Label }
+import ./rules/layout
 import ./rules/plan
 import ./rules/survey { Entry, Survey }
-import ./rules/vector { Vector }
+import ./rules/vector { Vector, xy }
 
 pub view Sheet(surveyed: Survey, cave: Frozen<Cave>, route: List<Vector>) {
-  live entries = surveyed.entries(cave)
-  live frame = plan.frame(@entries)
+  // This is the paper's size, once it has been measured.
+  var pixels: Vector? = none
+  var zoom = Zoom()
 
-  // Lettering is sized by this, so that it stays legible as the survey grows.
-  live unit = max(@frame.size.x, @frame.size.y * 2.6) / 70.0
-  live question_marks = plan.question_marks(surveyed, cave, 0.7 * @unit)
+  live entries = surveyed.entries(cave)
+  live helmet = route[route.size - 1]
+  live laid_out = @pixels.map(size => layout.of(surveyed, cave, @helmet, size))
+  live unit = @laid_out?.unit else 0.0
   live meters = @entries.sum(entry => survey.meters(entry.stretches))
 
+  fn fit_to(paper: HTMLElement) {
+    if paper.client_width == 0 { return }
+    @pixels = xy(F64(paper.client_width), F64(paper.client_height))
+    if @laid_out is some(fitted) {
+      @zoom = Zoom(fitted.zoom(), fitted.focus().x, fitted.focus().y)
+    }
+  }
+
   <figure class="sheet">
-    <Zoomable class="paper" label="Survey drawing">
-      <Drawing
-        entries={@entries}
-        air={surveyed.air(cave)}
-        helmet={route[route.size - 1]}
-        unit={@unit}
-      >
-        <polyline class="route" points={route.map(plan.pair).join(" ")}/>
-        for i, entry in @entries {
-          <Number number={i + 1} place={plan.number_place(entry, @entries)} unit={@unit}/>
-          if entry.squeeze is some(squeeze) { <SqueezeMark squeeze={squeeze} unit={@unit}/> }
-        }
-        for i, place in @question_marks key i {
-          <text class="goes-on" x={place.x} y={place.y}>"?"</text>
-        }
-        <g transform="translate({@frame.corner.x + @unit} {@frame.corner.y + @frame.size.y - @unit})">
-          <path class="scale" d="M0,-6V0H100V-6"/>
-          <text x={100.0 + 1.5 * @unit}>"1 m"</text>
-        </g>
-      </Drawing>
-    </Zoomable>
+    <div
+      class="paper"
+      style.--zoom={@zoom.scale}
+      on.mount={ResizeObserver(_ => fit_to(element)).observe(element)}
+    >
+      <Zoomable label="Survey drawing" zoom={edit @zoom}>
+        <Drawing entries={@entries} air={surveyed.air(cave)} helmet={@helmet} unit={@unit}>
+          <polyline class="route" points={route.map(plan.pair).join(" ")}/>
+          for entry in @entries {
+            if entry.squeeze is some(squeeze) { <SqueezeMark squeeze={squeeze} unit={@unit}/> }
+          }
+          if @laid_out is some(fitted) {
+            for i, label in fitted.labels key i { <Lettering label={label} unit={@unit}/> }
+          }
+        </Drawing>
+      </Zoomable>
+    </div>
     <figcaption>
       <strong>"{@meters.to_fixed(1)} m surveyed in {@entries.size.with_noun("passage")}."</strong>
       " Seen from the side. Dashes show her route, red marks a squeeze, and a ? goes on."
@@ -86,19 +95,34 @@ view Drawing(
   </svg>
 }
 
-view Number(number: Int, place: Vector, unit: F64) {
-  <circle class="station" cx={place.x} cy={place.y} r={unit * 0.68}/>
-  <text x={place.x} y={place.y} font-size={unit * 0.8}>"{number}"</text>
+view Lettering(label: Label, unit: F64) {
+  live middle = label.box.middle()
+  live edge = label.box.nearest_to(label.home)
+
+  // A label that was crowded out has a line back to where it belongs.
+  if @edge != label.home {
+    <polyline class="leader" points="{plan.pair(label.home)} {plan.pair(@edge)}"/>
+  }
+  match label.kind {
+    :scale => {
+      <path
+        class="scale"
+        d="M{label.box.corner.x},{@middle.y - 0.2 * unit}v{0.4 * unit}h100v{-0.4 * unit}"
+      />
+      <text x={@middle.x + 50.0 + 0.1 * unit} y={@middle.y}>{label.words}</text>
+    }
+    :goes_on => <text class="goes-on" x={@middle.x} y={@middle.y}>{label.words}</text>
+    :start => <text class="start" x={@middle.x} y={@middle.y}>{label.words}</text>
+    :width => <g class="squeeze"><text x={@middle.x} y={@middle.y}>{label.words}</text></g>
+    :number => {
+      <circle class="station" cx={@middle.x} cy={@middle.y} r={0.7 * unit}/>
+      <text x={@middle.x} y={@middle.y}>{label.words}</text>
+    }
+  }
 }
 
 view SqueezeMark(squeeze: Stretch, unit: F64) {
-  live air = survey.narrow_end(squeeze)
-  live across = squeeze.direction().quarter_turn()
-  live half = @across * (@air.radius + 0.6 * unit)
-  live label = @air.center + @half + @across * unit * (0.8 + 1.4 * @across.x.abs())
+  live tape = plan.tape_across(squeeze, unit)
 
-  <g class="squeeze">
-    <polyline points="{plan.pair(@air.center - @half)} {plan.pair(@air.center + @half)}"/>
-    <text x={@label.x} y={@label.y}>"{survey.width(squeeze)} cm"</text>
-  </g>
+  <g class="squeeze"><polyline points="{plan.pair(@tape.0)} {plan.pair(@tape.1)}"/></g>
 }

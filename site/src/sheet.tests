@@ -82,3 +82,15 @@ test "the sheet and its thumbnail draw each surveyed stretch once, and no other"
     expect tab.attribute(css(selector), "d") == outline
   }
 }
+
+test "a short survey is legible on a phone, and stays so when the phone is turned" {
+  set_time_limit(120s)
+  tab = underground()
+  tab.resize(390, 800)
+  tab.click("Survey")
+  wait(1s)
+  player.expect_legible_sheet(tab)
+  tab.resize(800, 390)
+  wait(1s)
+  player.expect_legible_sheet(tab)
+}

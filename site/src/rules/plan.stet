@@ -7,6 +7,32 @@ import ./vector { Disc, Vector, toward, xy }
 
 pub data Frame { corner: Vector, size: Vector }
 
+pub fn Frame.around(middle: Vector, size: Vector) -> Frame {
+  Frame { corner: middle - size / 2.0, size }
+}
+
+pub fn Frame.middle(self) -> Vector { @corner + @size / 2.0 }
+pub fn Frame.far_corner(self) -> Vector { @corner + @size }
+
+pub fn Frame.holds(self, inner: Frame) -> Bool {
+  @corner.x <= inner.corner.x
+    and inner.far_corner().x <= @far_corner().x
+    and @corner.y <= inner.corner.y
+    and inner.far_corner().y <= @far_corner().y
+}
+
+pub fn Frame.is_clear_of(self, other: Frame) -> Bool {
+  @far_corner().x <= other.corner.x
+    or other.far_corner().x <= @corner.x
+    or @far_corner().y <= other.corner.y
+    or other.far_corner().y <= @corner.y
+}
+
+// The point of the frame that's nearest to a place.
+pub fn Frame.nearest_to(self, place: Vector) -> Vector {
+  xy(place.x.clamp(@corner.x, @far_corner().x), place.y.clamp(@corner.y, @far_corner().y))
+}
+
 // The cellars that her lamp has shone up into.
 pub fn cellars(entries: [Entry]) -> List<Cellar> {
   Cellar.all.filter(cellar => entries.any(entry => entry.stretches.any(it => is_in(cellar, it))))
@@ -31,14 +57,31 @@ pub fn frame(entries: [Entry]) -> Frame {
   Frame { corner: low - 130.0, size: high - low + 260.0 }
 }
 
-// A passage's number goes as far as it can from the other passages, its squeeze and its cellar.
-pub fn number_place(entry: Entry, entries: [Entry]) -> Vector {
-  var taken = entries.filter(other => other.name != entry.name).flat_map(other => other.stretches)
+// The places for a passage's number. The first is as far as it can be from the other passages, its
+// squeeze and its cellar.
+pub fn number_places(entry: Entry, entries: [Entry]) -> List<Vector> {
+  var taken = others_than(entry, entries)
   if entry.squeeze is some(squeeze) { taken.push(squeeze) }
-  places = entry.stretches.map(stretch => stretch.middle())
   taken.extend(entry.stretches.filter(is_in_a_cellar))
-  best = places.max_by(place => taken.map(it => it.middle().distance_to(place)).min() else 0.0)
-  best else panic("an entry has no stretches")
+  farthest_first(entry.stretches.map(stretch => stretch.middle()), taken)
+}
+
+pub fn others_than(entry: Entry, entries: [Entry]) -> List<Stretch> {
+  entries.filter(other => other.name != entry.name).flat_map(other => other.stretches)
+}
+
+pub fn farthest_first(places: [Vector], taken: [Stretch]) -> List<Vector> {
+  places
+    .map(place => (place, taken.map(it => it.middle().distance_to(place)).min() else 0.0))
+    .sorted_by(((_, distance)) => -distance)
+    .map(((place, _)) => place)
+}
+
+// The ends of the line that's ruled across a squeeze. `unit` is the font size.
+pub fn tape_across(squeeze: Stretch, unit: F64) -> (Vector, Vector) {
+  air = survey.narrow_end(squeeze)
+  half = squeeze.direction().quarter_turn() * (air.radius + 0.6 * unit)
+  (air.center - half, air.center + half)
 }
 
 // Where to put the question marks, each `gap` beyond what was seen. A cellar is drawn as a whole

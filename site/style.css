@@ -62,11 +62,13 @@ canvas { position: fixed; inset: 0; width: 100%; height: 100%; touch-action: non
 .arrival {
   position: fixed; inset: auto .5rem 1rem; max-width: 46rem; margin: auto; padding: min(1.1rem, 2vh) 1.25rem;
   display: grid; gap: min(.6rem, 1vh); border-radius: 1rem; background: var(--paper); color: var(--ink); text-align: center;
-  box-shadow: 0 8px 30px #0008; animation: rise .4s ease-out;
+  box-shadow: 0 8px 30px #0008; visibility: hidden;
 }
+.arrival.shown { visibility: visible; animation: rise .4s ease-out }
 .arrival h1 { margin: 0; font-size: clamp(1rem, 3vh, 1.5rem) }
 .arrival p { margin: 0 }
 .arrival q { font-style: italic }
+.arrival .owner { white-space: nowrap }
 .arrival .row { justify-content: center }
 
 .thumbnail {

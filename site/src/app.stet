@@ -47,7 +47,7 @@ view Page() {
     match game.phase {
       :title => <Title/>
       :underground => <Hud/>
-      :surfaced(cellar) => if game.has_handed_over { <Arrival cellar={cellar}/> }
+      :surfaced(cellar) => <Arrival cellar={cellar}/>
     }
     <sound.Switch/>
     if game.is_reading_survey { <SurveyDialog/> }

@@ -1,4 +1,5 @@
 // What the owner has to say, once they've been handed the survey.
+import browser
 import widgets/dialog
 import ./controls
 import ./game
@@ -6,16 +7,25 @@ import ./rules/advice
 import ./rules/handover
 import ./rules/hollow { Cellar }
 
+// It's laid out unseen from when she surfaces, so the camera has made room by the time that it
+// shows.
 pub view Arrival(cellar: Cellar) {
-  <section class="arrival">
+  <section class="arrival" class.shown={game.has_handed_over} on.mount={keep_clear_of(element)}>
     <h1>"Up through {cellar.place} in {advice.clock(game.trip.seconds_underground())}"</h1>
-    <p><q>{handover.reply(cellar)}</q> " — {cellar.owner}"</p>
+    <p><q>{handover.reply(cellar)}</q> " " <span class="owner">"— {cellar.owner}"</span></p>
     <div class="row">
-      <button class="primary" autofocus on.click={game.open_survey()}>"Read the survey"</button>
+      <button class="primary" autofocus={game.has_handed_over} on.click={game.open_survey()}>
+        "Read the survey"
+      </button>
       <button on.click={game.go_back_down()}>"Back down for another cellar"</button>
       <button on.click={await go_home()}>"Go home"</button>
     </div>
   </section>
+}
+
+fn keep_clear_of(card: HTMLElement) {
+  ResizeObserver(_ => game.leave_room_for_card(F64(Window.size().1 - card.offset_top)))
+    .observe(card)
 }
 
 fn go_home() {

@@ -1,14 +1,27 @@
 import test_tabs { BrowserTab, TestColor, css, wait }
+import ./art/camera { Camera }
 import ./player { helmet, is_still, lead_along, underground }
 import ./rules/hollow { Cellar }
 import ./rules/pilot
+import ./rules/vector { Vector, xy }
 
 with test_tabs
 
-// Once she's up, the camera shows 390 cm of the cellar, centered 49 east of her helmet and 10
-// below.
+// This is the camera once it has settled, worked out from where the card is.
+fn shot_of(tab: BrowserTab, cellar: Cellar) -> Camera {
+  (canvas, card) = (tab.bounding_box(css("canvas")), tab.bounding_box(css(".arrival")))
+  camera.on_cellar(cellar, xy(canvas.width, canvas.height), canvas.height - card.y)
+}
+
+fn pixel_at(shot: Camera, place: Vector) -> Vector { (place - shot.top_left()) * shot.zoom }
+
+fn color_at(tab: BrowserTab, shot: Camera, place: Vector) -> TestColor {
+  tab.color_at(css("canvas"), pixel_at(shot, place).x, pixel_at(shot, place).y)
+}
+
+// She comes to rest with her helmet 6 cm east of the middle of the hatch, and 65 above it.
 fn color_near_helmet(tab: BrowserTab, east: F64, down: F64) -> TestColor {
-  tab.color_at(css("canvas"), 400 + (east - 49) * 600 / 390, 300 + (down - 10) * 600 / 390)
+  color_at(tab, shot_of(tab, :jam), Cellar.jam.hatch() + xy(6 + east, down - 65))
 }
 
 test "a whole trip: she surfaces, hands over the survey, backs down and comes up again" {
@@ -22,7 +35,7 @@ test "a whole trip: she surfaces, hands over the survey, backs down and comes up
   heading = tab.texts(css("h1"))[0]
   time = heading.strip_prefix("Up through the jam cellar in ") else panic("she hasn't surfaced")
   expect "0:45" < time < "1:30"
-  expect tab.has_text(css(".arrival"), "Mrs. Pickering")
+  expect tab.has_text(css(".arrival"), "Mrs. Pickering") and tab.is_focused("Read the survey")
 
   // She came up with her back to Mrs. Pickering, who is to the east. Her bib and face are that way
   // now.
@@ -112,9 +125,35 @@ fn surfaced_in(cellar: Cellar) -> BrowserTab {
   tab
 }
 
+fn expect_card_clear(tab: BrowserTab, cellar: Cellar) {
+  (shot, card) = (shot_of(tab, cellar), tab.bounding_box(css(".arrival")))
+
+  // The owner is 165 cm tall. However she lies, her boots are within 134 cm of her helmet, and her
+  // bag is within 208.
+  (feet, head) = (cellar.hatch() + xy(92, 0), helmet(tab))
+  for place in [feet + xy(-45, -165), feet + xy(45, 0), head + xy(-50, -40), head + xy(0, 208)] {
+    pixel = pixel_at(shot, place)
+    expect 0 < pixel.x < shot.screen.x and 0 < pixel.y < card.y
+  }
+
+  // They're painted where that camera has them: the owner's shoe is black, and her boots are green.
+  expect color_at(tab, shot, feet + xy(-15, -4)) == TestColor { r: 29, g: 20, b: 32, a: 255 }
+  shaft = List.filled_by(12, i => color_at(tab, shot, cellar.hatch() + xy(F64(i) * 4 - 22, 54)))
+  expect shaft.any(color => color == TestColor { r: 47, g: 143, b: 107, a: 255 })
+
+  // The dash and the name are on one line.
+  expect tab.texts(css(".owner")) == ["— {cellar.owner}"]
+  expect tab.bounding_box(css(".owner")).height < 25
+}
+
 fn expect_a_good_arrival(cellar: Cellar) {
   tab = surfaced_in(cellar)
-  tab.resize(390, 800)
+  for (width, height) in [(1200, 750), (390, 800)] {
+    tab.resize(width, height)
+    wait(3s)
+    expect_card_clear(tab, cellar)
+  }
+
   tab.click("Read the survey")
   wait(1s)
   player.expect_legible_sheet(tab)
@@ -123,6 +162,16 @@ fn expect_a_good_arrival(cellar: Cellar) {
 test "arriving in the jam cellar" {
   set_time_limit(15m)
   expect_a_good_arrival(:jam)
+}
+
+test "arriving in the beer cellar" {
+  set_time_limit(15m)
+  expect_a_good_arrival(:beer)
+}
+
+test "arriving in the railway room" {
+  set_time_limit(15m)
+  expect_a_good_arrival(:railway)
 }
 
 test "arriving in the crypt" {

@@ -16,6 +16,9 @@ pub var is_reading_survey = false
 var has_started = false
 var is_going_back_down = false
 
+// How many pixels the arrival card takes from the bottom of the window.
+var card_room = 0.0
+
 // The trip changes on every tick. These change only as the survey grows, which saves redrawing it.
 live cavern = @trip.cave()
 live surveyed = @trip.survey
@@ -82,8 +85,7 @@ fn wanted_shot() -> Camera {
     :title => title_shot()
     :underground if @trip.bag.snagged_on is none => camera.close_on(shoulders, window_size())
     :underground => camera.framing(shoulders, xy(460.0, 400.0), window_size())
-    :surfaced(cellar) =>
-      camera.framing(cellar.hatch() + xy(55.0, -55.0), xy(330.0, 390.0), window_size())
+    :surfaced(cellar) => camera.on_cellar(cellar, window_size(), @card_room)
   }
 }
 
@@ -107,6 +109,8 @@ pub fn start_over() {
   discard_trip()
   start()
 }
+
+pub fn leave_room_for_card(pixels: F64) { @card_room = pixels }
 
 pub fn toggle_breath() { @trip.toggle_breath() }
 pub fn roll() { @trip.start_roll() }

@@ -1,5 +1,6 @@
 // Which part of the world is on the screen.
-import ../rules/vector { Vector, mix }
+import ../rules/hollow { Cellar }
+import ../rules/vector { Vector, mix, xy }
 
 // `zoom` is in pixels to the centimeter, and `screen` is the window's size in pixels.
 pub data Camera { center: Vector, zoom: F64, screen: Vector }
@@ -12,6 +13,14 @@ pub fn close_on(center: Vector, screen: Vector) -> Camera {
 // Shows at least this much of the world.
 pub fn framing(center: Vector, size: Vector, screen: Vector) -> Camera {
   Camera { center, zoom: min(screen.x / size.x, screen.y / size.y), screen }
+}
+
+// Shows a cellar from its ceiling down to her bag, above the `covered` pixels at the bottom.
+pub fn on_cellar(cellar: Cellar, screen: Vector, covered: F64) -> Camera {
+  // In a tiny window that can be the whole screen, and the cellar mustn't shrink to nothing.
+  clear = xy(screen.x, max(screen.y - covered, screen.y / 4.0))
+  room = framing(cellar.hatch() + xy(55.0, -40.0), xy(330.0, 380.0), clear)
+  Camera { center: room.center + (screen - clear) / 2.0 / room.zoom, zoom: room.zoom, screen }
 }
 
 pub fn Camera.eased_toward(self, goal: Camera, share: F64) -> Camera {

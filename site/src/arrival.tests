@@ -3,7 +3,7 @@ import ./art/camera { Camera }
 import ./player { helmet, is_still, lead_along, underground }
 import ./rules/hollow { Cellar }
 import ./rules/pilot
-import ./rules/vector { Vector, xy }
+import ./rules/vector { Vector, toward, xy }
 
 with test_tabs
 
@@ -146,12 +146,37 @@ fn expect_card_clear(tab: BrowserTab, cellar: Cellar) {
   expect tab.bounding_box(css(".owner")).height < 25
 }
 
+// The paper has ink all along the way that she came, and none in the rock above and below it.
+fn expect_own_survey_in_hand(tab: BrowserTab, cellar: Cellar) {
+  tab.click("Read the survey")
+  view_box = tab.attribute(css(".sheet .plan"), "viewBox") else panic("it has no frame")
+  [x, y, width, height] =
+    view_box.split(' ').list().filter_map(it => it.to_float())[..] else panic("{view_box}")
+  tab.press("escape")
+
+  // It's drawn to fit 46 by 24 cm, and is held at a tilt.
+  (shot, scale) = (shot_of(tab, cellar), min(46 / width, 24 / height))
+  way = pilot.line_along(pilot.way_to(cellar))[22..].list()
+  cave = hollow.cave()
+  for i in 0..way.size by 9 {
+    for place in [way[i], way[i] + xy(0, 330), way[i] - xy(0, 330)] {
+      is_clear = cave.air.all(it => it.room_at(place) * scale < -1.2)
+      is_on_paper = x < place.x < x + width and y < place.y < y + height
+      if place != way[i] and not (is_clear and is_on_paper) { continue }
+      offset = (place - xy(x + width / 2, y + height / 2)) * scale
+      held = cellar.hatch() + xy(40, -114) + toward(-10) * offset.x + toward(80) * offset.y
+      expect (place, color_at(tab, shot, held).b < 140) == (place, place == way[i])
+    }
+  }
+}
+
 fn expect_a_good_arrival(cellar: Cellar) {
   tab = surfaced_in(cellar)
   for (width, height) in [(1200, 750), (390, 800)] {
     tab.resize(width, height)
     wait(3s)
     expect_card_clear(tab, cellar)
+    if width == 1200 { expect_own_survey_in_hand(tab, cellar) }
   }
 
   tab.click("Read the survey")

@@ -5,7 +5,7 @@ import ../rules/body { Pose, helmet_radius }
 import ../rules/likeness { Likeness }
 import ../rules/vector { Disc, Vector, xy }
 import ./brush { Pen, cream, dot, fill, ink, line, line_through, oval, placed, trace_sweep }
-import ./owners
+import ./paper { Sketch }
 
 const suit = "#e5482d"
 const shaded_suit = "#a82f22"
@@ -15,11 +15,11 @@ const skin = "#f3b48c"
 
 pub type Mood = calm | puffed | straining | delighted
 
-pub fn draw(pen: Pen, her: Likeness, mood: Mood, is_blinking: Bool) {
+pub fn draw(pen: Pen, her: Likeness, mood: Mood, is_blinking: Bool, survey: Sketch) {
   draw_arm(pen, her.far_arm, shaded_suit)
   draw_body(pen, her.pose)
   if her.is_offering and her.near_arm is some(arm) {
-    placed(pen, arm.hand + xy(8.0, -13.0), () => owners.draw_survey(pen))
+    placed(pen, arm.hand + xy(14.0, -15.0), () => paper.draw(pen, survey))
   }
 
   draw_arm(pen, her.near_arm, suit)

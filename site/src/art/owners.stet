@@ -5,6 +5,7 @@ import ../rules/handover { Beat }
 import ../rules/hollow { Cellar }
 import ../rules/vector { Vector, xy }
 import ./brush { Pen, block, cream, dot, ink, line, oval, placed, ring, shape }
+import ./paper { Sketch }
 
 data Look { skin: Str, top: Str, trousers: Str, drink: Str }
 
@@ -16,19 +17,19 @@ table look_of(cellar: Cellar) -> Look {
 }
 
 // `seconds` counts from when she came up through the hatch.
-pub fn draw(pen: Pen, cellar: Cellar, seconds: F64) {
+pub fn draw(pen: Pen, cellar: Cellar, seconds: F64, survey: Sketch) {
   beat = handover.beat_at(seconds)
   fright = ((seconds - Beat.startled.starts_at) / 0.55).clamp(0.0, 1.0)
   placed(pen, xy(0.0, -26.0 * (fright * pi).sin()), () => {
     if beat == :unaware { pen.scale(-1, 1) }
-    draw_person(pen, cellar, beat)
+    draw_person(pen, cellar, beat, survey)
   })
 
   draw_drink(pen, look_of(cellar).drink, fright)
   if beat == :startled { draw_cry(pen, handover.cry(cellar)) }
 }
 
-fn draw_person(pen: Pen, cellar: Cellar, beat: Beat) {
+fn draw_person(pen: Pen, cellar: Cellar, beat: Beat, survey: Sketch) {
   look = look_of(cellar)
   is_alarmed = beat is :startled | :offering
   if cellar == :crypt {
@@ -68,7 +69,7 @@ fn draw_person(pen: Pen, cellar: Cellar, beat: Beat) {
     degrees: if beat == :reading { -12.0 } else { 0.0 },
   )
   if beat == :reading {
-    placed(pen, xy(-50.0, -112.0), () => draw_survey(pen), degrees: -10.0)
+    placed(pen, xy(-52.0, -114.0), () => paper.draw(pen, survey), degrees: -10.0)
   }
 
   draw_arm(
@@ -151,16 +152,4 @@ fn draw_cry(pen: Pen, words: Str) {
   block(pen, -162, -178, 112, 30, "#ffffff", round: 14)
   shape(pen, [-66.0, -172.0, -26.0, -158.0, -66.0, -156.0], "#ffffff")
   brush.write(pen, words, -106, -158.5, 13, ink)
-}
-
-pub fn draw_survey(pen: Pen) {
-  block(pen, -19, -14, 38, 28, ink, round: 2)
-  block(pen, -18, -13, 36, 26, "#fffaec", round: 1)
-  line(
-    pen,
-    [-14.0, -8.0, -14.0, 0.0, -4.0, 1.0, -2.0, 8.0, 6.0, 8.0, 6.0, 2.0, 13.0, 2.0, 13.0, -7.0],
-    1.8,
-    "#8d5a2f",
-  )
-  line(pen, [-8.0, -3.0, -8.0, 4.0], 1.0, "#c02616")
 }

@@ -3,6 +3,7 @@ import browser
 import ../rules/handover
 import ../rules/hollow { Cellar }
 import ../rules/likeness
+import ../rules/plan
 import ../rules/trip { Trip }
 import ../rules/vector { xy }
 import ./brush { Pen, placed }
@@ -11,6 +12,7 @@ import ./cellars
 import ./figure { Mood }
 import ./marks
 import ./owners
+import ./paper { Sketch }
 import ./props
 import ./rock
 import ./village
@@ -25,13 +27,18 @@ pub fn paint(pen: Pen, trip: Trip, camera: Camera, gloom: F64, seconds: F64) {
   claim rock.draw_light.calls.size == 1
 
   // She's painted once, in the pose whose limits are proved.
-  claim before figure.draw(_, her, _, _) { her.is_true_to(trip) }
+  claim before figure.draw(_, her, _, _, _) { her.is_true_to(trip) }
   claim figure.draw.calls.size == 1
+
+  // Whoever holds the paper, it's this trip's survey that's on it.
+  claim before paper.draw(_, shown) { identical(shown.air, trip.survey.air(trip.cave())) }
 
   look_through(pen, camera)
   (cave, lamp) = (trip.cave(), trip.lamp())
   in_view = cave.air.filter(it => camera.shows(it.middle(), it.extent() + 20.0))
-  surveyed = trip.survey.air(cave).filter(it => camera.shows(it.middle(), it.extent()))
+  entries = trip.survey.entries(cave)
+  sketch = Sketch { air: trip.survey.air(cave), frame: plan.frame(entries) }
+  surveyed = sketch.air.filter(it => camera.shows(it.middle(), it.extent()))
 
   rock.draw_beds(pen, camera)
   rock.draw_passages(pen, in_view, surveyed, lamp)
@@ -40,15 +47,15 @@ pub fn paint(pen: Pen, trip: Trip, camera: Camera, gloom: F64, seconds: F64) {
   village.draw(pen, camera)
   for cellar in Cellar.all {
     if camera.shows(cellar.hatch(), 280.0) {
-      placed(pen, cellar.hatch(), () => draw_cellar(pen, cellar, trip, seconds))
+      placed(pen, cellar.hatch(), () => draw_cellar(pen, cellar, trip, sketch, seconds))
     }
   }
 
   draw_props(pen, trip, seconds)
   is_blinking = seconds.floor_mod(3.7) > 3.55
-  figure.draw(pen, likeness.of(trip, seconds), mood_of(trip), is_blinking)
+  figure.draw(pen, likeness.of(trip, seconds), mood_of(trip), is_blinking, sketch)
 
-  marks.draw_widths(pen, trip.survey.entries(cave))
+  marks.draw_widths(pen, entries)
   marks.draw_trouble(pen, trip, seconds)
   rock.draw_gloom(pen, camera, lamp.position, gloom)
 }
@@ -62,10 +69,10 @@ fn look_through(pen: Pen, camera: Camera) {
   pen.line_join = :round
 }
 
-fn draw_cellar(pen: Pen, cellar: Cellar, trip: Trip, seconds: F64) {
+fn draw_cellar(pen: Pen, cellar: Cellar, trip: Trip, sketch: Sketch, seconds: F64) {
   cellars.draw_room(pen, cellar, cellar.hatch_lift(trip.caver.pose().helmet), seconds)
   visit = if trip.cellar() == cellar { trip.seconds_in_cellar() } else { 0.0 }
-  placed(pen, xy(92.0, 0.0), () => owners.draw(pen, cellar, visit))
+  placed(pen, xy(92.0, 0.0), () => owners.draw(pen, cellar, visit, sketch))
 }
 
 fn draw_props(pen: Pen, trip: Trip, seconds: F64) {

@@ -203,3 +203,21 @@ test "arriving in the crypt" {
   set_time_limit(15m)
   expect_a_good_arrival(:crypt)
 }
+
+test "on a phone, a finger that's held just ahead of her as she surfaces doesn't send her back down" {
+  set_time_limit(10m)
+  tab = surfaced_in(:jam)
+  tab.resize(390, 800)
+  for x in [170.0, 195.0] {
+    tab.click("Back down for another cellar")
+    wait(4s)
+    while helmet(tab).y > 280 { player.hold(tab, "up", 200ms) }
+    wait(2s)
+
+    // Her helmet is about 36 pixels above the middle of the window.
+    tab.finger_down(css("canvas"), x, 340)
+    wait(10s)
+    expect tab.is_visible("Read the survey") and helmet(tab).y <= 190
+    tab.finger_up()
+  }
+}

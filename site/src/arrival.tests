@@ -1,4 +1,4 @@
-import test_tabs { BrowserTab, TestColor, css, wait }
+import test_tabs { BrowserTab, TestColor, becomes_true, css, wait }
 import ./art/camera { Camera }
 import ./player { helmet, is_still, lead_along, underground }
 import ./rules/hollow { Cellar }
@@ -219,5 +219,30 @@ test "on a phone, a finger that's held just ahead of her as she surfaces doesn't
     wait(10s)
     expect tab.is_visible("Read the survey") and helmet(tab).y <= 190
     tab.finger_up()
+  }
+}
+
+test "wherever a held pointer leads her up, she stays in the cellar until it's dragged behind her" {
+  set_time_limit(15m)
+  tab = surfaced_in(:jam)
+  player.hold(tab, "b", 2s)
+  for (width, height) in [(320, 560), (390, 800), (800, 390)] {
+    tab.resize(width, height)
+    for way in [xy(-8, -14), xy(0, -20), xy(20, -40)] {
+      while helmet(tab).y > 270 { player.hold(tab, "up", 200ms) }
+      wait(2s)
+
+      // Underground, the camera is on her shoulders, which are 23 cm behind her helmet.
+      shot = camera.close_on(xy(0, 23), xy(F64(width), F64(height)))
+      pointer = pixel_at(shot, way)
+      tab.point_at(css("canvas"), pointer.x, pointer.y)
+      tab.pointer_down()
+      wait(7s)
+      expect (width, way, helmet(tab).y <= 190 and is_still(tab)) == (width, way, true)
+
+      tab.point_at(css("canvas"), shot.screen.x / 2 - 20, shot.screen.y - 5)
+      expect becomes_true(5s, () => helmet(tab).y > 260)
+      tab.pointer_up()
+    }
   }
 }

@@ -14,6 +14,11 @@ var pointer: Vector? = none
 var pressed_by: Int? = none
 var held_keys = Set<Text>()
 
+// As she surfaces, the camera lifts her past a pointer that's still leading her. So that it doesn't
+// back her out, it's parked, and counts again once it's dragged below this height or pressed
+// afresh.
+var parked_above: F64? = none
+
 // The ids of the mouse and fingers that are on the Back out button.
 var on_back_button = Set<Int>()
 
@@ -22,14 +27,20 @@ var is_creeping = false
 
 pub fn press(event: PointerEvent) {
   if event.button != 0 or @pressed_by is not none { return }
-  @pressed_by = event.id
+  (@pressed_by, @parked_above) = (event.id, none)
   point(event)
 }
 
 pub fn point(event: PointerEvent) {
   // A finger's events may leave Shift out.
   if event.shift or not event.touch { @is_creeping = event.shift }
-  if @pressed_by is none or @pressed_by == event.id { @pointer = xy(event.x, event.y) }
+  if @pressed_by is not none and @pressed_by != event.id { return }
+  @pointer = xy(event.x, event.y)
+  if @parked_above is some(height) and event.y > height { @parked_above = none }
+}
+
+pub fn set_pointer_parked(is_parked: Bool) {
+  @parked_above = if is_parked { @pointer.map(place => place.y + 40.0) } else { none }
 }
 
 pub fn release(event: PointerEvent) {
@@ -70,9 +81,13 @@ task release_on_leaving {
   }
 }
 
-// The place in the cave that the pointer is pressed on, if it's pressed.
+// The place in the cave that the pointer is pressed on, if it's pressed and isn't parked.
 pub fn target(camera: Camera) -> Vector? {
-  if @pressed_by is none { none } else { camera.to_world(try @pointer) }
+  if @pressed_by is none or @parked_above is not none {
+    none
+  } else {
+    camera.to_world(try @pointer)
+  }
 }
 
 pub fn effort(pose: Pose, camera: Camera) -> Effort {

@@ -36,6 +36,14 @@ pub live phase: Phase = if not @has_started {
 pub live has_handed_over =
   not @is_going_back_down and handover.beat_at(@trip.seconds_in_cellar()) == :reading
 
+live is_in_cellar = @trip.cellar() is not none
+
+task park_pointer {
+  restart on @is_in_cellar
+
+  controls.set_pointer_parked(@is_in_cellar)
+}
+
 // Ticks come at a fixed rate and frames don't, so part of a tick is carried to the next frame.
 var ticks_owed = 0.0
 

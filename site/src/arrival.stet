@@ -18,7 +18,7 @@ pub view Arrival(cellar: Cellar) {
         "Read the survey"
       </button>
       <button on.click={game.go_back_down()}>"Back down for another cellar"</button>
-      <button on.click={await go_home()}>"Go home"</button>
+      <button on.click={go_home()}>"Go home"</button>
     </div>
   </section>
 }
@@ -28,7 +28,9 @@ fn keep_clear_of(card: HTMLElement) {
     .observe(card)
 }
 
-fn go_home() {
+action go_home() {
+  skip if running
+
   // A key that's still held would back her out while the question is open.
   controls.release_all()
   detail = "This trip and its survey will be lost. The logbook keeps the visit."

@@ -55,13 +55,14 @@ test "a whole trip: she surfaces, hands over the survey, backs down and comes up
   tab.press("escape")
 
   // Going home asks first, and nothing that's held or pressed meanwhile moves her.
-  surfaced_at = helmet(tab)
+  (surfaced_at, button) = (helmet(tab), tab.bounding_box("Go home"))
   for is_by_escape in [true, false] {
     tab.key_down("b")
     tab.click("Go home")
     tab.key_down("down")
     wait(2s)
     expect tab.is_visible("This trip and its survey will be lost. The logbook keeps the visit.")
+    expect tab.bounding_box(css(".arrival button", text: "Go home")) == button
     tab.key_up("b")
     tab.key_up("down")
     if is_by_escape { tab.press("escape") } else { tab.click("Cancel") }

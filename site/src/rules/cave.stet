@@ -230,6 +230,8 @@ pub fn Cave.stretches_along(self, from: Vector, to: Vector) -> List<Int> {
   var found = List<Int>()
   steps = (from.distance_to(to) / line_step).ceil().to_int_clamped(1, 1000)
   for step in 0..=steps {
+    invariant if step > 0 and @stretch_at(from) is some(first) { found.has(first) }
+
     place = if step == 0 { from } else { from.blend(to, F64(step) / F64(steps)) }
     if @stretch_at(place) is some(index) { found.push(index) }
   }

@@ -47,7 +47,7 @@ view Page() {
     match game.phase {
       :title => <Title/>
       :underground => <Hud/>
-      :surfaced(cellar) => <Arrival cellar={cellar}/>
+      :surfaced(house) => <Arrival cellar={house.cellar}/>
     }
     <sound.Switch/>
     if game.is_reading_survey { <SurveyDialog/> }

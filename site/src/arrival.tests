@@ -1,4 +1,5 @@
 import test_tabs { BrowserTab, TestColor, becomes_true, css, wait }
+import ./rules/badger
 import ./art/camera { Camera }
 import ./player { helmet, is_still, lead_along, underground }
 import ./rules/hollow { Cellar }
@@ -10,7 +11,7 @@ with test_tabs
 // This is the camera once it has settled, worked out from where the card is.
 fn shot_of(tab: BrowserTab, cellar: Cellar) -> Camera {
   (canvas, card) = (tab.bounding_box(css("canvas")), tab.bounding_box(css(".arrival")))
-  camera.on_cellar(cellar, xy(canvas.width, canvas.height), canvas.height - card.y)
+  camera.on_cellar(badger.house(cellar), xy(canvas.width, canvas.height), canvas.height - card.y)
 }
 
 fn pixel_at(shot: Camera, place: Vector) -> Vector { (place - shot.top_left()) * shot.zoom }
@@ -21,7 +22,7 @@ fn color_at(tab: BrowserTab, shot: Camera, place: Vector) -> TestColor {
 
 // She comes to rest with her helmet 6 cm east of the middle of the hatch, and 65 above it.
 fn color_near_helmet(tab: BrowserTab, east: F64, down: F64) -> TestColor {
-  color_at(tab, shot_of(tab, :jam), Cellar.jam.hatch() + xy(6 + east, down - 65))
+  color_at(tab, shot_of(tab, :jam), badger.house(:jam).hatch() + xy(6 + east, down - 65))
 }
 
 test "a whole trip: she surfaces, hands over the survey, backs down and comes up again" {
@@ -131,7 +132,7 @@ fn expect_card_clear(tab: BrowserTab, cellar: Cellar) {
 
   // The owner is 165 cm tall. However she lies, her boots are within 134 cm of her helmet, and her
   // bag is within 208.
-  (feet, head) = (cellar.hatch() + xy(92, 0), helmet(tab))
+  (feet, head) = (badger.house(cellar).hatch() + xy(92, 0), helmet(tab))
   for place in [feet + xy(-45, -165), feet + xy(45, 0), head + xy(-50, -40), head + xy(0, 208)] {
     pixel = pixel_at(shot, place)
     expect 0 < pixel.x < shot.screen.x and 0 < pixel.y < card.y
@@ -139,7 +140,10 @@ fn expect_card_clear(tab: BrowserTab, cellar: Cellar) {
 
   // They're painted where that camera has them: the owner's shoe is black, and her boots are green.
   expect color_at(tab, shot, feet + xy(-15, -4)) == TestColor { r: 29, g: 20, b: 32, a: 255 }
-  shaft = List.filled_by(12, i => color_at(tab, shot, cellar.hatch() + xy(F64(i) * 4 - 22, 54)))
+  shaft = List.filled_by(
+    12,
+    i => color_at(tab, shot, badger.house(cellar).hatch() + xy(F64(i) * 4 - 22, 54)),
+  )
   expect shaft.any(color => color == TestColor { r: 47, g: 143, b: 107, a: 255 })
 
   // The dash and the name are on one line.
@@ -158,14 +162,15 @@ fn expect_own_survey_in_hand(tab: BrowserTab, cellar: Cellar) {
   // It's drawn to fit 46 by 24 cm, and is held at a tilt.
   (shot, scale) = (shot_of(tab, cellar), min(46 / width, 24 / height))
   way = pilot.line_along(pilot.way_to(cellar))[22..].list()
-  cave = hollow.cave()
+  cave = badger.cave()
   for i in 0..way.size by 9 {
     for place in [way[i], way[i] + xy(0, 330), way[i] - xy(0, 330)] {
       is_clear = cave.air.all(it => it.room_at(place) * scale < -1.2)
       is_on_paper = x < place.x < x + width and y < place.y < y + height
       if place != way[i] and not (is_clear and is_on_paper) { continue }
       offset = (place - xy(x + width / 2, y + height / 2)) * scale
-      held = cellar.hatch() + xy(40, -114) + toward(-10) * offset.x + toward(80) * offset.y
+      held =
+        badger.house(cellar).hatch() + xy(40, -114) + toward(-10) * offset.x + toward(80) * offset.y
       expect (place, color_at(tab, shot, held).b < 140) == (place, place == way[i])
     }
   }

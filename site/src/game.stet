@@ -3,11 +3,11 @@ import ./art/camera { Camera }
 import ./controls
 import ./rules/caver { ticks_a_second }
 import ./rules/handover
-import ./rules/hollow { Cellar }
+import ./rules/hollow { House }
 import ./rules/trip { Trip }
 import ./rules/vector { Vector, mix, xy }
 
-pub type Phase = title | underground | surfaced(Cellar)
+pub type Phase = title | underground | surfaced(House)
 
 pub var trip = first_trip()
 pub var shot: Camera = title_shot()
@@ -20,6 +20,7 @@ var is_going_back_down = false
 var card_room = 0.0
 
 // The trip changes on every tick. These change only as the survey grows, which saves redrawing it.
+pub live surroundings = @trip.hollow
 live cavern = @trip.cave()
 live surveyed = @trip.survey
 pub live entries = @surveyed.entries(@cavern)
@@ -27,8 +28,8 @@ pub live surveyed_air = @surveyed.air(@cavern)
 
 pub live phase: Phase = if not @has_started {
   :title
-} else if @trip.cellar() is some(cellar) {
-  :surfaced(cellar)
+} else if @trip.house() is some(house) {
+  :surfaced(house)
 } else {
   :underground
 }
@@ -47,7 +48,7 @@ task park_pointer {
 // Ticks come at a fixed rate and frames don't, so part of a tick is carried to the next frame.
 var ticks_owed = 0.0
 
-pub fn first_trip() -> Trip { Trip() }
+pub fn first_trip() -> Trip { Trip(1) }
 
 fn window_size() -> Vector {
   (width, height) = Window.size()
@@ -93,7 +94,7 @@ fn wanted_shot() -> Camera {
     :title => title_shot()
     :underground if @trip.bag.snagged_on is none => camera.close_on(shoulders, window_size())
     :underground => camera.framing(shoulders, xy(460.0, 400.0), window_size())
-    :surfaced(cellar) => camera.on_cellar(cellar, window_size(), @card_room)
+    :surfaced(house) => camera.on_cellar(house, window_size(), @card_room)
   }
 }
 
@@ -141,4 +142,4 @@ pub fn go_home() {
   @has_started = false
 }
 
-pub fn discard_trip() { @trip = Trip() }
+pub fn discard_trip() { @trip = Trip(@trip.number) }

@@ -11,6 +11,7 @@ pub view Hud() {
   <Whereabouts/>
   <button class="thumbnail" aria-label="Survey" on.click={game.open_survey()}>
     <Thumbnail
+      hollow={game.surroundings}
       entries={game.entries}
       air={game.surveyed_air}
       helmet={game.trip.caver.pose().helmet}

@@ -9,7 +9,7 @@ pub view SurveyDialog() {
 
   <dialog.Dialog class="papers" aria-label={@heading} on.close={game.close_survey()}>
     <h2>{@heading}</h2>
-    <Sheet surveyed={game.trip.survey} cave={game.trip.cave()} route={game.trip.route()}/>
+    <Sheet surveyed={game.trip.survey} hollow={game.surroundings} route={game.trip.route()}/>
     <Finds/>
     <footer>
       <button on.click={await start_over()}>"Start over"</button>

@@ -1,21 +1,22 @@
 // The survey, as a sheet of paper and as a thumbnail.
 import browser
 import extra/zoomable { Zoom, Zoomable }
-import ./rules/cave { Cave, Stretch }
+import ./rules/cave { Stretch }
+import ./rules/hollow { Hollow }
 import ./rules/labels { Label }
 import ./rules/layout
 import ./rules/plan
 import ./rules/survey { Entry, Survey }
 import ./rules/vector { Vector, xy }
 
-pub view Sheet(surveyed: Survey, cave: Frozen<Cave>, route: List<Vector>) {
+pub view Sheet(surveyed: Survey, hollow: Frozen<Hollow>, route: List<Vector>) {
   // This is the paper's size, once it has been measured.
   var pixels: Vector? = none
   var zoom = Zoom()
 
-  live entries = surveyed.entries(cave)
+  live entries = surveyed.entries(hollow.cave)
   live helmet = route[route.size - 1]
-  live laid_out = @pixels.map(size => layout.of(surveyed, cave, @helmet, size))
+  live laid_out = @pixels.map(size => layout.of(surveyed, hollow, @helmet, size))
   live unit = @laid_out?.unit else 0.0
   live meters = @entries.sum(entry => survey.meters(entry.stretches))
 
@@ -34,7 +35,13 @@ pub view Sheet(surveyed: Survey, cave: Frozen<Cave>, route: List<Vector>) {
       on.mount={ResizeObserver(_ => fit_to(element)).observe(element)}
     >
       <Zoomable label="Survey drawing" zoom={edit @zoom}>
-        <Drawing entries={@entries} air={surveyed.air(cave)} helmet={@helmet} unit={@unit}>
+        <Drawing
+          hollow={hollow}
+          entries={@entries}
+          air={surveyed.air(hollow.cave)}
+          helmet={@helmet}
+          unit={@unit}
+        >
           <polyline class="route" points={route.map(plan.pair).join(" ")}/>
           for entry in @entries {
             if entry.squeeze is some(squeeze) { <SqueezeMark squeeze={squeeze} unit={@unit}/> }
@@ -60,22 +67,28 @@ pub view Sheet(surveyed: Survey, cave: Frozen<Cave>, route: List<Vector>) {
   </figure>
 }
 
-pub view Thumbnail(entries: List<Entry>, air: List<Stretch>, helmet: Vector) {
-  live unit = plan.frame(entries).size.x / 22.0
+pub view Thumbnail(
+  hollow: Frozen<Hollow>,
+  entries: List<Entry>,
+  air: List<Stretch>,
+  helmet: Vector,
+) {
+  live unit = plan.frame(entries, hollow).size.x / 22.0
 
-  <Drawing entries={entries} air={air} helmet={helmet} unit={@unit}></Drawing>
+  <Drawing hollow={hollow} entries={entries} air={air} helmet={helmet} unit={@unit}></Drawing>
 }
 
 view Drawing(
+  hollow: Frozen<Hollow>,
   entries: List<Entry>,
   air: List<Stretch>,
   helmet: Vector,
   unit: F64,
   children: view(),
 ) {
-  live frame = plan.frame(entries)
+  live frame = plan.frame(entries, hollow)
   live outline = plan.outline(air)
-  live cellars = plan.cellars(entries)
+  live houses = plan.houses(entries, hollow)
 
   <svg
     class="plan"
@@ -87,8 +100,8 @@ view Drawing(
     // The second path covers the inner half of the first one's line, which leaves just the walls.
     <path class="walls" d={@outline}/>
     <path class="air" d={@outline}/>
-    for cellar in @cellars {
-      <path class="house" d="M{cellar.hatch_x - 100.0},250v-190l100,-90l100,90v190Z"/>
+    for house in @houses {
+      <path class="house" d="M{house.hatch_x - 100.0},250v-190l100,-90l100,90v190Z"/>
     }
     children()
     <circle class="her" cx={helmet.x} cy={helmet.y} r={unit * 0.5}/>

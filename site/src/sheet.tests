@@ -74,7 +74,7 @@ test "starting over asks first, and then wipes the survey" {
 test "the sheet and its thumbnail draw each surveyed stretch once, and no other" {
   set_time_limit(120s)
   tab = underground()
-  var trip = Trip()
+  var trip = Trip(1)
   crawl_beside(tab, edit trip, 5)
   tab.press("s")
   outline = plan.outline(trip.survey.air(trip.cave()))

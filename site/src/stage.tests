@@ -77,7 +77,7 @@ test "each part of her is painted where her pose has it, and nothing is painted 
   set_time_limit(5m)
   tab = underground()
   tab.resize(1600, 1200)
-  var trip = Trip()
+  var trip = Trip(1)
   (is_on_her_back, seconds) = each((false, 1), (true, 2))
   if is_on_her_back {
     tab.press("r")
@@ -117,7 +117,7 @@ test "each part of her is painted where her pose has it, and nothing is painted 
 test "the walls are painted where the rules have them" {
   tab = underground()
   tab.resize(1600, 1200)
-  var trip = Trip()
+  var trip = Trip(1)
   crawl_beside(tab, edit trip, 1)
   (cave, shoulders) = (trip.cave(), trip.caver.pose().parts()[1].center)
   ahead = cave.stretches.filter(it => 70 < it.middle().x - shoulders.x < 130)

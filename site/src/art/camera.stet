@@ -1,5 +1,5 @@
 // Which part of the world is on the screen.
-import ../rules/hollow { Cellar }
+import ../rules/hollow { House }
 import ../rules/vector { Vector, mix, xy }
 
 // `zoom` is in pixels to the centimeter, and `screen` is the window's size in pixels.
@@ -16,10 +16,10 @@ pub fn framing(center: Vector, size: Vector, screen: Vector) -> Camera {
 }
 
 // Shows a cellar from its ceiling down to her bag, above the `covered` pixels at the bottom.
-pub fn on_cellar(cellar: Cellar, screen: Vector, covered: F64) -> Camera {
+pub fn on_cellar(house: House, screen: Vector, covered: F64) -> Camera {
   // In a tiny window that can be the whole screen, and the cellar mustn't shrink to nothing.
   clear = xy(screen.x, max(screen.y - covered, screen.y / 4.0))
-  room = framing(cellar.hatch() + xy(55.0, -40.0), xy(330.0, 380.0), clear)
+  room = framing(house.hatch() + xy(55.0, -40.0), xy(330.0, 380.0), clear)
   Camera { center: room.center + (screen - clear) / 2.0 / room.zoom, zoom: room.zoom, screen }
 }
 

@@ -1,7 +1,7 @@
 // Paints one frame, from the back to the front.
 import browser
 import ../rules/handover
-import ../rules/hollow { Cellar }
+import ../rules/hollow { House }
 import ../rules/likeness
 import ../rules/plan
 import ../rules/trip { Trip }
@@ -37,17 +37,17 @@ pub fn paint(pen: Pen, trip: Trip, camera: Camera, gloom: F64, seconds: F64) {
   (cave, lamp) = (trip.cave(), trip.lamp())
   in_view = cave.air.filter(it => camera.shows(it.middle(), it.extent() + 20.0))
   entries = trip.survey.entries(cave)
-  sketch = Sketch { air: trip.survey.air(cave), frame: plan.frame(entries) }
+  sketch = Sketch { air: trip.survey.air(cave), frame: plan.frame(entries, trip.hollow) }
   surveyed = sketch.air.filter(it => camera.shows(it.middle(), it.extent()))
 
   rock.draw_beds(pen, camera)
   rock.draw_passages(pen, in_view, surveyed, lamp)
   rock.draw_light(pen, cave, lamp)
   rock.draw_far_wall(pen, surveyed)
-  village.draw(pen, camera)
-  for cellar in Cellar.all {
-    if camera.shows(cellar.hatch(), 280.0) {
-      placed(pen, cellar.hatch(), () => draw_cellar(pen, cellar, trip, sketch, seconds))
+  village.draw(pen, camera, trip.hollow)
+  for house in trip.hollow.houses {
+    if camera.shows(house.hatch(), 280.0) {
+      placed(pen, house.hatch(), () => draw_cellar(pen, house, trip, sketch, seconds))
     }
   }
 
@@ -69,20 +69,20 @@ fn look_through(pen: Pen, camera: Camera) {
   pen.line_join = :round
 }
 
-fn draw_cellar(pen: Pen, cellar: Cellar, trip: Trip, sketch: Sketch, seconds: F64) {
-  cellars.draw_room(pen, cellar, cellar.hatch_lift(trip.caver.pose().helmet), seconds)
-  visit = if trip.cellar() == cellar { trip.seconds_in_cellar() } else { 0.0 }
-  placed(pen, xy(92.0, 0.0), () => owners.draw(pen, cellar, visit, sketch))
+fn draw_cellar(pen: Pen, house: House, trip: Trip, sketch: Sketch, seconds: F64) {
+  cellars.draw_room(pen, house.cellar, house.hatch_lift(trip.caver.pose().helmet), seconds)
+  visit = if trip.house() == house { trip.seconds_in_cellar() } else { 0.0 }
+  placed(pen, xy(92.0, 0.0), () => owners.draw(pen, house.cellar, visit, sketch))
 }
 
 fn draw_props(pen: Pen, trip: Trip, seconds: F64) {
   props.draw_ladder(pen)
-  for find in trip.finds {
-    placed(pen, find.position(), () => props.draw_find(pen, find, seconds))
+  for spot in trip.hollow.spots.filter(it => trip.finds.has(it.find)) {
+    placed(pen, spot.position, () => props.draw_find(pen, spot.find, seconds))
   }
 
   props.draw_bag(pen, trip.bag)
-  for root in hollow.roots {
+  for root in trip.hollow.roots {
     placed(pen, root, () => props.draw_root(pen, trip.bag.snapped_roots.has(root)))
   }
 }

@@ -1,13 +1,13 @@
 // The village at dusk, on top of the cave.
 import browser
-import ../rules/hollow { Cellar }
+import ../rules/hollow { Hollow }
 import ../rules/vector { xy }
 import ./brush { Pen, block, cream, dot, fill, ink, line, oval, placed, scatter, shape }
 import ./camera { Camera }
 
 const wall_colors = ["#d9a8a0", "#e8dcc0", "#a8c0c8", "#6d6284"]
 
-pub fn draw(pen: Pen, camera: Camera) {
+pub fn draw(pen: Pen, camera: Camera, hollow: Hollow) {
   (from, to) = (camera.top_left(), camera.bottom_right())
   if from.y > 20.0 { return }
   draw_sky(pen, camera)
@@ -15,8 +15,8 @@ pub fn draw(pen: Pen, camera: Camera) {
   draw_hills(pen, from.x, to.x, 90.0, "#35405e")
   for x in [-190.0, 1790.0, 2520.0, 3280.0] { placed(pen, xy(x, 0.0), () => draw_tree(pen)) }
   for x in [330.0, 760.0, 930.0] { placed(pen, xy(x, -4.0), () => draw_sheep(pen)) }
-  for cellar in Cellar.all {
-    placed(pen, xy(cellar.hatch_x, 0.0), () => draw_house(pen, wall_colors[Int(cellar)]))
+  for house in hollow.houses {
+    placed(pen, xy(house.hatch_x, 0.0), () => draw_house(pen, wall_colors[Int(house.cellar)]))
   }
 
   block(pen, from.x, -6, to.x - from.x, 16, "#4f8a4d")

@@ -1,7 +1,6 @@
 // What the page tells the player about how she's getting on.
 import ./body { Pose }
 import ./caver { Trouble }
-import ./hollow
 import ./trip { Trip }
 import ./vector { Vector }
 
@@ -32,7 +31,7 @@ pub table Tip  | is_urgent: Bool | words: Str {
 pub fn tip(trip: Trip) -> Tip? {
   if trip.bag.snagged_on is not none { return :snagged }
   if trip.caver.trouble() is some(trouble) { return remedy(trouble) }
-  if hollow.roots.any(root => threatens(root, trip)) { return :root_near }
+  if trip.hollow.roots.any(root => threatens(root, trip)) { return :root_near }
   if trip.caver.odometer < 80.0 { :first_steps } else { none }
 }
 

@@ -1,153 +1,57 @@
-// Nether Hollow: the cave, and the village on top of it. The street is at y = 0.
+// Nether Hollow: a cave, and the village on top of it. The street is at y = 0.
 import ./body { Pose }
 import ./cave { Cave }
-import ./passage { Passage, Waypoint, elbow, via }
+import ./passage { Passage, Waypoint, via }
 import ./vector { Vector, xy }
 
 pub const cellar_floor = 250.0
 
-pub table Cellar | hatch_x: F64 | owner: Str       | place: Str {
-  jam            | 1350.0       | "Mrs. Pickering" | "the jam cellar"
-  beer           | 2060.0       | "Big Denise"     | "the beer cellar"
-  railway        | 2850.0       | "Mr. Okafor"     | "the railway room"
-  crypt          | 3600.0       | "Count Nigel"    | "the crypt"
+// Everything that differs from one cave to the next.
+pub data Hollow {
+  passages: List<Passage>,
+  cave: Frozen<Cave>,
+  start: Pose,
+  houses: List<House>,
+  spots: List<Spot>,
+  roots: List<Vector>,
 }
 
-pub fn Cellar.hatch(self) -> Vector { xy(@hatch_x, cellar_floor) }
+pub table Cellar | owner: Str       | place: Str {
+  jam            | "Mrs. Pickering" | "the jam cellar"
+  beer           | "Big Denise"     | "the beer cellar"
+  railway        | "Mr. Okafor"     | "the railway room"
+  crypt          | "Count Nigel"    | "the crypt"
+}
 
-// Whether a point of the cave's air is up in this cellar.
-pub fn Cellar.has(self, point: Vector) -> Bool {
+// Where a cellar is along the street.
+pub data House { key cellar: Cellar, hatch_x: F64 }
+
+pub fn House.hatch(self) -> Vector { xy(@hatch_x, cellar_floor) }
+
+// Whether a point of the cave's air is up in this house's cellar.
+pub fn House.has(self, point: Vector) -> Bool {
   point.y < cellar_floor and point.x.is_near(@hatch_x, 80.0)
 }
 
 // Her helmet pushes the hatch open. This runs from 0, with it shut, to 1.
-pub fn Cellar.hatch_lift(self, helmet: Vector) -> F64 {
+pub fn House.hatch_lift(self, helmet: Vector) -> F64 {
   below = helmet - @hatch()
   if below.x.abs() < 80.0 { ((18.0 - below.y) / 26.0).clamp(0.0, 1.0) } else { 0.0 }
 }
 
-// These are worth a detour. Each is found when her lamp reaches it.
-pub table Find | x: F64 | y: F64 | label: Str {
-  bats         | 1000.0 | 250.0  | "three sleeping bats"
-  ammonite     | 520.0  | 708.0  | "a giant ammonite"
-  gnome        | 1930.0 | 850.0  | "a lost garden gnome"
-  crystals     | 3090.0 | 1075.0 | "a nest of crystals"
-}
-
-pub fn Find.position(self) -> Vector { xy(@x, @y) }
-
-pub const roots: List<Vector> = [
-  xy(1092, 720), xy(1965, 616), xy(2770, 736), xy(2752, 1046), xy(3636, 470),
-]
-
-pub const start = Pose { helmet: xy(235, 407), heading: -14, bends: [-8.0, -4.0, 6.0, -40.0] }
-
-fn passage(name: Str, take waypoints: List<Waypoint>) -> Passage { Passage { name, waypoints } }
-
 // A shaft goes up through the hatch, and opens out into the air of the room.
-fn shaft(cellar: Cellar) -> List<Waypoint> {
-  x = cellar.hatch_x
+pub fn House.shaft(self) -> List<Waypoint> {
+  x = @hatch_x
   [via(x, 300, 48), via(x, 250, 48), via(x, 226, 48), via(x, 150, 140)]
 }
 
-// A side passage leaves a chamber squarely, through a flared mouth. A sharper lip would be a barb
-// that hooks her boots.
-pub fn passages() -> List<Passage> { entrance_series() + upper_series() + deep_series() }
-
-pub fn cave() -> Frozen<Cave> { Frozen.of(Cave(passages())) }
-
-// Every trip begins this way, which teaches one thing at a time: a squeeze, a root and a corner.
-fn entrance_series() -> List<Passage> {
-  [
-    passage("Badger Pot", [
-      via(0, 30, 60), via(8, 190, 66), via(-5, 360, 88), via(120, 385, 104), via(270, 388, 84),
-    ]),
-    passage("The Doormat", [
-      via(270, 388, 84), via(350, 424, 54), via(430, 388, 50), via(505, 416, 48),
-    ]),
-    passage("The Letterbox", [
-      via(505, 416, 48), via(550, 419, 26), via(600, 421, 26), via(645, 423, 48), via(690, 420, 60),
-    ]),
-    passage("Pancake Parlor", [via(690, 420, 60), via(780, 408, 112), via(880, 432, 74)]),
-    passage("The Belfry", [
-      via(780, 412, 96), via(795, 305, 54), via(910, 280, 46), via(990, 262, 84),
-      via(1040, 270, 62),
-    ]),
-    passage("The Coal Chute", [
-      via(880, 432, 74), via(970, 490, 54), via(962, 625, 100), via(1060, 705, 52),
-      via(1150, 735, 50),
-    ]),
-    passage("Fossil Alley", [
-      via(972, 618, 84), via(880, 672, 50), via(790, 720, 46), via(730, 722, 25), via(680, 724, 25),
-      via(630, 725, 50), via(540, 712, 108), via(470, 728, 66),
-    ]),
-    passage("The Waiting Room", [via(1150, 735, 50), via(1240, 726, 92), via(1320, 740, 56)]),
-    passage("The Deckchair", [
-      via(1320, 740, 56), via(1360, 742, 38), elbow(1450, 742, 38), via(1450, 655, 38),
-      via(1455, 590, 68), via(1530, 570, 100),
-    ]),
-    passage("Piccadilly", [via(1530, 570, 100), via(1650, 572, 130), via(1790, 585, 92)]),
-  ]
+// These are worth a detour. Each is found when her lamp reaches it.
+pub table Find | label: Str {
+  bats         | "three sleeping bats"
+  ammonite     | "a giant ammonite"
+  gnome        | "a lost garden gnome"
+  crystals     | "a nest of crystals"
 }
 
-fn upper_series() -> List<Passage> {
-  [
-    passage(
-      "Pickle Chimney",
-      [
-        via(1670, 572, 116), via(1690, 465, 38), elbow(1690, 385, 38), via(1608, 385, 38),
-        via(1570, 387, 27), via(1530, 388, 27), via(1480, 390, 50), via(1420, 395, 74),
-        via(1350, 385, 66),
-      ] + shaft(:jam),
-    ),
-    passage("The Long Grovel", [
-      via(1790, 585, 92), via(1880, 625, 50), via(1980, 602, 46), via(2080, 644, 48),
-      via(2170, 650, 96), via(2260, 670, 70),
-    ]),
-    passage("Lost Property", [
-      via(2170, 652, 88), via(2162, 745, 52), via(2085, 835, 52), via(1960, 832, 92),
-      via(1900, 842, 64),
-    ]),
-    passage(
-      "The Corkscrew",
-      [
-        via(2170, 652, 88), via(2185, 550, 54), via(2295, 550, 38), elbow(2390, 550, 38),
-        elbow(2390, 420, 38), via(2305, 420, 38), via(2250, 418, 74), via(2195, 420, 62),
-        via(2150, 420, 38), elbow(2060, 420, 38), via(2060, 335, 38),
-      ] + shaft(:beer),
-    ),
-  ]
-}
-
-fn deep_series() -> List<Passage> {
-  [
-    passage("The Plughole", [
-      via(2260, 670, 70), via(2330, 698, 56), via(2390, 700, 38), elbow(2480, 700, 38),
-      via(2480, 800, 38), via(2485, 885, 66), via(2570, 905, 96),
-    ]),
-    passage("The Ballroom", [via(2570, 905, 96), via(2700, 888, 140), via(2850, 905, 96)]),
-    passage("The Jewel Box", [
-      via(2690, 892, 124), via(2695, 1025, 52), via(2810, 1060, 46), via(2860, 1064, 24),
-      via(2940, 1066, 24), via(2990, 1066, 52), via(3070, 1052, 112), via(3135, 1062, 70),
-    ]),
-    passage(
-      "The Branch Line",
-      [
-        via(2720, 892, 122), via(2730, 770, 50), via(2805, 700, 50), via(2835, 610, 72),
-        via(2850, 555, 48), via(2850, 510, 25), via(2850, 400, 25), via(2850, 355, 46),
-      ] + shaft(:railway),
-    ),
-    passage("The Mangle", [
-      via(2850, 905, 96), via(2950, 900, 50), via(3000, 895, 24), via(3150, 880, 24),
-      via(3195, 875, 52), via(3270, 862, 92), via(3335, 870, 58),
-    ]),
-    passage(
-      "The Back Stairs",
-      [
-        via(3335, 870, 58), via(3372, 872, 38), elbow(3460, 872, 38), via(3460, 790, 38),
-        via(3460, 740, 68), via(3460, 690, 62), via(3460, 655, 38), elbow(3460, 570, 38),
-        via(3545, 570, 38), via(3620, 562, 74), via(3650, 480, 52), via(3600, 400, 50),
-      ] + shaft(:crypt),
-    ),
-  ]
-}
+// Where a find is in the cave.
+pub data Spot { find: Find, position: Vector }

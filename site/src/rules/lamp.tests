@@ -1,5 +1,5 @@
+import ./badger
 import ./fixtures { tube }
-import ./hollow
 import ./survey { Survey }
 import ./vector { xy }
 
@@ -50,7 +50,7 @@ test "in open air, it paints and finds things to 250 cm ahead, and fades to 80 a
 
 test "all through the cave, it reaches what's in range and in plain sight, and nothing behind rock" {
   set_time_limit(240s)
-  cave = hollow.cave()
+  cave = badger.cave()
   for lamp in lamps_all_through(cave) {
     for stretch in cave.stretches {
       offset = stretch.middle() - lamp.position
@@ -68,7 +68,7 @@ test "all through the cave, it reaches what's in range and in plain sight, and n
 // The beam's rays are 6.6 cm apart at its end, so a shadow's edge can be painted that far out.
 test "all through the cave, it finds things just where it's painted, but for the edge of a shadow" {
   set_time_limit(240s)
-  cave = hollow.cave()
+  cave = badger.cave()
   var reached = 0, disputed = 0
   for lamp in lamps_all_through(cave) {
     outline = lamp.outline(cave)
@@ -86,7 +86,7 @@ test "all through the cave, it finds things just where it's painted, but for the
 
 test "all through the cave, the survey draws all the air that's painted lit, and none that's all dark" {
   set_time_limit(240s)
-  cave = hollow.cave()
+  cave = badger.cave()
   for lamp in lamps_all_through(cave) {
     var seen = Survey()
     seen.record(cave, lamp)

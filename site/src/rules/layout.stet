@@ -1,6 +1,5 @@
 // Fits the survey to the paper that it's read on, and says what's written where.
-import ./cave { Cave }
-import ./hollow
+import ./hollow { Hollow }
 import ./labels { Label, Wish }
 import ./plan { Frame }
 import ./survey { Entry, Survey }
@@ -24,11 +23,11 @@ pub data Layout {
 }
 
 // `pixels` is the paper's size.
-pub fn of(surveyed: Survey, cave: Cave, helmet: Vector, pixels: Vector) -> Layout {
+pub fn of(surveyed: Survey, hollow: Hollow, helmet: Vector, pixels: Vector) -> Layout {
   claim labels.are_apart(result.labels)
 
-  entries = surveyed.entries(cave)
-  frame = plan.frame(entries)
+  entries = surveyed.entries(hollow.cave)
+  frame = plan.frame(entries, hollow)
   fitting_scale = min(pixels.x / frame.size.x, pixels.y / frame.size.y)
   scale = if fitting_scale < least_scale { zoomed_scale } else { fitting_scale }
   (shown, unit) = (pixels / scale, font_pixels / scale)
@@ -37,12 +36,12 @@ pub fn of(surveyed: Survey, cave: Cave, helmet: Vector, pixels: Vector) -> Layou
   slack = xy(max(frame.size.x - shown.x, 0.0), max(frame.size.y - shown.y, 0.0))
   opening = Frame.around(Frame.around(frame.middle(), slack).nearest_to(helmet), shown)
   paper = Frame.around(frame.middle(), pixels / fitting_scale)
-  wanted = wishes(surveyed, cave, entries, opening, unit)
+  wanted = wishes(surveyed, hollow, entries, opening, unit)
   Layout {
     paper,
     opening,
     unit,
-    labels: labels.arrange(wanted, paper, marks(entries, helmet, unit)),
+    labels: labels.arrange(wanted, paper, marks(entries, helmet, hollow.start.helmet, unit)),
   }
 }
 
@@ -55,24 +54,30 @@ pub fn Layout.focus(self) -> Vector {
 }
 
 // No label may hide her, the start of her route, or the line across a squeeze.
-fn marks(entries: [Entry], helmet: Vector, unit: F64) -> List<Frame> {
+fn marks(entries: [Entry], helmet: Vector, start: Vector, unit: F64) -> List<Frame> {
   tapes = entries.filter_map(entry => entry.squeeze).map(squeeze => {
     (from, to) = plan.tape_across(squeeze, unit)
     Frame.around(from.blend(to, 0.5), xy((to.x - from.x).abs(), (to.y - from.y).abs()))
   })
 
-  tapes + [Frame.around(helmet, xy(unit, unit)), Frame.around(hollow.start.helmet, Vector {})]
+  tapes + [Frame.around(helmet, xy(unit, unit)), Frame.around(start, Vector {})]
 }
 
-fn wishes(surveyed: Survey, cave: Cave, entries: [Entry], opening: Frame, unit: F64) -> List<Wish> {
-  var wanted: List<Wish> = [scale_wish(opening, unit), start_wish(cave, unit)]
-  for place in plan.question_marks(surveyed, cave, 0.5 * unit) {
+fn wishes(
+  surveyed: Survey,
+  hollow: Hollow,
+  entries: [Entry],
+  opening: Frame,
+  unit: F64,
+) -> List<Wish> {
+  var wanted: List<Wish> = [scale_wish(opening, unit), start_wish(hollow, unit)]
+  for place in plan.question_marks(surveyed, hollow.cave, hollow.houses, 0.5 * unit) {
     wanted.push(Wish { kind: :goes_on, words: "?", size: size_of("?", unit), places: [place] })
   }
 
   wanted.extend(entries.filter_map(entry => width_wish(entry, entries, unit)))
   for i, entry in entries {
-    places = plan.number_places(entry, entries)
+    places = plan.number_places(entry, entries, hollow.houses)
     wanted.push(Wish { kind: :number, words: "{i + 1}", size: xy(1.5, 1.5) * unit, places })
   }
 
@@ -91,9 +96,9 @@ fn scale_wish(opening: Frame, unit: F64) -> Wish {
 }
 
 // It goes under the floor that she set out from.
-fn start_wish(cave: Cave, unit: F64) -> Wish {
+fn start_wish(hollow: Hollow, unit: F64) -> Wish {
   (start, down, size) = (hollow.start.helmet, xy(0.0, 1.0), size_of("Start", unit))
-  floor = start + down * cave.sight(start, down, 100.0)
+  floor = start + down * hollow.cave.sight(start, down, 100.0)
   Wish { kind: :start, words: "Start", size, places: [beside(floor, down, size)] }
 }
 

@@ -1,3 +1,4 @@
+import ./badger
 import ./hollow { Cellar }
 import ./lamp { Lamp }
 import ./pilot
@@ -5,16 +6,17 @@ import ./pilot
 // These are the paper's sizes in windows of 390 by 800, 320 by 560, 800 by 390 and 1200 by 750.
 const papers = [xy(320, 320), xy(250, 224), xy(730, 224), xy(938, 300)]
 
-fn expect_legible(surveyed: Survey, cave: Cave, helmet: Vector, pixels: Vector) {
-  sheet = of(surveyed, cave, helmet, pixels)
-  entries = surveyed.entries(cave)
+fn expect_legible(surveyed: Survey, hollow: Hollow, helmet: Vector, pixels: Vector) {
+  sheet = of(surveyed, hollow, helmet, pixels)
+  entries = surveyed.entries(hollow.cave)
   expect (sheet.unit * pixels.x / sheet.opening.size.x).is_near(14, 0.001)
   expect 1 <= sheet.zoom() < 8 and sheet.opening.holds(Frame.around(helmet, xy(1, 1) * sheet.unit))
 
   expect words_of(sheet, :number) == List.filled_by(entries.size, i => "{i + 1}")
   expect words_of(sheet, :width)
     == entries.filter_map(entry => entry.squeeze.map(it => "{survey.width(it)} cm"))
-  expect words_of(sheet, :goes_on).size == plan.question_marks(surveyed, cave, 0).size
+  expect words_of(sheet, :goes_on).size
+    == plan.question_marks(surveyed, hollow.cave, hollow.houses, 0).size
   expect words_of(sheet, :start) == ["Start"] and words_of(sheet, :scale) == ["1 m"]
   for label in sheet.labels {
     // None is crowded so far out that it's hard to tell what it's about.
@@ -38,19 +40,20 @@ fn words_of(sheet: Layout, kind: labels.Kind) -> List<Text> {
 
 test "all the way to each cellar, on each size of paper, every label has a place near its home" {
   set_time_limit(240s)
-  (cave, line) = (hollow.cave(), pilot.line_along(pilot.way_to(each(Cellar.all))))
+  (hollow, line) = (badger.lay_out(), pilot.line_along(pilot.way_to(each(Cellar.all))))
   var surveyed = Survey()
   for i in 19..line.size {
-    surveyed.record(cave, Lamp { position: line[i], aim: F64(i) * 47 })
+    surveyed.record(hollow.cave, Lamp { position: line[i], aim: F64(i) * 47 })
     if i % 3 == 1 {
-      expect_legible(surveyed, cave, line[i], papers[i / 3 % papers.size])
+      expect_legible(surveyed, hollow, line[i], papers[i / 3 % papers.size])
     }
   }
 }
 
 test "with all of the cave lit, every label has a place near its home, wherever she is" {
   set_time_limit(240s)
-  cave = hollow.cave()
+  hollow = badger.lay_out()
+  cave = hollow.cave
   var surveyed = Survey()
   for stretch in cave.stretches {
     surveyed.record(cave, Lamp { position: stretch.middle(), aim: 0 })
@@ -58,7 +61,7 @@ test "with all of the cave lit, every label has a place near its home, wherever 
 
   expect surveyed.lit.size == cave.stretches.size
   for i in 0..cave.stretches.size by 13 {
-    expect_legible(surveyed, cave, cave.stretches[i].middle(), papers[i % papers.size])
+    expect_legible(surveyed, hollow, cave.stretches[i].middle(), papers[i % papers.size])
   }
 }
 

@@ -1,3 +1,4 @@
+import ./badger
 import ./hollow { Cellar }
 import ./lamp { Lamp }
 import ./passage { Passage, via }
@@ -20,7 +21,7 @@ fn marks_after(looks: [(F64, F64)]) -> List<Text> {
   cave = small_cave()
   var survey = Survey()
   for (x, aim) in looks { survey.record(cave, Lamp { position: xy(x, 0), aim }) }
-  plan.question_marks(survey, cave, 10).map(plan.pair)
+  plan.question_marks(survey, cave, [], 10).map(plan.pair)
 }
 
 expect marks_after([]).is_empty()
@@ -42,7 +43,7 @@ test "where the light stops at a fork, both ways go on" {
 }
 
 test "each stretch of Nether Hollow but the first leads on from one that it touches" {
-  cave = hollow.cave()
+  cave = badger.cave()
   for index in 1..cave.stretches.size {
     before = cave.stretch_before(index) else panic("stretch {index} is cut off")
     start = cave.stretches[index].from.center
@@ -57,7 +58,7 @@ test "each stretch of Nether Hollow but the first leads on from one that it touc
 test "on the way to each cellar, Badger Pot and each turning that she passed go on" {
   set_time_limit(240s)
   cellar = each(Cellar.all)
-  var trip = Trip()
+  var trip = Trip(1)
   pilot.follow(edit trip, pilot.way_to(cellar))
   cave = trip.cave()
   passed: List<Text> = match cellar {
@@ -73,8 +74,8 @@ test "on the way to each cellar, Badger Pot and each turning that she passed go 
   expect names[..3] == ["Badger Pot", "The Belfry", "Fossil Alley"] and names[3..] == passed
 
   // Each mark is on the paper, and clear of the passages that are drawn there.
-  marks = plan.question_marks(trip.survey, cave, 40)
-  frame = plan.frame(trip.survey.entries(cave))
+  marks = plan.question_marks(trip.survey, cave, trip.hollow.houses, 40)
+  frame = plan.frame(trip.survey.entries(cave), trip.hollow)
   expect marks.size == names.size
   for mark in marks {
     expect 0 < mark.x - frame.corner.x < frame.size.x and 0 < mark.y - frame.corner.y < frame.size.y

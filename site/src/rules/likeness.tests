@@ -11,7 +11,7 @@ fn Likeness.has_her_head_on_straight(self) -> Bool {
 test "whichever way round she comes up, she faces the owner in time to hold out the survey" {
   set_time_limit(240s)
   cellar = each(Cellar.all)
-  var arrived = Trip()
+  var arrived = Trip(1)
   follow(edit arrived, way_to(cellar), veer: each(-25.0, 0.0, 25.0))
 
   // She can also roll just under the hatch, and so come up the other way round.
@@ -41,7 +41,7 @@ test "wherever she's steered and her lamp is pointed, her head turns no farther 
   is_on_her_back: Bool,
 ) {
   set_time_limit(240s)
-  var trip = Trip()
+  var trip = Trip(1)
   if is_on_her_back { trip.start_roll() }
   for (way, look) in moves {
     for _ in 0..40 {
@@ -53,7 +53,7 @@ test "wherever she's steered and her lamp is pointed, her head turns no farther 
 }
 
 test "her head follows her lamp up and down, whichever way up she is" {
-  var trip = Trip()
+  var trip = Trip(1)
   if each(false, true) { trip.start_roll() }
   spend(edit trip, 80, :rest)
   (level, turn) = (of(trip, 0).gaze(), each(-30.0, 30.0))

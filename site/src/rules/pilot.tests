@@ -1,5 +1,6 @@
 // A player for the tests. It heads along a route, knows nothing of what's ahead, and
 // gets out of trouble only in the ways that the page advises.
+import ./badger
 import ./caver { Effort }
 import ./hollow { Cellar }
 import ./trip { Trip }
@@ -26,7 +27,8 @@ pub fn way_to(cellar: Cellar) -> List<Text> {
 pub fn line_along(names: [Text]) -> List<Vector> {
   var line = List<Vector>()
   for name in names {
-    passage = hollow.passages().first_where(it => it.name == name) else panic("no such passage")
+    passage =
+      badger.lay_out().passages.first_where(it => it.name == name) else panic("no such passage")
     stations = passage.stations().map(station => station.center)
     if not line.is_empty() { line.truncate(nearest(line, stations[0])) }
     line.extend(stations)

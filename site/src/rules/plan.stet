@@ -1,6 +1,6 @@
 // Lays the survey out as a drawing, in the cave's own centimeters.
 import ./cave { Cave, Stretch }
-import ./hollow { Cellar }
+import ./hollow { Hollow, House }
 import ./leads { Lead }
 import ./survey { Entry, Survey }
 import ./vector { Disc, Vector, toward, xy }
@@ -33,21 +33,23 @@ pub fn Frame.nearest_to(self, place: Vector) -> Vector {
   xy(place.x.clamp(@corner.x, @far_corner().x), place.y.clamp(@corner.y, @far_corner().y))
 }
 
-// The cellars that her lamp has shone up into.
-pub fn cellars(entries: [Entry]) -> List<Cellar> {
-  Cellar.all.filter(cellar => entries.any(entry => entry.stretches.any(it => is_in(cellar, it))))
+// The houses whose cellars her lamp has shone up into.
+pub fn houses(entries: [Entry], hollow: Hollow) -> List<House> {
+  hollow.houses.filter(house => entries.any(entry => entry.stretches.any(it => is_in(house, it))))
 }
 
 // A stretch that starts under the hatch isn't in the cellar, since it can be lit with the hatch
 // shut.
-fn is_in(cellar: Cellar, stretch: Stretch) -> Bool { cellar.has(stretch.from.center) }
+fn is_in(house: House, stretch: Stretch) -> Bool { house.has(stretch.from.center) }
 
-fn is_in_a_cellar(stretch: Stretch) -> Bool { Cellar.all.any(cellar => is_in(cellar, stretch)) }
+fn is_in_a_cellar(stretch: Stretch, houses: [House]) -> Bool {
+  houses.any(house => is_in(house, stretch))
+}
 
 // A frame around all that has been surveyed, with a margin for the labels.
-pub fn frame(entries: [Entry]) -> Frame {
+pub fn frame(entries: [Entry], hollow: Hollow) -> Frame {
   var points = entries.flat_map(entry => entry.stretches.map(stretch => stretch.middle()))
-  for cellar in cellars(entries) { points.push(cellar.hatch() + xy(40.0, -190.0)) }
+  for house in houses(entries, hollow) { points.push(house.hatch() + xy(40.0, -190.0)) }
   var low = hollow.start.helmet, high = hollow.start.helmet
   for point in points {
     low = xy(min(low.x, point.x), min(low.y, point.y))
@@ -59,10 +61,10 @@ pub fn frame(entries: [Entry]) -> Frame {
 
 // The places for a passage's number. The first is as far as it can be from the other passages, its
 // squeeze and its cellar.
-pub fn number_places(entry: Entry, entries: [Entry]) -> List<Vector> {
+pub fn number_places(entry: Entry, entries: [Entry], houses: [House]) -> List<Vector> {
   var taken = others_than(entry, entries)
   if entry.squeeze is some(squeeze) { taken.push(squeeze) }
-  taken.extend(entry.stretches.filter(is_in_a_cellar))
+  taken.extend(entry.stretches.filter(it => is_in_a_cellar(it, houses)))
   farthest_first(entry.stretches.map(stretch => stretch.middle()), taken)
 }
 
@@ -86,16 +88,17 @@ pub fn tape_across(squeeze: Stretch, unit: F64) -> (Vector, Vector) {
 
 // Where to put the question marks, each `gap` beyond what was seen. A cellar is drawn as a whole
 // house, so a lead inside one gets none.
-pub fn question_marks(survey: Survey, cave: Cave, gap: F64) -> List<Vector> {
-  claim result.size == leads.of(survey, cave).count(lead => not is_indoors(lead, cave))
+pub fn question_marks(survey: Survey, cave: Cave, houses: [House], gap: F64) -> List<Vector> {
+  claim result.size == leads.of(survey, cave).count(lead => not is_indoors(lead, cave, houses))
 
   leads.of(survey, cave)
-    .filter(lead => not is_indoors(lead, cave))
+    .filter(lead => not is_indoors(lead, cave, houses))
     .map(lead => beyond(lead, cave, gap))
 }
 
-fn is_indoors(lead: Lead, cave: Cave) -> Bool {
-  is_in_a_cellar(cave.stretches[lead.seen]) and is_in_a_cellar(cave.stretches[lead.unseen])
+fn is_indoors(lead: Lead, cave: Cave, houses: [House]) -> Bool {
+  is_in_a_cellar(cave.stretches[lead.seen], houses)
+    and is_in_a_cellar(cave.stretches[lead.unseen], houses)
 }
 
 // Two stretches meet where the later one starts. What's drawn has a round end there, unless that's

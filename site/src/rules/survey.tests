@@ -1,4 +1,4 @@
-import ./hollow
+import ./badger
 import ./passage { Passage, elbow, via }
 import ./vector { xy }
 
@@ -57,7 +57,7 @@ fn all_lit(cave: Cave) -> Survey {
 }
 
 test "with all of Nether Hollow lit, the sheet has its twenty passages and six squeezes" {
-  cave = hollow.cave()
+  cave = badger.cave()
   entries = all_lit(cave).entries(cave)
   expect entries.size == 20 and entries.flat_map(entry => entry.stretches) == cave.stretches
   expect entries.filter_map(entry => entry.squeeze.map(it => "{entry.name} {width(it)}")) == [
@@ -67,7 +67,7 @@ test "with all of Nether Hollow lit, the sheet has its twenty passages and six s
 }
 
 test "the Belfry's length counts from the wall of Pancake Parlor" {
-  entries = all_lit(hollow.cave()).entries(hollow.cave())
+  entries = all_lit(badger.cave()).entries(badger.cave())
   expect entries[3].name == "Pancake Parlor" and meters(entries[3].stretches).to_fixed(1) == "1.9"
   expect entries[4].name == "The Belfry" and meters(entries[4].stretches).to_fixed(1) == "2.9"
 }

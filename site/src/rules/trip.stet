@@ -1,14 +1,19 @@
 // One trip through Nether Hollow: the caver, her bag, her lamp and her survey, tick by tick.
+import ./badger
 import ./bag { Bag }
 import ./cave { Cave }
 import ./caver { Caver, Effort, ticks_a_second }
-import ./hollow { Cellar, Find }
+import ./hollow { Cellar, Find, Hollow, House }
 import ./lamp { Lamp }
 import ./survey { Survey }
 import ./trail { Trail }
 import ./vector { Vector, turn_between, xy }
 
+pub type CaveNumber = Int where 1 <= it <= 1
+
 pub type Trip {
+  pub readonly number: CaveNumber,
+  pub readonly hollow: Frozen<Hollow>,
   pub readonly caver: Caver,
   pub readonly bag: Bag,
   pub readonly survey: Survey = Survey(),
@@ -19,15 +24,17 @@ pub type Trip {
   glance: F64 = 0.0,
 }
 
-pub fn Trip.new() -> Trip {
+pub fn Trip.new(number: CaveNumber) -> Trip {
   // She starts at the entrance, with just what she can see from there on the survey.
-  claim identical(result.caver.trail.poses[..], [hollow.start])
+  claim result.number == number
+  claim identical(result.caver.trail.poses[..], [result.hollow.start])
   claim every i: Int {
     result.survey.lit.has(i) == result.lamp().lit_stretches(result.cave()).has(i)
   }
 
-  trail = Trail.starting_at(hollow.cave(), hollow.start) else panic("she starts in the rock")
-  var trip = Trip { caver: Caver(trail), bag: Bag(hollow.start.boots().center) }
+  hollow = Frozen.of(badger.lay_out())
+  trail = Trail.starting_at(hollow.cave, hollow.start) else panic("she starts in the rock")
+  var trip = Trip { number, hollow, caver: Caver(trail), bag: Bag(hollow.start.boots().center) }
   trip.look_around()
   trip
 }
@@ -38,19 +45,21 @@ pub fn Trip.lamp(self) -> Lamp {
   claim identical(result.position, @caver.pose().helmet)
 
   pose = @caver.pose()
-  shut = Cellar.all.filter(cellar => cellar.hatch_lift(pose.helmet) == 0.0)
+  shut = @hollow.houses.filter(house => house.hatch_lift(pose.helmet) == 0.0)
   Lamp {
     position: pose.helmet,
     aim: pose.heading + @glance,
-    shut_hatches: shut.map(cellar => cellar.hatch()),
+    shut_hatches: shut.map(house => house.hatch()),
   }
 }
 
-// The cellar whose floor her helmet has come up through.
-pub fn Trip.cellar(self) -> Cellar? {
+// The house whose cellar floor her helmet has come up through.
+pub fn Trip.house(self) -> House? {
   helmet = @caver.pose().helmet
-  Cellar.all.first_where(cellar => cellar.has(helmet))
+  @hollow.houses.first_where(house => house.has(helmet))
 }
+
+pub fn Trip.cellar(self) -> Cellar? { @house()?.cellar }
 
 // She comes up helmet first, and each owner stands to the east of the hatch.
 pub fn Trip.is_facing_owner(self) -> Bool {
@@ -65,7 +74,7 @@ pub fn Trip.passage_name(self) -> Text {
 
 // The way that her helmet has come, less whatever she has backed out of.
 pub fn Trip.route(self) -> List<Vector> {
-  var route: List<Vector> = [hollow.start.helmet]
+  var route: List<Vector> = [@hollow.start.helmet]
   for pose in @caver.trail.poses {
     if pose.helmet.distance_to(route[route.size - 1]) > 12.0 { route.push(pose.helmet) }
   }
@@ -97,6 +106,9 @@ pub fn Trip.tick(edit self, effort: Effort, gaze: Vector? = none) {
   // Neither a snagged bag nor a cellar can stop her from backing out.
   claim if effort is :back_out { @caver.trail.is_retreat_of(old @caver.trail) }
 
+  // A trip never changes caves.
+  claim @number == old @number and identical(@hollow, old @hollow)
+
   // Nothing rewrites the way that she came.
   claim @caver.trail.is_advance_of(old @caver.trail) or @caver.trail.is_retreat_of(old @caver.trail)
 
@@ -108,7 +120,7 @@ pub fn Trip.tick(edit self, effort: Effort, gaze: Vector? = none) {
   if @should_turn_round() { @caver.start_roll() }
   @caver.tick(@possible(effort))
   @bag.follow(@cave(), @caver.pose().boots())
-  @bag.catch_on(hollow.roots, @haste(effort))
+  @bag.catch_on(@hollow.roots, @haste(effort))
   @bag.work_loose(@caver.is_backing())
 
   wanted = gaze.map(way => turn_between(@caver.pose().heading, way.degrees())) else 0.0
@@ -133,8 +145,8 @@ fn Trip.should_turn_round(self) -> Bool {
 // A snagged bag stops her crawling, and in a cellar she hauls herself up to the waist unasked.
 fn Trip.possible(self, effort: Effort) -> Effort {
   if effort is :back_out { return effort }
-  if @cellar() is some(cellar) {
-    to_go = cellar.hatch() + xy(6.0, -68.0) - @caver.pose().helmet
+  if @house() is some(house) {
+    to_go = house.hatch() + xy(6.0, -68.0) - @caver.pose().helmet
     return if to_go.y < -3.0 { :crawl(to_go / 20.0) } else { :rest }
   }
 
@@ -156,8 +168,8 @@ fn Trip.look_around(edit self) {
 
   (cave, lamp) = (@cave(), @lamp())
   @survey.record(cave, lamp)
-  for find in Find.all {
-    if not @finds.has(find) and lamp.reaches(cave, find.position()) { @finds.push(find) }
+  for spot in @hollow.spots {
+    if not @finds.has(spot.find) and lamp.reaches(cave, spot.position) { @finds.push(spot.find) }
   }
 }
 

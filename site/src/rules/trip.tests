@@ -16,7 +16,7 @@ fn is_out_of_rock(pose: Pose, cave: Cave) -> Bool {
 
 test "crawling straight into the Letterbox presses none of her body into the rock" {
   set_time_limit(120s)
-  var trip = Trip()
+  var trip = Trip(1)
   for _ in 0..420 {
     trip.tick(:crawl(xy(1, 0)))
     expect flanks(trip.caver.pose().parts()).filter(point => trip.cave().room_at(point) < 0) == []
@@ -27,7 +27,7 @@ test "crawling straight into the Letterbox presses none of her body into the roc
 
 test "crawling through the Doormat puts neither arm into the rock" {
   set_time_limit(120s)
-  var trip = Trip()
+  var trip = Trip(1)
   for _ in 0..300 {
     trip.tick(:crawl(xy(1, 0)))
     her = likeness.of(trip, 0)
@@ -40,7 +40,7 @@ test "crawling through the Doormat puts neither arm into the rock" {
 test "each cellar can be reached, and backed out of all the way to the entrance" {
   set_time_limit(240s)
   cellar = each(Cellar.all)
-  var trip = Trip()
+  var trip = Trip(1)
   follow(edit trip, way_to(cellar))
   spend(edit trip, 200, :rest)
   expect trip.cellar() == cellar and trip.caver.pose().helmet.y < 190
@@ -48,7 +48,7 @@ test "each cellar can be reached, and backed out of all the way to the entrance"
 
   // The pilot rolls only when a corner stops her, so this counts the corners that call for it. Her
   // turn toward the owner isn't one of those.
-  poses = trip.caver.trail.poses.filter(pose => not cellar.has(pose.helmet))
+  poses = trip.caver.trail.poses.filter(pose => not badger.house(cellar).has(pose.helmet))
   rolls = List.filled_by(poses.size - 1, i => poses[i].belly != poses[i + 1].belly).count(it => it)
   expect rolls == [1, 2, 2, 4][Int(cellar)]
 
@@ -56,14 +56,14 @@ test "each cellar can be reached, and backed out of all the way to the entrance"
   expect way_to(cellar).all(name => surveyed.has(name))
 
   spend(edit trip, 45 * 60, :back_out)
-  expect trip.caver.trail.poses == [hollow.start]
-  expect trip.bag.position().distance_to(hollow.start.boots().center) < 80
+  expect trip.caver.trail.poses == [badger.start]
+  expect trip.bag.position().distance_to(badger.start.boots().center) < 80
 }
 
 test "a player who scrapes along one wall still gets there" {
   set_time_limit(240s)
   cellar = each(Cellar.all)
-  var trip = Trip()
+  var trip = Trip(1)
   follow(edit trip, way_to(cellar), veer: each(-25.0, 25.0))
   expect trip.cellar() == cellar
 }
@@ -71,7 +71,7 @@ test "a player who scrapes along one wall still gets there" {
 test "each find is up its own side passage" {
   set_time_limit(240s)
   find = each(Find.all)
-  var trip = Trip()
+  var trip = Trip(1)
   follow(edit trip, match find {
     :bats => to_parlor + ["The Belfry"]
     :ammonite => to_parlor + ["The Coal Chute", "Fossil Alley"]
@@ -83,7 +83,7 @@ test "each find is up its own side passage" {
 }
 
 test "each squeeze's mark agrees with a tape held across it" {
-  cave = hollow.cave()
+  cave = badger.cave()
   var marks = List<Int>()
   for passage in 0..cave.names.size {
     squeeze = survey.squeeze_in(cave.stretches, passage) else continue
@@ -98,12 +98,12 @@ test "each squeeze's mark agrees with a tape held across it" {
 
 // The survey has one mark for each passage, so a second squeeze in one would go unmarked.
 test "the cave narrows to a squeeze once for each mark" {
-  expect hollow.cave().stretches.count(it => it.from.radius >= 15 and it.to.radius < 15) == 6
+  expect badger.cave().stretches.count(it => it.from.radius >= 15 and it.to.radius < 15) == 6
 }
 
 test "wherever the page says that there's room to roll, she can" {
   set_time_limit(240s)
-  var trip = Trip()
+  var trip = Trip(1)
   follow(edit trip, way_to(each(Cellar.all)))
   poses = trip.caver.trail.poses
   for i in 0..poses.size by 25 {
@@ -119,7 +119,7 @@ type Whim = steer(u8) | back_out | breathe | roll
 
 test "however she's thrown about, she keeps out of the rock and can back out" (whims: [Whim; 10]) {
   set_time_limit(240s)
-  var trip = Trip()
+  var trip = Trip(1)
   for whim in whims {
     match whim {
       :steer(turn) => spend(edit trip, 40, :crawl(toward(F64(turn) * 47)))
@@ -133,12 +133,12 @@ test "however she's thrown about, she keeps out of the rock and can back out" (w
   }
 
   spend(edit trip, 360, :back_out)
-  expect trip.caver.pose() == hollow.start
+  expect trip.caver.pose() == badger.start
 }
 
 test "at the pace that the green dots show, no root on the way catches her bag" {
   set_time_limit(240s)
-  var trip = Trip()
+  var trip = Trip(1)
 
   // At exactly the limit, rounding would sometimes turn the dots orange.
   follow(edit trip, way_to(:railway), pace: bag.careful_pace - 1e-12)
@@ -148,7 +148,7 @@ test "at the pace that the green dots show, no root on the way catches her bag" 
 test "she can back down from one cellar, bag and all, and go on to another" {
   set_time_limit(240s)
   (first, second) = each((Cellar.jam, Cellar.beer), (Cellar.crypt, Cellar.jam))
-  var trip = Trip()
+  var trip = Trip(1)
   follow(edit trip, way_to(first))
   while trip.passage_name() != "The Deckchair" {
     trip.tick(:back_out)
@@ -162,7 +162,7 @@ test "she can back down from one cellar, bag and all, and go on to another" {
 }
 
 test "a passage that she first lights while she's backing out goes on the survey" {
-  var trip = Trip()
+  var trip = Trip(1)
   for _ in 0..60 { trip.tick(:rest, gaze: xy(0, 1)) }
   for _ in 0..110 { trip.tick(:crawl(xy(1, 0)), gaze: xy(0, 1)) }
   expect trip.survey.entries(trip.cave()).last()?.name == "The Doormat"
@@ -172,7 +172,7 @@ test "a passage that she first lights while she's backing out goes on the survey
 
 test "looking up as she comes through the Letterbox, she surveys each passage that she lights" {
   set_time_limit(120s)
-  var trip = Trip()
+  var trip = Trip(1)
   cave = trip.cave()
   for tick in 0..480 {
     if tick == 300 { trip.toggle_breath() }
@@ -188,16 +188,22 @@ test "looking up as she comes through the Letterbox, she surveys each passage th
 
 // She has got this far below a hatch, and is looking straight up at it.
 fn under_hatch(cellar: Cellar, depth: F64) -> Trip {
-  pose = Pose { helmet: cellar.hatch() + xy(0, depth), heading: -90 }
-  trail = Trail.starting_at(hollow.cave(), pose) else panic("she doesn't fit")
-  var trip = Trip { caver: Caver(trail), bag: Bag(pose.boots().center) }
+  pose = Pose { helmet: badger.house(cellar).hatch() + xy(0, depth), heading: -90 }
+  trail = Trail.starting_at(badger.cave(), pose) else panic("she doesn't fit")
+  var trip = Trip {
+    ..Trip(1),
+    survey: Survey(),
+    caver: Caver(trail),
+    bag: Bag(pose.boots().center),
+  }
+
   trip.tick(:rest)
   trip
 }
 
 test "half a meter under Mr. Okafor's shut hatch, her survey doesn't have his house" {
   trip = under_hatch(:railway, 50)
-  expect plan.cellars(trip.survey.entries(trip.cave())) == []
+  expect plan.houses(trip.survey.entries(trip.cave()), trip.hollow) == []
 }
 
 test "her light gets into a cellar, and the cellar onto the sheet, just when its hatch lifts" {
@@ -206,8 +212,11 @@ test "her light gets into a cellar, and the cellar onto the sheet, just when its
   for turn in -80..=80 { trip.tick(:rest, gaze: toward(F64(turn) - 90)) }
   (cave, is_lifted) = (trip.cave(), depth < 18)
   expect trip.lamp().outline(cave).any(corner => corner.y < hollow.cellar_floor - 0.01) == is_lifted
-  expect plan.cellars(trip.survey.entries(cave)) == (if is_lifted { [cellar] } else { [] })
-  expect plan.question_marks(trip.survey, cave, 10).any(mark => cellar.has(mark)) == not is_lifted
+  expect plan.houses(trip.survey.entries(cave), trip.hollow)
+    == (if is_lifted { [badger.house(cellar)] } else { [] })
+  expect plan.question_marks(trip.survey, cave, trip.hollow.houses, 10)
+      .any(mark => badger.house(cellar).has(mark))
+    == not is_lifted
 }
 
 test "if she backs partway out of a cellar, the handover waits, and she comes up again to finish it" {
@@ -223,7 +232,7 @@ test "if she backs partway out of a cellar, the handover waits, and she comes up
 
 test "once she's in a cellar, asking her to hurry changes nothing, even with a root by her bag" {
   set_time_limit(240s)
-  var trip = Trip()
+  var trip = Trip(1)
   follow(edit trip, to_ballroom + ["The Mangle"])
   follow(edit trip, way_to(:crypt), pace: 0.5)
   var left_alone = copy trip
@@ -235,7 +244,7 @@ test "once she's in a cellar, asking her to hurry changes nothing, even with a r
 
 test "with her helmet just into the Letterbox, the survey doesn't have the Belfry" {
   set_time_limit(120s)
-  var trip = Trip()
+  var trip = Trip(1)
   line = pilot.line_along(to_parlor)
   while trip.caver.pose().helmet.x < 530 {
     trip.tick(:crawl(pilot.way_on(line, trip.caver.pose().helmet) else panic("she overshot")))
@@ -253,8 +262,9 @@ test "off the middle of a chamber, she's still said to be in the chamber" {
     (xy(2712, 875), "The Ballroom"),
     (xy(795, 305), "The Belfry"),
   )
-  cave = hollow.cave()
+  cave = badger.cave()
   poses = List.filled_by(90, i => Pose { helmet, heading: F64(i) * 4 })
   trail = poses.filter_map(pose => Trail.starting_at(cave, pose)).first() else panic("no room")
-  expect Trip { caver: Caver(trail), bag: Bag(helmet) }.passage_name() == name
+  expect Trip { ..Trip(1), survey: Survey(), caver: Caver(trail), bag: Bag(helmet) }.passage_name()
+    == name
 }

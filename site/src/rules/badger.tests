@@ -3,6 +3,7 @@ import ./cave { Stretch }
 import ./lamp { Lamp }
 import ./plan
 import ./survey { Survey }
+import ./vector { Vector }
 
 data Fork { side: Text, chamber: Text }
 
@@ -123,7 +124,7 @@ test "a ? marks an unlit side passage's mouth, just when that part of its chambe
     var seen = Survey()
     seen.record(hollow, lamp)
     if seen.entries(hollow).any(entry => entry.name == fork.side) { continue }
-    is_marked = plan.question_marks(seen, hollow, 10)
+    is_marked = plan.question_marks(seen, hollow, Cellar.all.map(house), 10)
       .any(mark => mark.distance_to(mouth).is_near(10, 0.2) and room_in(chamber, mark) < 0)
     expect (lamp, is_marked) == (lamp, seen.stretches(hollow).any(it => it.from == beside.from))
     markings.add(is_marked)

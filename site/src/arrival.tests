@@ -161,7 +161,7 @@ fn expect_own_survey_in_hand(tab: BrowserTab, cellar: Cellar) {
 
   // It's drawn to fit 46 by 24 cm, and is held at a tilt.
   (shot, scale) = (shot_of(tab, cellar), min(46 / width, 24 / height))
-  way = pilot.line_along(pilot.way_to(cellar))[22..].list()
+  way = pilot.line_along(badger.lay_out(), pilot.way_to(cellar))[22..].list()
   cave = badger.cave()
   for i in 0..way.size by 9 {
     for place in [way[i], way[i] + xy(0, 330), way[i] - xy(0, 330)] {

@@ -1,5 +1,6 @@
 // What the page tests do with a tab.
 import test_tabs { BoundingBox, BrowserTab, css, open_tab, wait }
+import ./rules/badger
 import ./rules/pilot
 import ./rules/trip { Trip }
 import ./rules/vector { Vector, xy }
@@ -84,7 +85,7 @@ pub fn tip(tab: BrowserTab) -> Text { tab.texts(css(".tip")).join("") }
 // Leads her along these passages with the pointer, and does whatever the tips say. It stops at the
 // end of them, or when she surfaces.
 pub fn lead_along(tab: BrowserTab, names: [Text]) {
-  line = pilot.line_along(names)
+  line = pilot.line_along(badger.lay_out(), names)
   box = tab.bounding_box(css("canvas"))
   middle = xy(box.width, box.height) / 2
   tab.point_at(css("canvas"), middle.x + 100, middle.y)

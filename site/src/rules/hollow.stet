@@ -14,6 +14,8 @@ pub data Hollow {
   houses: List<House>,
   spots: List<Spot>,
   roots: List<Vector>,
+  // The middle of the slot that's too tight for her. Cave 1 has none.
+  slot: Vector? = none,
 }
 
 pub table Cellar | owner: Str       | place: Str {

@@ -40,7 +40,8 @@ fn words_of(sheet: Layout, kind: labels.Kind) -> List<Text> {
 
 test "all the way to each cellar, on each size of paper, every label has a place near its home" {
   set_time_limit(240s)
-  (hollow, line) = (badger.lay_out(), pilot.line_along(pilot.way_to(each(Cellar.all))))
+  (hollow, line) =
+    (badger.lay_out(), pilot.line_along(badger.lay_out(), pilot.way_to(each(Cellar.all))))
   var surveyed = Survey()
   for i in 19..line.size {
     surveyed.record(hollow.cave, Lamp { position: line[i], aim: F64(i) * 47 })

@@ -1,8 +1,8 @@
 // A player for the tests. It heads along a route, knows nothing of what's ahead, and
 // gets out of trouble only in the ways that the page advises.
-import ./badger
+import ./cave { Cave }
 import ./caver { Effort }
-import ./hollow { Cellar }
+import ./hollow { Cellar, Hollow, House }
 import ./trip { Trip }
 import ./vector { Vector, toward }
 
@@ -23,12 +23,34 @@ pub fn way_to(cellar: Cellar) -> List<Text> {
   }
 }
 
+pub fn passage_at(cave: Cave, place: Vector) -> Int {
+  cave.stretches[cave.stretch_at(place) else panic("that's in the rock")].passage
+}
+
+// The passage that this one leads on from.
+pub fn parent(cave: Cave, passage: Int) -> Int? {
+  first = try cave.stretches.find_where(it => it.passage == passage)
+  cave.stretches[try cave.stretch_before(first)].passage
+}
+
+// The names of the passages from the entrance to this one.
+pub fn way_along(cave: Cave, passage: Int) -> List<Text> {
+  (parent(cave, passage).map(it => way_along(cave, it)) else []) + [cave.names[passage]]
+}
+
+pub fn way_up(hollow: Hollow, cellar: Cellar) -> List<Text> {
+  way_along(hollow.cave, passage_at(hollow.cave, house_of(hollow, cellar).hatch()))
+}
+
+pub fn house_of(hollow: Hollow, cellar: Cellar) -> House {
+  hollow.houses.first_where(it => it.cellar == cellar) else panic("no such house")
+}
+
 // The middle of each passage, as far as where the next one branches from it.
-pub fn line_along(names: [Text]) -> List<Vector> {
+pub fn line_along(hollow: Hollow, names: [Text]) -> List<Vector> {
   var line = List<Vector>()
   for name in names {
-    passage =
-      badger.lay_out().passages.first_where(it => it.name == name) else panic("no such passage")
+    passage = hollow.passages.first_where(it => it.name == name) else panic("no such passage")
     stations = passage.stations().map(station => station.center)
     if not line.is_empty() { line.truncate(nearest(line, stations[0])) }
     line.extend(stations)
@@ -49,7 +71,7 @@ pub fn way_on(line: [Vector], helmet: Vector) -> Vector? {
 
 // A clumsy player steers `veer` degrees off the line, and so scrapes along one wall.
 pub fn follow(edit trip: Trip, names: [Text], veer: F64 = 0.0, pace: F64 = 1.0) {
-  line = line_along(names)
+  line = line_along(trip.hollow, names)
   for _ in 0..15_000 {
     if trip.cellar() is not none { return }
     way = way_on(line, trip.caver.pose().helmet) else return

@@ -1,15 +1,13 @@
 // One trip through Nether Hollow: the caver, her bag, her lamp and her survey, tick by tick.
-import ./badger
 import ./bag { Bag }
 import ./cave { Cave }
 import ./caver { Caver, Effort, ticks_a_second }
+import ./caves { CaveNumber }
 import ./hollow { Cellar, Find, Hollow, House }
 import ./lamp { Lamp }
 import ./survey { Survey }
 import ./trail { Trail }
 import ./vector { Vector, turn_between, xy }
-
-pub type CaveNumber = Int where 1 <= it <= 1
 
 pub type Trip {
   pub readonly number: CaveNumber,
@@ -32,7 +30,7 @@ pub fn Trip.new(number: CaveNumber) -> Trip {
     result.survey.lit.has(i) == result.lamp().lit_stretches(result.cave()).has(i)
   }
 
-  hollow = Frozen.of(badger.lay_out())
+  hollow = Frozen.of(caves.numbered(number))
   trail = Trail.starting_at(hollow.cave, hollow.start) else panic("she starts in the rock")
   var trip = Trip { number, hollow, caver: Caver(trail), bag: Bag(hollow.start.boots().center) }
   trip.look_around()

@@ -1,3 +1,4 @@
+import ./badger
 import ./body { Pose }
 import ./fixtures { arm_flanks, flanks }
 import ./likeness
@@ -245,7 +246,7 @@ test "once she's in a cellar, asking her to hurry changes nothing, even with a r
 test "with her helmet just into the Letterbox, the survey doesn't have the Belfry" {
   set_time_limit(120s)
   var trip = Trip(1)
-  line = pilot.line_along(to_parlor)
+  line = pilot.line_along(badger.lay_out(), to_parlor)
   while trip.caver.pose().helmet.x < 530 {
     trip.tick(:crawl(pilot.way_on(line, trip.caver.pose().helmet) else panic("she overshot")))
   }

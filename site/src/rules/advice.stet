@@ -22,13 +22,25 @@ pub table Tip  | is_urgent: Bool | words: Str {
   root_near    | false           | "Mind that root. Keep the pointer close, or hold Shift, to ease her bag over it."
   snagged      | true            | "Her bag has snagged. Back up until her boots can kick it free."
   breathe_out  | true            | "Too tight for her chest. Breathe out, and keep going!"
+  too_tight    | true            | "That's too tight even with empty lungs. Back out, and try another way."
   wedged       | true            | "Out of breath, with no room to take another. Back out and try again."
   wrong_way_up | true            | "Her back won't arch that far. Back out to somewhere roomy, and roll over."
   no_room      | true            | "No room for her shoulders. Find a wider, straighter place to roll."
   rock         | false           | "That's solid rock. Steer round it, or back out."
 }
 
+// Her helmet stops well within this distance of the middle of a slot.
+const slot_reach = 70.0
+
 pub fn tip(trip: Trip) -> Tip? {
+  // At the slot there's just one tip, whatever her lungs or her bag are doing, and it's only there.
+  claim (result == :too_tight)
+    == (trip.hollow.slot is some(slot) and slot.distance_to(trip.caver.pose().helmet) < 70.0)
+
+  if trip.hollow.slot is some(slot) and slot.distance_to(trip.caver.pose().helmet) < slot_reach {
+    return :too_tight
+  }
+
   if trip.bag.snagged_on is not none { return :snagged }
   if trip.caver.trouble() is some(trouble) { return remedy(trouble) }
   if trip.hollow.roots.any(root => threatens(root, trip)) { return :root_near }

@@ -13,12 +13,13 @@ import ./workings { Workings }
 pub const cave_count = 50
 pub type CaveNumber = Int where 1 <= it <= cave_count
 
-// Most seeds dig themselves into a corner. For each cave from 2 on, this has the first whose cave
-// passes the tests. Changing one, or how anything is dug, would spoil people's logbooks and links.
+// Most seeds dig themselves into a corner. For each cave from 2 on, this has an early one whose
+// cave passes the tests. Changing one, or how anything is dug, would spoil people's logbooks and
+// links.
 const seeds: List<Int> = [
-  243, 132, 1261, 113, 402, 1722, 31, 268, 289, 602, 272, 1997, 524, 435, 727, 1277, 367, 233, 978,
-  481, 370, 2259, 19, 935, 514, 400, 984, 348, 64, 162, 469, 309, 364, 159, 493, 1391, 330, 109,
-  846, 527, 118, 75, 218, 73, 7, 313, 482, 708, 502,
+  570, 132, 446, 189, 150, 121, 171, 764, 566, 44, 93, 1317, 692, 68, 791, 308, 220, 591, 166, 77,
+  94, 528, 1041, 167, 1825, 473, 1562, 1625, 964, 5, 65, 1033, 2845, 84, 259, 381, 348, 323, 474,
+  1203, 103, 204, 271, 608, 7, 3639, 1309, 89, 405,
 ]
 
 pub fn is_sporting(number: CaveNumber) -> Bool { number >= 26 }

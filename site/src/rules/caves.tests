@@ -78,7 +78,7 @@ test "the way to each cellar has its obstacles, and more of them from cave 26 on
 
 expect not is_sporting(1) and not is_sporting(25) and is_sporting(26) and is_sporting(50)
 
-test "each squeeze has a mark that agrees with a tape, and only the slot's is under 24 cm" {
+test "each squeeze has a mark that agrees with a tape, and only the slot's is under 25 cm" {
   set_time_limit(120s)
   hollow = numbered(each(2..=50))
   cave = hollow.cave
@@ -95,7 +95,7 @@ test "each squeeze has a mark that agrees with a tape, and only the slot's is un
     millimeters = List.filled_by(500, i => middle + across * (F64(i) / 10 - 25))
     width = (millimeters.count(point => cave.room_at(point) > 0) + 5) / 10
     expect narrowings == 1 and width == survey.width(squeeze)
-    expect if passage == slot { 16 <= width <= 20 } else { 24 <= width <= 27 }
+    expect if passage == slot { 16 <= width <= 20 } else { 25 <= width <= 27 }
   }
 }
 
@@ -201,4 +201,31 @@ test "no two caves have the same entrance, course or obstacles, and neighbors' s
 fn is_new_ground(hollow: Hollow, others: [Hollow]) -> Bool {
   air = hollow.cave.air.filter(it => it.passage > 0)
   others.all(other => air.count(it => other.cave.room_at(it.middle()) > 0) * 3 < air.size)
+}
+
+// This changes if any digit of the cave does.
+fn fingerprint(hollow: Hollow) -> Int {
+  places = hollow.spots.map(it => it.position) + hollow.roots + [hollow.start.helmet]
+  words = hollow.cave.names
+    + hollow.cave.air.map(it => "{it.to.center.x} {it.to.center.y} {it.to.radius}")
+    + hollow.houses.map(it => "{it.cellar.name} {it.hatch_x}")
+    + hollow.spots.map(it => it.find.name)
+    + places.map(it => "{it.x} {it.y}")
+  var sum = 0
+  for byte in words.join(" ").bytes { sum = (sum * 31 + byte) % 99_991 }
+  sum
+}
+
+// People's best times, and the links that they've shared, rely on these.
+const fingerprints: List<Int> = [
+  96255, 36184, 81847, 90823, 4727, 8413, 13007, 9507, 87256, 87989, 97456, 6285, 29425, 24661,
+  5892, 33967, 77497, 5674, 79643, 75223, 71170, 25996, 90554, 1916, 77779, 4210, 19648, 67297,
+  94261, 91763, 51613, 949, 21250, 45771, 8107, 41865, 58996, 31110, 61879, 74376, 65974, 39508,
+  34096, 67799, 72889, 8715, 19111, 69261, 13342, 88449,
+]
+
+test "each number gives the cave that it always has" {
+  set_time_limit(120s)
+  number = each(1..=50)
+  expect fingerprint(numbered(number)) == fingerprints[number - 1]
 }

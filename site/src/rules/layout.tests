@@ -2,6 +2,7 @@ import ./badger
 import ./hollow { Cellar }
 import ./lamp { Lamp }
 import ./pilot
+import ./caves
 
 // These are the paper's sizes in windows of 390 by 800, 320 by 560, 800 by 390 and 1200 by 750.
 const papers = [xy(320, 320), xy(250, 224), xy(730, 224), xy(938, 300)]
@@ -72,4 +73,36 @@ test "labels that all want one place are set round it, and keep off a mark" {
   placed = labels.arrange([wish, wish, wish], Frame { corner: xy(0, 0), size: xy(99, 99) }, [mark])
   expect placed[0].box.corner == xy(0, 0)
   expect placed[1..].all(label => label.box.corner.y >= 10 and label.box.corner.length() < 21)
+}
+
+test "in each of caves 2 to 50, labels are near their homes on each way up, and with it all lit" {
+  set_time_limit(20m)
+  expect_legible_throughout(caves.numbered(each(2..=50)))
+}
+
+fn expect_legible_throughout(hollow: Hollow) {
+  cave = hollow.cave
+  for cellar in Cellar.all {
+    line = pilot.line_along(hollow, pilot.way_up(hollow, cellar))
+    var surveyed = Survey()
+    for i in 0..line.size by 4 {
+      if line[i].x < hollow.start.helmet.x and i < 40 { continue }
+      surveyed.record(cave, Lamp { position: line[i], aim: F64(i) * 47 })
+      if i % 20 == 0 {
+        expect_legible(surveyed, hollow, line[i], papers[i / 20 % papers.size])
+      }
+    }
+
+    for paper in papers { expect_legible(surveyed, hollow, line[line.size - 8], paper) }
+  }
+
+  var surveyed = Survey()
+  for stretch in cave.stretches {
+    surveyed.record(cave, Lamp { position: stretch.middle(), aim: 0 })
+  }
+
+  expect surveyed.lit.size == cave.stretches.size
+  for i in 0..cave.stretches.size by 53 {
+    expect_legible(surveyed, hollow, cave.stretches[i].middle(), papers[i % papers.size])
+  }
 }

@@ -1,5 +1,6 @@
 // A player for the tests. It heads along a route, knows nothing of what's ahead, and
 // gets out of trouble only in the ways that the page advises.
+import ./advice
 import ./cave { Cave }
 import ./caver { Effort }
 import ./hollow { Cellar, Hollow, House }
@@ -76,18 +77,25 @@ pub fn follow(edit trip: Trip, names: [Text], veer: F64 = 0.0, pace: F64 = 1.0) 
     if trip.cellar() is not none { return }
     way = way_on(line, trip.caver.pose().helmet) else return
     trip.tick(:crawl(toward(way.degrees() + veer) * pace))
-    if trip.bag.is_holding_her() {
-      while trip.bag.snagged_on is not none { trip.tick(:back_out) }
+    match advice.tip(trip) {
+      some(:snagged) => while trip.bag.snagged_on is not none { trip.tick(:back_out) }
+      some(:breathe_out) => trip.toggle_breath()
+      some(:wedged) => back_out_for_breath(edit trip)
+      some(:wrong_way_up) => back_out_and_roll(edit trip)
+      some(:too_tight) => return
+      else => {}
     }
-
-    if trip.caver.trouble() == :chest_too_thick { trip.toggle_breath() }
-    if trip.caver.trouble() == :back_wont_arch { back_out_and_roll(edit trip) }
   }
 
   helmet = trip.caver.pose().helmet
   panic(
     "she's stuck in {trip.passage_name()}, at {helmet.x}, {helmet.y}: {trip.caver.trouble()?.name else ""}"
   )
+}
+
+fn back_out_for_breath(edit trip: Trip) {
+  while not trip.caver.has_room_to_roll() { trip.tick(:back_out) }
+  spend(edit trip, 60, :rest)
 }
 
 fn back_out_and_roll(edit trip: Trip) {

@@ -49,7 +49,7 @@ pub fn Tunnel.add(edit self, feature: Feature, edit rng: Rng) {
   @features.push(feature)
   @bend(edit rng)
   match feature {
-    :squeeze => @squeeze(pick(edit rng, 24, 27), pick(edit rng, 45, 120))
+    :squeeze => @squeeze(pick(edit rng, 25, 27), pick(edit rng, 55, 120))
     :root => @root(pick(edit rng, 46, 50), edit rng)
     :left_corner => @corner(-90)
     :right_corner => @corner(90)
@@ -99,9 +99,11 @@ fn Tunnel.swing_to(edit self, heading: Int, edit rng: Rng) {
   }
 }
 
+// In a narrower or more sudden one, her helmet can jam before her chest does. The tip would then
+// call it solid rock.
 fn Tunnel.squeeze(edit self, width: F64, length: F64) {
   @run(60.0, 50.0)
-  @run(45.0, width)
+  @run(55.0, width)
   @run(length, width)
   @run(45.0, 50.0)
   @run(40.0, 58.0)

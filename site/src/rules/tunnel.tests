@@ -2,7 +2,7 @@
 import ./bag { Bag }
 import ./body { Pose, Side }
 import ./cave { Cave }
-import ./caver { Caver }
+import ./caver { Caver, Trouble }
 import ./passage { Passage }
 import ./pilot
 import ./trail { Trail }
@@ -42,6 +42,26 @@ test "she gets round a corner with her belly on the inside, and is told to roll 
     is_through = pilot.way_on(line, caver.pose().helmet) is none
     is_right_way_up = belly.sign * F64(turn) > 0
     expect (veer, is_through, was_told) == (veer, is_right_way_up, not is_right_way_up)
+  }
+}
+
+test "a squeeze stops her until she's told to breathe out, and then one breath takes her through" {
+  set_time_limit(240s)
+  (heading, belly) = (15 * each(0..24), each(Side.all))
+  var tunnel = approach(heading)
+  tunnel.squeeze(each(25.0, 27.0), each(55.0, 120.0))
+  line = passage_of(tunnel).stations().map(it => it.center)
+  for veer in [-25.0, 0.0, 25.0] {
+    var caver = caver_in(tunnel, heading, belly), troubles = List<Trouble>()
+    for _ in 0..720 {
+      ahead = pilot.way_on(line, caver.pose().helmet) else break
+      caver.tick(:crawl(toward(ahead.degrees() + veer)))
+      troubles.push(caver.trouble() else continue)
+      caver.toggle_breath()
+    }
+
+    expect (veer, troubles) == (veer, [Trouble.chest_too_thick].list())
+    expect pilot.way_on(line, caver.pose().helmet) is none
   }
 }
 

@@ -145,9 +145,11 @@ fn Workings.add(
   goal: Vector,
   edit rng: Rng,
 ) -> Lead? {
+  // She has to get her breath back between two squeezes.
+  needs_crawl = features.is_empty() or (features[0] == :squeeze and from.met.last() == :squeeze)
   for _ in 0..8 {
     var tunnel = Tunnel(from.face, goal)
-    if features.is_empty() or rng.below(3) == 0 { tunnel.wander(edit rng) }
+    if needs_crawl or rng.below(3) == 0 { tunnel.wander(edit rng) }
     for feature in features { tunnel.add(feature, edit rng) }
     air = stations(tunnel.waypoints)
     along = distances_along(air)

@@ -20,6 +20,7 @@ var is_going_back_down = false
 var card_room = 0.0
 
 // The trip changes on every tick. These change only as the survey grows, which saves redrawing it.
+pub live number = @trip.number
 pub live surroundings = @trip.hollow
 live cavern = @trip.cave()
 live surveyed = @trip.survey

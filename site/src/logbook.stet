@@ -3,10 +3,17 @@ import storage
 import widgets/toasts
 import ./game
 import ./rules/advice
+import ./rules/caves { CaveNumber, cave_count }
 import ./rules/hollow { Cellar, Find }
-import ./rules/log { Logbook }
+import ./rules/trip { Trip }
+import ./rules/log { Deed, Logbook, Shelf }
 
-live book = storage.slot("logbook", Logbook {})
+// Cave 1's is where it was when there was only one cave. A tab that still has that game open can go
+// on saving there, and can't drop the others.
+live first_book = storage.slot("logbook", Logbook {})
+live later_books = storage.slot("logbooks", Shelf {})
+pub live shelf = @later_books.value.with_first(@first_book.value)
+
 live visiting = game.trip.cellar()
 live finds = game.trip.finds
 
@@ -14,27 +21,41 @@ task log_visit {
   restart on @visiting
 
   cellar = @visiting else return
-  seconds = game.trip.seconds_underground()
-  @book.change(it => it.add_visit(cellar, seconds))
+  write_up(game.trip, :visit(cellar, game.trip.seconds_underground()))
 }
 
 task log_find {
   restart on @finds
 
   find: Find = @finds.last() else return
-  @book.change(it => it.add_find(find))
+  write_up(game.trip, :find(find))
   toasts.show("Her lamp has found {find.label}!", kind: :success)
 }
 
-pub view Entries() {
+fn write_up(trip: Trip, deed: Deed) {
+  // It goes under the cave that the trip is in.
+  claim before Shelf.add(number: under) { under == trip.number }
+
+  number = trip.number
+  if number == 1 {
+    @first_book.change(it => it.add(deed))
+  } else {
+    @later_books.change(it => it.add(number, deed))
+  }
+}
+
+pub view Entries(number: CaveNumber) {
+  live book = @shelf.book(number)
+
   <ul class="logbook" aria-label="Logbook">
     for cellar in Cellar.all {
-      if @book.value.best_time(cellar) is some(seconds) {
+      if @book.best_time(cellar) is some(seconds) {
         <li class="done">"{cellar.owner} {advice.clock(seconds)}"</li>
       } else {
         <li>"Cellar {Int(cellar) + 1}: ?"</li>
       }
     }
-    <li>"{@book.value.find_count()} of {Find.all.size} finds"</li>
+    <li>"{@book.find_count()} of {Find.all.size} finds"</li>
   </ul>
+  <p class="progress">"{@shelf.finished_count()} of {cave_count} caves finished"</p>
 }

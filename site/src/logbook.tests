@@ -25,3 +25,15 @@ test "a saved logbook is shown, and a damaged one is left blank" {
   tab.reload()
   expect tab.is_visible("Cellar 2: ?")
 }
+
+test "a cave is counted as finished once it has all four cellars and all four finds" {
+  tab = open_tab("/")
+  expect tab.texts(css(".progress")) == ["0 of 50 caves finished"]
+  full = `{"best_times":{"jam":1,"beer":2,"railway":3,"crypt":4},`
+    + `"finds":["bats","ammonite","gnome","crystals"]}`
+  short = full.replace("crystals", "yeti")
+  tab.store(:local, "logbook", full)
+  tab.store(:local, "logbooks", `{"books":[` + "[3,{short}],[50,{full}],[51,{full}]" + `]}`)
+  tab.reload()
+  expect tab.texts(css(".progress")) == ["2 of 50 caves finished"]
+}

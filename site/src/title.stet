@@ -9,6 +9,6 @@ pub view Title() {
       "There's a cave under Nether Hollow, and nobody who lives there knows. Wriggle through it, and come up under somebody's house."
     </p>
     <button class="primary" autofocus on.click={game.start()}>"Go underground"</button>
-    <logbook.Entries/>
+    <logbook.Entries number={game.number}/>
   </section>
 }

@@ -22,6 +22,8 @@ const seeds: List<Int> = [
   1203, 103, 204, 271, 608, 7, 3639, 1309, 89, 405,
 ]
 
+pub fn all() -> List<CaveNumber> { List.filled_by(cave_count, i => CaveNumber(i + 1)) }
+
 pub fn is_sporting(number: CaveNumber) -> Bool { number >= 26 }
 
 pub fn numbered(number: CaveNumber) -> Hollow {

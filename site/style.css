@@ -49,15 +49,27 @@ canvas { position: fixed; inset: 0; width: 100%; height: 100%; touch-action: non
 }
 .title h1 { margin: 0; font-size: clamp(1.8rem, min(10vw, 6.5vh), 3.3rem); line-height: 1.05; color: var(--lamp); text-shadow: 0 3px 0 var(--ink) }
 .title p { margin: 0; max-width: 34rem; font-size: clamp(.95rem, 2.2vh, 1.15rem); text-shadow: 0 1px 4px var(--ink) }
-.title button { height: auto; padding: .6em 1.4em; border-radius: 2rem; font-size: 1.15rem; font-weight: bold }
+.title .primary { height: auto; padding: .6em 1.4em; border-radius: 2rem; font-size: 1.15rem; font-weight: bold }
 
+/* No button moves as the cave changes, since a press on one is what finishes a typed number. */
+.choices { display: flex; flex-wrap: wrap; align-items: center; gap: min(.6rem, 1.5vh) 1rem }
+.chooser, .chooser label { display: flex; align-items: center; gap: .4rem; margin: 0; color: inherit; font-weight: bold }
+.chooser button { padding-inline: .55rem; border: 2px solid #fff4d840; border-radius: 2rem; background: #1d1420e0; color: var(--paper) }
+.chooser button:hover { border-color: var(--lamp) }
+.chooser input { width: 3.2rem; background: var(--paper); color: var(--ink); text-align: center; font-size: 1rem }
+.title .chosen { order: 1; flex-basis: 100%; font-weight: bold }
+.chosen b { padding: .1em .7em; border-radius: 1rem; background: #d2401f; font-size: .85em; text-shadow: none }
+
+.record { display: flex; flex-wrap: wrap; align-items: center; gap: .35rem .75rem }
+.title .progress { font-size: .85rem; text-shadow: none }
 .logbook { display: flex; flex-wrap: wrap; gap: .35rem; margin: 0; padding: 0; list-style: none; font-size: .85rem }
-.logbook li { margin: 0; padding: .15em .8em; border-radius: 1rem; background: #1d1420b0 }
+.logbook li, .progress { margin: 0; padding: .15em .8em; border-radius: 1rem; background: #1d1420b0 }
 .logbook .done { background: var(--lamp); color: var(--ink) }
 
 .sound { position: fixed; right: 1rem; bottom: 1rem; width: 2.5rem; height: 2.5rem; padding: 0; border: 0; border-radius: 50%; background: #1d1420e0; color: var(--paper) }
 
 .toasts { --toasts-inset: 5.5rem auto auto 1.25rem }
+main:has(.title) .toasts { --toasts-inset: auto auto 4.5rem 1.25rem }
 
 .arrival {
   position: fixed; inset: auto .5rem 1rem; max-width: 46rem; margin: auto; padding: min(1.1rem, 2vh) 1.25rem;
@@ -120,6 +132,8 @@ canvas { position: fixed; inset: 0; width: 100%; height: 100%; touch-action: non
 }
 
 @media (max-width: 40rem) {
+  .title { top: 3vh; gap: min(.7rem, 1.4vh) }
+  .title h1 { font-size: min(7.2vw, 6.5vh) }
   main:has(.moves, .arrival) .sound { top: 5.75rem }
   .move { font-size: .8rem }
   .tip { font-size: .95rem }

@@ -14,7 +14,7 @@ import ./title { Title }
 
 // Nothing on the page throws a trip away for a new one until the player has said yes.
 claim before game.discard_trip() { dialog.confirm returned true }
-claim never uses Trip.new except [game.first_trip, game.discard_trip]
+claim never uses Trip.new except [game.first_trip, game.choose, game.discard_trip]
 
 type Shortcut = breathe | roll | survey
 

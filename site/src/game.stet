@@ -1,7 +1,9 @@
 // The trip that's under way, and the camera that follows it.
+import ./address
 import ./art/camera { Camera }
 import ./controls
 import ./rules/caver { ticks_a_second }
+import ./rules/caves { CaveNumber }
 import ./rules/handover
 import ./rules/hollow { House }
 import ./rules/trip { Trip }
@@ -49,7 +51,7 @@ task park_pointer {
 // Ticks come at a fixed rate and frames don't, so part of a tick is carried to the next frame.
 var ticks_owed = 0.0
 
-pub fn first_trip() -> Trip { Trip(1) }
+pub fn first_trip() -> Trip { Trip(address.opening_cave()) }
 
 fn window_size() -> Vector {
   (width, height) = Window.size()
@@ -107,6 +109,15 @@ fn title_shot() -> Camera {
   }
 
   camera.framing(xy(740.0, -60.0), xy(1860.0, 1150.0), screen)
+}
+
+fn is_under_way() -> Bool { @has_started }
+
+pub fn choose(number: CaveNumber) {
+  // A trip that has begun is never swapped for one in another cave.
+  claim before Trip.new { last is_under_way returned false }
+
+  if not is_under_way() and number != @trip.number { @trip = Trip(number) }
 }
 
 // The first screen always has a fresh trip behind it.

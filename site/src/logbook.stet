@@ -47,15 +47,17 @@ fn write_up(trip: Trip, deed: Deed) {
 pub view Entries(number: CaveNumber) {
   live book = @shelf.book(number)
 
-  <ul class="logbook" aria-label="Logbook">
-    for cellar in Cellar.all {
-      if @book.best_time(cellar) is some(seconds) {
-        <li class="done">"{cellar.owner} {advice.clock(seconds)}"</li>
-      } else {
-        <li>"Cellar {Int(cellar) + 1}: ?"</li>
+  <div class="record">
+    <ul class="logbook" aria-label="Logbook">
+      for cellar in Cellar.all {
+        if @book.best_time(cellar) is some(seconds) {
+          <li class="done">"{cellar.owner} {advice.clock(seconds)}"</li>
+        } else {
+          <li>"Cellar {Int(cellar) + 1}: ?"</li>
+        }
       }
-    }
-    <li>"{@book.find_count()} of {Find.all.size} finds"</li>
-  </ul>
-  <p class="progress">"{@shelf.finished_count()} of {cave_count} caves finished"</p>
+      <li>"{@book.find_count()} of {Find.all.size} finds"</li>
+    </ul>
+    <p class="progress">"{@shelf.finished_count()} of {cave_count} caves finished"</p>
+  </div>
 }

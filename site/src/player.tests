@@ -6,13 +6,23 @@ import ./rules/trip { Trip }
 import ./rules/vector { Vector, xy }
 
 // Few frames make for quick tests, and the game's ticks keep their rate regardless.
-pub fn underground() -> BrowserTab {
-  tab = open_tab("/")
+pub fn at_title(address: Str = "/", browser: Str = "tab") -> BrowserTab {
+  tab = open_tab(address, browser: browser)
   tab.resize(800, 600)
   tab.set_frame_rate(5)
+  tab
+}
+
+pub fn underground(address: Str = "/", browser: Str = "tab") -> BrowserTab {
+  tab = at_title(address, browser: browser)
   tab.click("Go underground")
   wait(2s)
   tab
+}
+
+pub fn type_cave(tab: BrowserTab, text: Str) {
+  tab.type("Cave", text)
+  tab.press("enter")
 }
 
 // Where the canvas's description says that her helmet is, in centimeters.

@@ -1,14 +1,65 @@
 // The first screen.
+import icons { Icon }
+import ./address
 import ./game
 import ./logbook
+import ./rules/caves
+import ./rules/choice
 
 pub view Title() {
   <section class="title">
     <h1>"Up Through the Cellar"</h1>
     <p>
-      "There's a cave under Nether Hollow, and nobody who lives there knows. Wriggle through it, and come up under somebody's house."
+      "There are fifty caves under Nether Hollow. Wriggle through one, and come up under somebody's house."
     </p>
-    <button class="primary" autofocus on.click={game.start()}>"Go underground"</button>
+    <div class="choices">
+      <Chooser/>
+      <button class="primary" autofocus on.click={game.start()}>"Go underground"</button>
+    </div>
     <logbook.Entries number={game.number}/>
   </section>
+}
+
+view Chooser() {
+  var typed = "{game.number}"
+
+  task show_number {
+    restart on game.number
+
+    @typed = "{game.number}"
+  }
+
+  // This waits until they've finished, or typing 51 would choose cave 5 on the way.
+  fn choose_typed() {
+    if choice.named_by(@typed) is some(number) {
+      game.choose(number)
+    } else {
+      address.refuse_number()
+    }
+
+    @typed = "{game.number}"
+  }
+
+  <div class="chooser" role="group" aria-label="Choose a cave">
+    <button aria-label="Previous cave" on.click={game.choose(choice.before(game.number))}>
+      <Icon name={icons.chevron_left}/>
+    </button>
+    <label>
+      "Cave"
+      <input inputmode="numeric" autocomplete="off" value={edit @typed} on.change={choose_typed()}/>
+    </label>
+    <button aria-label="Next cave" on.click={game.choose(choice.after(game.number))}>
+      <Icon name={icons.chevron_right}/>
+    </button>
+    <button on.click={surprise()}>"Surprise me"</button>
+  </div>
+  <p class="chosen" role="status">
+    "Cave {game.number}: {game.surroundings.cave.names[0]}"
+    if caves.is_sporting(game.number) { " " <b>"Sporting"</b> }
+  </p>
+}
+
+fn surprise() {
+  choices = choice.surprises(logbook.shelf, game.number)
+  game.choose(choices[Random.below(choices.size)])
 }

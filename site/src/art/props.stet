@@ -92,8 +92,10 @@ fn draw_crystal(pen: Pen, height: F64, twinkle: F64) {
   dot(pen, -1.0, 6.0 - height, max(1.8 * twinkle.sin(), 0.0), "#ffffff")
 }
 
-// The ladder that she came down by, which hangs against the far wall of Badger Pot.
-pub fn draw_ladder(pen: Pen) {
-  for x in [-6.0, 12.0] { line(pen, [x, 0.0, x, 385.0], 1.0, "#8d8aa0") }
-  for y in 15..385 by 24 { line(pen, [-6.0, F64(y), 12.0, F64(y)], 2.0, "#8d8aa0") }
+// The ladder that she came down by, which hangs against the far wall of the entrance.
+pub fn draw_ladder(pen: Pen, length: F64) {
+  for x in [-6.0, 12.0] { line(pen, [x, 0.0, x, length], 1.0, "#8d8aa0") }
+  for y in 15..length.to_int_clamped() by 24 {
+    line(pen, [-6.0, F64(y), 12.0, F64(y)], 2.0, "#8d8aa0")
+  }
 }

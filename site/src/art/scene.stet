@@ -76,7 +76,7 @@ fn draw_cellar(pen: Pen, house: House, trip: Trip, sketch: Sketch, seconds: F64)
 }
 
 fn draw_props(pen: Pen, trip: Trip, seconds: F64) {
-  props.draw_ladder(pen)
+  props.draw_ladder(pen, trip.hollow.start.helmet.y - 22.0)
   for spot in trip.hollow.spots.filter(it => trip.finds.has(it.find)) {
     placed(pen, spot.position, () => props.draw_find(pen, spot.find, seconds))
   }

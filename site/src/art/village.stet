@@ -13,17 +13,33 @@ pub fn draw(pen: Pen, camera: Camera, hollow: Hollow) {
   draw_sky(pen, camera)
   draw_hills(pen, from.x, to.x, 190.0, "#4d4474")
   draw_hills(pen, from.x, to.x, 90.0, "#35405e")
-  for x in [-190.0, 1790.0, 2520.0, 3280.0] { placed(pen, xy(x, 0.0), () => draw_tree(pen)) }
-  for x in [330.0, 760.0, 930.0] { placed(pen, xy(x, -4.0), () => draw_sheep(pen)) }
+  for x in between_houses([-190.0, 1790.0, 2520.0, 3280.0], hollow) {
+    placed(pen, xy(x, 0.0), () => draw_tree(pen))
+  }
+
+  for x in between_houses([330.0, 760.0, 930.0], hollow) {
+    placed(pen, xy(x, -4.0), () => draw_sheep(pen))
+  }
+
   for house in hollow.houses {
     placed(pen, xy(house.hatch_x, 0.0), () => draw_house(pen, wall_colors[Int(house.cellar)]))
   }
 
   block(pen, from.x, -6, to.x - from.x, 16, "#4f8a4d")
   block(pen, -40, -12, 80, 16, "#8d8aa0", round: 4)
-  line(pen, [95.0, -4.0, 95.0, -80.0], 7.0, "#6b4020")
-  block(pen, 35, -100, 120, 36, "#c8935a", round: 4)
-  brush.write(pen, "Badger Pot", 95, -76, 19, ink)
+  draw_sign(pen, hollow.cave.names[0])
+}
+
+fn between_houses(places: [F64], hollow: Hollow) -> List<F64> {
+  places.filter(x => hollow.houses.all(house => not (-260.0 < x - house.hatch_x < 380.0)))
+}
+
+fn draw_sign(pen: Pen, name: Str) {
+  width = 12.0 * F64(max(name.size, 10))
+  middle = 35.0 + width / 2.0
+  line(pen, [middle, -4.0, middle, -80.0], 7.0, "#6b4020")
+  block(pen, 35, -100, width, 36, "#c8935a", round: 4)
+  brush.write(pen, name, middle, -76, 19, ink)
 }
 
 fn draw_sky(pen: Pen, camera: Camera) {

@@ -16,7 +16,10 @@ canvas { position: fixed; inset: 0; width: 100%; height: 100%; touch-action: non
 /* What lies over the cave lets the pointer through, apart from its buttons. */
 .whereabouts, .moves { position: fixed; pointer-events: none; user-select: none; color: var(--paper) }
 
-.whereabouts { top: 1rem; right: 7rem; left: 1.25rem; text-shadow: 0 2px 6px #000 }
+.cave-number, hgroup .cave-number { display: block; margin: 0; color: inherit; font-size: .8rem; font-weight: bold; line-height: 1.1; letter-spacing: .04em; opacity: .8 }
+hgroup { gap: 0 }
+
+.whereabouts { top: .6rem; right: 7rem; left: 1.25rem; text-shadow: 0 2px 6px #000 }
 .whereabouts h1 { margin: 0; font-size: clamp(1.2rem, 3vw, 1.9rem); color: inherit }
 .whereabouts p { margin: 0; opacity: .85; font-variant-numeric: tabular-nums }
 

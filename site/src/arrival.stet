@@ -11,7 +11,10 @@ import ./rules/hollow { Cellar }
 // shows.
 pub view Arrival(cellar: Cellar) {
   <section class="arrival" class.shown={game.has_handed_over} on.mount={keep_clear_of(element)}>
-    <h1>"Up through {cellar.place} in {advice.clock(game.trip.seconds_underground())}"</h1>
+    <hgroup>
+      <p class="cave-number">"Cave {game.number}"</p>
+      <h1>"Up through {cellar.place} in {advice.clock(game.trip.seconds_underground())}"</h1>
+    </hgroup>
     <p><q>{handover.reply(cellar)}</q> " " <span class="owner">"— {cellar.owner}"</span></p>
     <div class="row">
       <button class="primary" autofocus={game.has_handed_over} on.click={game.open_survey()}>

@@ -2,16 +2,17 @@ import test_tabs { BrowserTab, TestColor, becomes_true, css, wait }
 import ./rules/badger
 import ./art/camera { Camera }
 import ./player { helmet, is_still, lead_along, underground }
-import ./rules/hollow { Cellar }
+import ./rules/caves { CaveNumber }
+import ./rules/hollow { Cellar, Hollow, House }
 import ./rules/pilot
 import ./rules/vector { Vector, toward, xy }
 
 with test_tabs
 
 // This is the camera once it has settled, worked out from where the card is.
-fn shot_of(tab: BrowserTab, cellar: Cellar) -> Camera {
+fn shot_of(tab: BrowserTab, house: House) -> Camera {
   (canvas, card) = (tab.bounding_box(css("canvas")), tab.bounding_box(css(".arrival")))
-  camera.on_cellar(badger.house(cellar), xy(canvas.width, canvas.height), canvas.height - card.y)
+  camera.on_cellar(house, xy(canvas.width, canvas.height), canvas.height - card.y)
 }
 
 fn pixel_at(shot: Camera, place: Vector) -> Vector { (place - shot.top_left()) * shot.zoom }
@@ -22,7 +23,11 @@ fn color_at(tab: BrowserTab, shot: Camera, place: Vector) -> TestColor {
 
 // She comes to rest with her helmet 6 cm east of the middle of the hatch, and 65 above it.
 fn color_near_helmet(tab: BrowserTab, east: F64, down: F64) -> TestColor {
-  color_at(tab, shot_of(tab, :jam), badger.house(:jam).hatch() + xy(6 + east, down - 65))
+  color_at(
+    tab,
+    shot_of(tab, badger.house(:jam)),
+    badger.house(:jam).hatch() + xy(6 + east, down - 65),
+  )
 }
 
 test "a whole trip: she surfaces, hands over the survey, backs down and comes up again" {
@@ -127,12 +132,12 @@ fn surfaced_in(cellar: Cellar) -> BrowserTab {
   tab
 }
 
-fn expect_card_clear(tab: BrowserTab, cellar: Cellar) {
-  (shot, card) = (shot_of(tab, cellar), tab.bounding_box(css(".arrival")))
+fn expect_card_clear(tab: BrowserTab, house: House) {
+  (shot, card) = (shot_of(tab, house), tab.bounding_box(css(".arrival")))
 
   // The owner is 165 cm tall. However she lies, her boots are within 134 cm of her helmet, and her
   // bag is within 208.
-  (feet, head) = (badger.house(cellar).hatch() + xy(92, 0), helmet(tab))
+  (feet, head) = (house.hatch() + xy(92, 0), helmet(tab))
   for place in [feet + xy(-45, -165), feet + xy(45, 0), head + xy(-50, -40), head + xy(0, 208)] {
     pixel = pixel_at(shot, place)
     expect 0 < pixel.x < shot.screen.x and 0 < pixel.y < card.y
@@ -140,14 +145,11 @@ fn expect_card_clear(tab: BrowserTab, cellar: Cellar) {
 
   // They're painted where that camera has them: the owner's shoe is black, and her boots are green.
   expect color_at(tab, shot, feet + xy(-15, -4)) == TestColor { r: 29, g: 20, b: 32, a: 255 }
-  shaft = List.filled_by(
-    12,
-    i => color_at(tab, shot, badger.house(cellar).hatch() + xy(F64(i) * 4 - 22, 54)),
-  )
+  shaft = List.filled_by(12, i => color_at(tab, shot, house.hatch() + xy(F64(i) * 4 - 22, 54)))
   expect shaft.any(color => color == TestColor { r: 47, g: 143, b: 107, a: 255 })
 
   // The dash and the name are on one line.
-  expect tab.texts(css(".owner")) == ["— {cellar.owner}"]
+  expect tab.texts(css(".owner")) == ["— {house.cellar.owner}"]
   expect tab.bounding_box(css(".owner")).height < 25
 }
 
@@ -160,7 +162,7 @@ fn expect_own_survey_in_hand(tab: BrowserTab, cellar: Cellar) {
   tab.press("escape")
 
   // It's drawn to fit 46 by 24 cm, and is held at a tilt.
-  (shot, scale) = (shot_of(tab, cellar), min(46 / width, 24 / height))
+  (shot, scale) = (shot_of(tab, badger.house(cellar)), min(46 / width, 24 / height))
   way = pilot.line_along(badger.lay_out(), pilot.way_to(cellar))[22..].list()
   cave = badger.cave()
   for i in 0..way.size by 9 {
@@ -181,7 +183,7 @@ fn expect_a_good_arrival(cellar: Cellar) {
   for (width, height) in [(1200, 750), (390, 800)] {
     tab.resize(width, height)
     wait(3s)
-    expect_card_clear(tab, cellar)
+    expect_card_clear(tab, badger.house(cellar))
     if width == 1200 { expect_own_survey_in_hand(tab, cellar) }
   }
 
@@ -251,4 +253,50 @@ test "wherever a held pointer leads her up, she stays in the cellar until it's d
       tab.pointer_up()
     }
   }
+}
+
+// She goes to each cellar on one trip, and backs out only as far as where the ways part.
+fn expect_good_arrivals_in(number: CaveNumber) {
+  hollow = caves.numbered(number)
+  tab = underground("/?cave={number}")
+  for house in hollow.houses.sorted_by(it => it.hatch_x) {
+    way = pilot.way_up(hollow, house.cellar)
+    line = pilot.line_along(hollow, way)
+    tab.resize(400, 400)
+    while not is_well_on(line, helmet(tab), hollow) { player.hold(tab, "b", 1s) }
+    lead_along(tab, way, number: number)
+    wait(4s)
+    expect tab.texts(css(".owner")) == ["— {house.cellar.owner}"]
+    expect tab.texts(css(".arrival .cave-number")) == ["Cave {number}"]
+
+    tab.resize(390, 800)
+    wait(3s)
+    expect_card_clear(tab, house)
+    tab.click("Read the survey")
+    wait(1s)
+    expect tab.texts(css(".papers .cave-number")) == ["Cave {number}"]
+    player.expect_legible_sheet(tab)
+    tab.press("escape")
+  }
+}
+
+// Whether she's on this line, and not in a chamber where she may be facing the wrong way out.
+fn is_well_on(line: [Vector], place: Vector, hollow: Hollow) -> Bool {
+  forks = hollow.cave.side_passages.map(i => hollow.passages[i].waypoints[0].disc.center)
+  line.any(it => it.distance_to(place) < 40) and forks.all(it => it.distance_to(place) > 90)
+}
+
+test "arriving in each cellar of cave 2" {
+  set_time_limit(30m)
+  expect_good_arrivals_in(2)
+}
+
+test "arriving in each cellar of cave 26" {
+  set_time_limit(30m)
+  expect_good_arrivals_in(26)
+}
+
+test "arriving in each cellar of cave 50" {
+  set_time_limit(30m)
+  expect_good_arrivals_in(50)
 }

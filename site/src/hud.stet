@@ -28,6 +28,7 @@ view Whereabouts() {
   live pose = game.trip.caver.pose()
 
   <header class="whereabouts">
+    <small class="cave-number">"Cave {game.number}"</small>
     <h1>{game.trip.passage_name()}</h1>
     <p>
       "{(@pose.helmet.y / 100.0).to_fixed(1)} m down · {advice.posture(@pose)} · "

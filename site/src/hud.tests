@@ -1,5 +1,7 @@
 import test_tabs { BrowserTab, css, wait }
 import ./player { helmet, hold, is_still, tip, underground }
+import ./rules/caves
+import ./rules/pilot
 
 with test_tabs
 
@@ -139,4 +141,37 @@ test "hurrying down the Coal Chute snags her bag, until she backs up to it" {
   expect tip(tab).starts_with("Her bag has snagged") and is_still(tab)
   hold(tab, "b", 1500ms)
   expect tip(tab) == "" and not is_still(tab)
+}
+
+test "at cave 12's slot she's told to back out, breathing out doesn't help, and it's marked" {
+  set_time_limit(15m)
+  hollow = caves.numbered(12)
+  slot = hollow.slot else panic("it has no slot")
+  way = pilot.way_along(hollow.cave, pilot.passage_at(hollow.cave, slot))
+  tab = underground("/?cave=12")
+  tab.resize(400, 400)
+  start = helmet(tab)
+  expect tab.texts(css(".cave-number")) == ["Cave 12"]
+  player.lead_along(tab, way, number: 12)
+
+  words = "That's too tight even with empty lungs. Back out, and try another way."
+  ahead = (slot - helmet(tab)).unit()
+  tab.point_at(css("canvas"), 200 + ahead.x * 120, 200 + ahead.y * 120)
+  tab.pointer_down()
+  for second in 0..9 {
+    if second == 2 { tab.press("space") }
+    wait(1s)
+    expect tip(tab) == words and (slot - helmet(tab)).dot(ahead) > 10
+    if second == 4 { expect state(tab).ends_with("chest 22 cm") }
+  }
+
+  tab.pointer_up()
+  tab.press("s")
+  line = tab.texts(css(".sheet li")).first_where(it => it.starts_with(way[way.size - 1])) else ""
+  width = ["16", "17", "18", "19", "20"].first_where(it => line.ends_with(", {it} cm squeeze"))
+    else panic("no mark")
+  expect tab.texts(css(".squeeze text")).has("{width} cm")
+  tab.press("escape")
+  hold(tab, "b", 30s)
+  expect helmet(tab) == start
 }

@@ -8,7 +8,7 @@ pub view SurveyDialog() {
     game.trip.cellar().map(cellar => "A survey for {cellar.owner}") else "The survey so far"
 
   <dialog.Dialog class="papers" aria-label={@heading} on.close={game.close_survey()}>
-    <h2>{@heading}</h2>
+    <hgroup><p class="cave-number">"Cave {game.number}"</p><h2>{@heading}</h2></hgroup>
     <Sheet surveyed={game.trip.survey} hollow={game.surroundings} route={game.trip.route()}/>
     <Finds/>
     <footer>

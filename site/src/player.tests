@@ -1,6 +1,6 @@
 // What the page tests do with a tab.
 import test_tabs { BoundingBox, BrowserTab, css, open_tab, wait }
-import ./rules/badger
+import ./rules/caves { CaveNumber }
 import ./rules/pilot
 import ./rules/trip { Trip }
 import ./rules/vector { Vector, xy }
@@ -93,16 +93,19 @@ fn encloses(outer: BoundingBox, inner: BoundingBox) -> Bool {
 pub fn tip(tab: BrowserTab) -> Text { tab.texts(css(".tip")).join("") }
 
 // Leads her along these passages with the pointer, and does whatever the tips say. It stops at the
-// end of them, or when she surfaces.
-pub fn lead_along(tab: BrowserTab, names: [Text]) {
-  line = pilot.line_along(badger.lay_out(), names)
+// end of them, at a slot, or when she surfaces.
+pub fn lead_along(tab: BrowserTab, names: [Text], number: CaveNumber = 1) {
+  line = pilot.line_along(caves.numbered(number), names)
   box = tab.bounding_box(css("canvas"))
   middle = xy(box.width, box.height) / 2
   tab.point_at(css("canvas"), middle.x + 100, middle.y)
   tab.pointer_down()
   for _ in 0..900 {
-    if tab.count(css(".moves")) == 0 { break }
-    way = pilot.way_on(line, helmet(tab)) else break
+    if tab.count(css(".moves")) == 0 or tip(tab).contains("another way") { break }
+
+    // The page gives her place only to 10 cm. Aiming at a near point by that can lead her into the
+    // inside wall of a corner, where she slides back, and so never strains enough to get a tip.
+    way = pilot.way_on(line, helmet(tab), reach: 50) else break
     pointer = middle + way * middle.length() * 0.5
     tab.point_at(css("canvas"), pointer.x, pointer.y)
     wait(400ms)
@@ -116,9 +119,9 @@ fn obey_tip(tab: BrowserTab) {
   words = tip(tab)
   if words.contains("Breathe out") { tab.press("space") }
   if words.contains("Back up") { hold(tab, "b", 1200ms) }
-  if words.contains("roll over") {
+  if words.contains("roll over") or words.contains("try again") {
     while not tab.is_visible("room here") { hold(tab, "b", 600ms) }
-    tab.press("r")
+    if words.contains("roll over") { tab.press("r") }
     wait(1s)
   }
 }

@@ -115,6 +115,11 @@ fn Caver.advance(edit self, pull: Vector) {
     _ = @trail.step_to(Pose { ..from, twist: wanted.twist })
   }
 
+  // No move fits while her helmet is rammed into a slot, but her chest is free and can breathe.
+  if not did_fit and wanted.lungs != from.lungs and @is_helmet_pinched() {
+    _ = @trail.step_to(Pose { ..@pose(), lungs: wanted.lungs })
+  }
+
   moved = from.helmet.distance_to(@pose().helmet)
   @odometer += moved
   @pace += (moved / crawl_speed - @pace) * 0.15
@@ -167,6 +172,12 @@ pub fn Caver.trouble(self) -> Trouble? {
 fn Caver.is_chest_pinched(self) -> Bool {
   air = @trail.cave.air_around(@pose().parts()[1].center) else return false
   air.radius * 2.0 < body.full_chest + 1.5
+}
+
+// Whether the way ahead is narrower than her helmet, which no squeeze is.
+fn Caver.is_helmet_pinched(self) -> Bool {
+  ahead = @pose().helmet + toward(@pose().heading) * body.helmet_radius
+  @trail.cave.air_around(ahead) is some(air) and air.radius < body.helmet_radius
 }
 
 // Whether her back is arched as far as it goes, with rock pressing into it.

@@ -65,8 +65,8 @@ fn nearest(line: [Vector], point: Vector) -> Int {
 }
 
 // The direction to go in, which is none at the end of the line.
-pub fn way_on(line: [Vector], helmet: Vector) -> Vector? {
-  next = try line[nearest(line, helmet)..].first_where(point => point.distance_to(helmet) > 32)
+pub fn way_on(line: [Vector], helmet: Vector, reach: F64 = 32.0) -> Vector? {
+  next = try line[nearest(line, helmet)..].first_where(point => point.distance_to(helmet) > reach)
   (next - helmet).unit()
 }
 

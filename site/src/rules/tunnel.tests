@@ -101,3 +101,19 @@ test "on empty lungs, however she steers, her helmet stays short of the middle o
 
   expect middle.distance_to(caver.pose().helmet) < 45
 }
+
+test "she can breathe out and in again while she pushes at a slot" {
+  set_time_limit(120s)
+  heading = 15 * each(0..24)
+  var tunnel = approach(heading)
+  tunnel.slot(each(16.0, 18.0, 20.0), 90)
+  var caver = caver_in(tunnel, heading, :right)
+  pull = toward(F64(heading) + each(-40.0, 0.0, 40.0))
+  for _ in 0..330 { caver.tick(:crawl(pull)) }
+  caver.toggle_breath()
+  for _ in 0..60 { caver.tick(:crawl(pull)) }
+  expect caver.pose().chest() == 22
+  caver.toggle_breath()
+  for _ in 0..60 { caver.tick(:crawl(pull)) }
+  expect caver.pose().chest() == 29
+}

@@ -5,7 +5,6 @@ import ./game
 import ./rules/advice
 import ./rules/caves { CaveNumber, cave_count }
 import ./rules/hollow { Cellar, Find }
-import ./rules/trip { Trip }
 import ./rules/log { Deed, Logbook, Shelf }
 
 // Cave 1's is where it was when there was only one cave. A tab that still has that game open can go
@@ -21,22 +20,19 @@ task log_visit {
   restart on @visiting
 
   cellar = @visiting else return
-  write_up(game.trip, :visit(cellar, game.trip.seconds_underground()))
+  write_up(:visit(cellar, game.trip.seconds_underground()))
 }
 
 task log_find {
   restart on @finds
 
   find: Find = @finds.last() else return
-  write_up(game.trip, :find(find))
+  write_up(:find(find))
   toasts.show("Her lamp has found {find.label}!", kind: :success)
 }
 
-fn write_up(trip: Trip, deed: Deed) {
-  // It goes under the cave that the trip is in.
-  claim before Shelf.add(number: under) { under == trip.number }
-
-  number = trip.number
+fn write_up(deed: Deed) {
+  number = game.trip.number
   if number == 1 {
     @first_book.change(it => it.add(deed))
   } else {

@@ -22,7 +22,11 @@ const seeds: List<Int> = [
   1203, 103, 204, 271, 608, 7, 3639, 1309, 89, 405,
 ]
 
-pub fn all() -> List<CaveNumber> { List.filled_by(cave_count, i => CaveNumber(i + 1)) }
+pub fn all() -> List<CaveNumber> {
+  claim result.size == 50 and (every number in 1..=50 { result[number - 1] == number })
+
+  List.filled_by(cave_count, i => CaveNumber(i + 1))
+}
 
 pub fn is_sporting(number: CaveNumber) -> Bool { number >= 26 }
 

@@ -37,8 +37,14 @@ pub fn surprises(shelf: Shelf, chosen: CaveNumber) -> List<CaveNumber> {
   }
 
   others = caves.all().filter(number => number != chosen)
-  fresh = others.filter(number => Cellar.all.all(it => shelf.book(number).best_time(it) is none))
+  fresh = others.filter(number => is_fresh(shelf, number))
   if fresh.is_empty() { others } else { fresh }
+}
+
+fn is_fresh(shelf: Shelf, number: CaveNumber) -> Bool {
+  claim result == not has_a_cellar(shelf, number)
+
+  Cellar.all.all(cellar => shelf.book(number).best_time(cellar) is none)
 }
 
 spec fn has_a_cellar(shelf: Shelf, number: Int) -> Bool {

@@ -27,6 +27,7 @@ fn expect_all_within_reach(fresh: Trip, veer: F64) {
       copy trips.first_where(it => it.cellar() == cellar) else panic("she missed {cellar.name}")
     expect trip.finds.is_empty()
     if veer == 0 { expect not trip.bag.snapped_roots.is_empty() }
+    expect_no_gap_in_survey(trip)
     spend(edit trip, 150, :rest)
     expect trip.is_facing_owner()
       and trip.caver.pose().twist == 0
@@ -35,6 +36,15 @@ fn expect_all_within_reach(fresh: Trip, veer: F64) {
 
   for spot in fresh.hollow.spots { expect trips.count(it => it.finds == [spot.find]) == 1 }
   expect_stopped_by_slot(trips.first_where(it => tip(it) == :too_tight) else panic("no slot"))
+}
+
+// A gap would leave a "?" where she has already been.
+fn expect_no_gap_in_survey(trip: Trip) {
+  (cave, route) = (trip.cave(), trip.route())
+  unlit = List.filled_by(cave.stretches.size, i => i).filter(i => not trip.survey.lit.has(i))
+  for middle in unlit.map(i => cave.stretches[i].middle()).filter(it => it.y > 250) {
+    expect (middle, route.any(it => it.distance_to(middle) < 15)) == (middle, false)
+  }
 }
 
 fn expect_stopped_by_slot(take arrived: Trip) {

@@ -1,4 +1,4 @@
-import test_tabs { BrowserTab, css, wait }
+import test_tabs { BrowserTab, becomes_true, css, wait }
 import ./player { helmet, hold, is_still, tip, underground }
 import ./rules/caves
 import ./rules/pilot
@@ -174,4 +174,34 @@ test "at cave 12's slot she's told to back out, breathing out doesn't help, and 
   tab.press("escape")
   hold(tab, "b", 30s)
   expect helmet(tab) == start
+}
+
+test "rocking at the corner of cave 36's Crankshaft, she's told to roll until she has backed out" {
+  set_time_limit(5m)
+  tab = underground("/?cave=36")
+  tab.resize(400, 400)
+  tab.set_frame_rate(10)
+  hold(tab, "right", 6s)
+  hold(tab, "down", 4s)
+  tab.key_down("down")
+  hold(tab, "right", 5s)
+  tab.key_up("down")
+  expect tab.texts(css("h1")) == ["The Crankshaft"] and tip(tab) == ""
+
+  words = "Her back won't arch that far. Back out to somewhere roomy, and roll over."
+  tab.key_down("right")
+  var was_told = false
+  for half_second in 1..=20 {
+    if half_second % 2 == 1 { tab.key_down("up") } else { tab.key_up("up") }
+    wait(500ms)
+    if was_told or half_second >= 6 { expect tip(tab) == words }
+    was_told = tip(tab) == words
+  }
+
+  expect state(tab).contains("on her front")
+  tab.key_up("right")
+
+  // The way back goes through all that rocking.
+  tab.key_down("b")
+  expect becomes_true(10s, () => tab.is_visible("room here")) and tip(tab) == ""
 }

@@ -103,9 +103,9 @@ pub fn lead_along(tab: BrowserTab, names: [Text], number: CaveNumber = 1) {
   for _ in 0..900 {
     if tab.count(css(".moves")) == 0 or tip(tab).contains("another way") { break }
 
-    // The page gives her place only to 10 cm. Aiming at a near point by that can lead her into the
-    // inside wall of a corner, where she slides back, and so never strains enough to get a tip.
-    way = pilot.way_on(line, helmet(tab), reach: 50) else break
+    // This aims 32 cm ahead. The page gives her place only to 10 cm, so that can lead her into the
+    // inside wall of a corner.
+    way = pilot.way_on(line, helmet(tab)) else break
     pointer = middle + way * middle.length() * 0.5
     tab.point_at(css("canvas"), pointer.x, pointer.y)
     wait(400ms)

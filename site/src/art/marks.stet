@@ -41,7 +41,7 @@ pub fn draw_trouble(pen: Pen, trip: Trip, seconds: F64) {
 fn trouble_spot(trip: Trip) -> Vector? {
   if trip.bag.snagged_on is not none { return trip.bag.position() }
   parts = trip.caver.pose().parts()
-  match try trip.caver.trouble() {
+  match try trip.trouble() {
     :chest_too_thick | :out_of_breath | :no_room_to_roll => parts[1].center
     :back_wont_arch => parts[2].center
     :rock_ahead => none

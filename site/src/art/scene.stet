@@ -89,6 +89,6 @@ fn draw_props(pen: Pen, trip: Trip, seconds: F64) {
 
 fn mood_of(trip: Trip) -> Mood {
   if handover.beat_at(trip.seconds_in_cellar()) != :unaware { return :delighted }
-  if trip.caver.trouble() is not none { return :straining }
+  if trip.trouble() is not none { return :straining }
   if trip.caver.is_holding_breath() { :puffed } else { :calm }
 }

@@ -42,7 +42,7 @@ pub fn tip(trip: Trip) -> Tip? {
   }
 
   if trip.bag.snagged_on is not none { return :snagged }
-  if trip.caver.trouble() is some(trouble) { return remedy(trouble) }
+  if trip.trouble() is some(trouble) { return remedy(trouble) }
   if trip.hollow.roots.any(root => threatens(root, trip)) { return :root_near }
   if trip.caver.odometer < 80.0 { :first_steps } else { none }
 }

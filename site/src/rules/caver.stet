@@ -157,7 +157,7 @@ fn Caver.continue_roll(edit self) {
   }
 }
 
-// What's keeping her from getting on, if anything is.
+// What she can feel is keeping her from getting on, if anything is.
 pub fn Caver.trouble(self) -> Trouble? {
   if @ticks_wedged > 10 { return :out_of_breath }
   if @failed_roll_ticks > 0 { return :no_room_to_roll }

@@ -2,6 +2,7 @@
 import ./vector { Disc, Vector, xy }
 
 const station_gap = 22.0
+const elbow_rounding = 20.0
 
 // A corner starts to curve `rounding` centimeters before its waypoint.
 pub data Waypoint { disc: Disc, rounding: F64 }
@@ -13,8 +14,10 @@ pub fn via(x: F64, y: F64, width: F64) -> Waypoint {
 
 // A corner so sharp that it matters which way up she takes it.
 pub fn elbow(x: F64, y: F64, width: F64) -> Waypoint {
-  Waypoint { ..via(x, y, width), rounding: 20.0 }
+  Waypoint { ..via(x, y, width), rounding: elbow_rounding }
 }
+
+pub fn Waypoint.is_elbow(self) -> Bool { @rounding == elbow_rounding }
 
 pub fn Passage.ends_at(self, place: Vector) -> Bool { @waypoints.last()?.disc.center == place }
 

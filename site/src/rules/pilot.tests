@@ -65,8 +65,8 @@ fn nearest(line: [Vector], point: Vector) -> Int {
 }
 
 // The direction to go in, which is none at the end of the line.
-pub fn way_on(line: [Vector], helmet: Vector, reach: F64 = 32.0) -> Vector? {
-  next = try line[nearest(line, helmet)..].first_where(point => point.distance_to(helmet) > reach)
+pub fn way_on(line: [Vector], helmet: Vector) -> Vector? {
+  next = try line[nearest(line, helmet)..].first_where(point => point.distance_to(helmet) > 32)
   (next - helmet).unit()
 }
 
@@ -89,7 +89,7 @@ pub fn follow(edit trip: Trip, names: [Text], veer: F64 = 0.0, pace: F64 = 1.0) 
 
   helmet = trip.caver.pose().helmet
   panic(
-    "she's stuck in {trip.passage_name()}, at {helmet.x}, {helmet.y}: {trip.caver.trouble()?.name else ""}"
+    "she's stuck in {trip.passage_name()}, at {helmet.x}, {helmet.y}: {trip.trouble()?.name else ""}"
   )
 }
 

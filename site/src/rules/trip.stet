@@ -1,8 +1,9 @@
 // One trip through Nether Hollow: the caver, her bag, her lamp and her survey, tick by tick.
 import ./bag { Bag }
 import ./cave { Cave }
-import ./caver { Caver, Effort, ticks_a_second }
+import ./caver { Caver, Effort, Trouble, ticks_a_second }
 import ./caves { CaveNumber }
+import ./corner { Attempt }
 import ./hollow { Cellar, Find, Hollow, House }
 import ./lamp { Lamp }
 import ./survey { Survey }
@@ -20,6 +21,7 @@ pub type Trip {
   pub readonly ticks_in_cellar: Int = 0,
   // How far her lamp is turned from her heading.
   glance: F64 = 0.0,
+  attempt: Attempt? = none,
 }
 
 pub fn Trip.new(number: CaveNumber) -> Trip {
@@ -80,6 +82,11 @@ pub fn Trip.route(self) -> List<Vector> {
   route + [@caver.pose().helmet]
 }
 
+// What's keeping her from getting on, if anything is.
+pub fn Trip.trouble(self) -> Trouble? {
+  if @attempt is some(attempt) and attempt.is_held { :back_wont_arch } else { @caver.trouble() }
+}
+
 pub fn Trip.toggle_breath(edit self) {
   claim @looks_as(old self)
 
@@ -117,6 +124,7 @@ pub fn Trip.tick(edit self, effort: Effort, gaze: Vector? = none) {
 
   if @should_turn_round() { @caver.start_roll() }
   @caver.tick(@possible(effort))
+  @attempt = corner.attempt_after(@attempt, @hollow.passages, @caver, effort)
   @bag.follow(@cave(), @caver.pose().boots())
   @bag.catch_on(@hollow.roots, @haste(effort))
   @bag.work_loose(@caver.is_backing())

@@ -21,7 +21,7 @@ pub type Effort =
 
 pub type Trouble = chest_too_thick | out_of_breath | back_wont_arch | no_room_to_roll | rock_ahead
 
-type Roll = flat | turning(ticks: Int)
+pub type Roll = flat | turning(ticks: Int)
 
 pub type Caver {
   pub readonly trail: Trail,
@@ -40,6 +40,48 @@ pub type Caver {
   claim 0 <= @breath_left <= 300
 
 pub fn Caver.new(take trail: Trail) -> Caver { Caver { trail } }
+
+// All that's kept of her through a reload, besides her trail.
+pub data KeptCaver {
+  breath_left: Int,
+  odometer: F64,
+  pace: F64,
+  roll: Roll,
+  ticks_jammed: Int,
+  ticks_wedged: Int,
+  ticks_backing: Int,
+  failed_roll_ticks: Int,
+} where 0 <= breath_left <= breath_ticks
+
+pub fn Caver.kept(self) -> KeptCaver {
+  // Nothing is left out, even a field that's added later.
+  claim identical(result.at_end_of(@trail), self)
+
+  KeptCaver {
+    breath_left: @breath_left,
+    odometer: @odometer,
+    pace: @pace,
+    roll: @roll,
+    ticks_jammed: @ticks_jammed,
+    ticks_wedged: @ticks_wedged,
+    ticks_backing: @ticks_backing,
+    failed_roll_ticks: @failed_roll_ticks,
+  }
+}
+
+pub fn KeptCaver.at_end_of(self, take trail: Trail) -> Caver {
+  Caver {
+    trail,
+    breath_left: @breath_left,
+    odometer: @odometer,
+    pace: @pace,
+    roll: @roll,
+    ticks_jammed: @ticks_jammed,
+    ticks_wedged: @ticks_wedged,
+    ticks_backing: @ticks_backing,
+    failed_roll_ticks: @failed_roll_ticks,
+  }
+}
 
 pub fn Caver.pose(self) -> Pose { @trail.pose() }
 pub fn Caver.is_backing(self) -> Bool { @ticks_backing > 0 }

@@ -22,6 +22,8 @@ pub type Trail { pub readonly cave: Frozen<Cave>, pub readonly poses: List<Pose>
   claim every pose in @poses { 0.0 <= pose.lungs <= 1.0 and 0.0 <= pose.twist <= 1.0 }
   // No part of her is in the rock.
   claim every pose in @poses { pose.is_in_air(@cave) }
+  // So she could be led through the same poses again.
+  claim every pose in @poses { pose.is_within_limits() and pose.is_clear_in(@cave) }
   // The way back has no jumps in it.
   claim every i in 1..@poses.size { @poses[i - 1].distance_to(@poses[i]) <= 6.0 }
 
@@ -29,6 +31,24 @@ pub type Trail { pub readonly cave: Frozen<Cave>, pub readonly poses: List<Pose>
 pub fn Trail.starting_at(cave: Frozen<Cave>, start: Pose) -> Trail? {
   if not start.is_within_limits() or not start.is_clear_in(cave) { return none }
   Trail { cave, poses: [start] }
+}
+
+// Leads her through these poses in turn. It's none if she couldn't have come that way.
+pub fn Trail.through(cave: Frozen<Cave>, poses: [Pose]) -> Trail? {
+  claim if result is some(trail) {
+    identical(trail.cave, cave) and identical(trail.poses[..], poses)
+  }
+
+  claim every earlier: Trail {
+    if identical(earlier.cave, cave) and identical(earlier.poses[..], poses) { result is not none }
+  }
+
+  var trail = try Trail.starting_at(cave, try poses.first())
+  for i in 1..poses.size {
+    if not trail.step_to(poses[i]) { return none }
+  }
+
+  trail
 }
 
 pub fn Trail.pose(self) -> Pose { @poses[@poses.size - 1] }

@@ -1,7 +1,8 @@
 // One trip through Nether Hollow: the caver, her bag, her lamp and her survey, tick by tick.
 import ./bag { Bag }
+import ./body { Pose }
 import ./cave { Cave }
-import ./caver { Caver, Effort, Trouble, ticks_a_second }
+import ./caver { Caver, Effort, KeptCaver, Trouble, ticks_a_second }
 import ./caves { CaveNumber }
 import ./corner { Attempt }
 import ./hollow { Cellar, Find, Hollow, House }
@@ -10,6 +11,8 @@ import ./survey { Survey }
 import ./trail { Trail }
 import ./vector { Vector, turn_between, xy }
 
+pub type Ticks = Int where it >= 0
+
 pub type Trip {
   pub readonly number: CaveNumber,
   pub readonly hollow: Frozen<Hollow>,
@@ -17,8 +20,8 @@ pub type Trip {
   pub readonly bag: Bag,
   pub readonly survey: Survey = Survey(),
   pub readonly finds: List<Find> = [],
-  pub readonly ticks_underground: Int = 0,
-  pub readonly ticks_in_cellar: Int = 0,
+  pub readonly ticks_underground: Ticks = 0,
+  pub readonly ticks_in_cellar: Ticks = 0,
   // How far her lamp is turned from her heading.
   glance: F64 = 0.0,
   attempt: Attempt? = none,
@@ -26,7 +29,7 @@ pub type Trip {
 
 pub fn Trip.new(number: CaveNumber) -> Trip {
   // She starts at the entrance, with just what she can see from there on the survey.
-  claim result.number == number
+  claim result.number == number and result.is_in_its_cave()
   claim identical(result.caver.trail.poses[..], [result.hollow.start])
   claim every i: Int {
     result.survey.lit.has(i) == result.lamp().lit_stretches(result.cave()).has(i)
@@ -37,6 +40,69 @@ pub fn Trip.new(number: CaveNumber) -> Trip {
   var trip = Trip { number, hollow, caver: Caver(trail), bag: Bag(hollow.start.boots().center) }
   trip.look_around()
   trip
+}
+
+// Whether she's in the cave that its number gives.
+pub spec fn Trip.is_in_its_cave(self) -> Bool {
+  identical(@hollow, Frozen.of(caves.numbered(@number)))
+    and identical(@caver.trail.cave, @hollow.cave)
+}
+
+pub spec fn Trip.starts_at_entrance(self) -> Bool { @caver.trail.poses[0] == @hollow.start }
+
+// All that's kept of a trip through a reload, besides her trail. The cave is dug again.
+pub data KeptTrip {
+  number: CaveNumber,
+  caver: KeptCaver,
+  bag: Bag,
+  survey: Survey,
+  finds: List<Find>,
+  ticks_underground: Ticks,
+  ticks_in_cellar: Ticks,
+  glance: F64,
+  attempt: Attempt?,
+}
+
+pub fn Trip.kept(self) -> KeptTrip {
+  // Carrying on gives her the very trip that she had: its cave, place, survey, time and all.
+  claim if result.carried_on(@caver.trail.poses) returns again {
+    if @is_in_its_cave() and @starts_at_entrance() { identical(again, some(self)) }
+  }
+
+  KeptTrip {
+    number: @number,
+    caver: @caver.kept(),
+    bag: @bag,
+    survey: @survey,
+    finds: @finds,
+    ticks_underground: @ticks_underground,
+    ticks_in_cellar: @ticks_in_cellar,
+    glance: @glance,
+    attempt: @attempt,
+  }
+}
+
+// This is none unless she could have come by these poses from the cave's entrance.
+pub fn KeptTrip.carried_on(self, poses: [Pose]) -> Trip? {
+  claim if result is some(trip) {
+    trip.number == @number and trip.is_in_its_cave() and trip.starts_at_entrance()
+  }
+
+  hollow = Frozen.of(caves.numbered(@number))
+  trail = try Trail.through(hollow.cave, poses)
+  if trail.poses[0] != hollow.start { return none }
+  Trip {
+    number: @number,
+    caver: @caver.at_end_of(trail),
+    hollow,
+    bag: @bag,
+    survey: @survey,
+    finds: @finds,
+    ticks_underground: @ticks_underground,
+    ticks_in_cellar: @ticks_in_cellar,
+    glance: @glance,
+    attempt: @attempt,
+  }
 }
 
 pub fn Trip.cave(self) -> Frozen<Cave> { @caver.trail.cave }

@@ -269,3 +269,43 @@ test "off the middle of a chamber, she's still said to be in the chamber" {
   expect Trip { ..Trip(1), survey: Survey(), caver: Caver(trail), bag: Bag(helmet) }.passage_name()
     == name
 }
+
+fn Trip.act_on(edit self, whim: Whim) {
+  match whim {
+    :steer(turn) => spend(edit self, 15, :crawl(toward(F64(turn) * 47)))
+    :back_out => spend(edit self, 8, :back_out)
+    :breathe => @toggle_breath()
+    :roll => @start_roll()
+  }
+
+  @tick(:rest, gaze: xy(0, -1))
+}
+
+test "a trip that's carried on, even in mid-roll, goes on just as it would have" (
+  number: CaveNumber,
+  before: [Whim; 5],
+  after: [Whim; 2],
+) {
+  set_time_limit(240s)
+  var trip = Trip(number)
+  for whim in before { trip.act_on(whim) }
+  var resumed = trip.kept().carried_on(trip.caver.trail.poses) else panic("it was refused")
+  for whim in after {
+    trip.act_on(whim)
+    resumed.act_on(whim)
+    expect resumed == trip
+  }
+}
+
+test "a trip isn't carried on by a way that she couldn't have come" {
+  var trip = Trip(1)
+  spend(edit trip, 60, :crawl(xy(1, 0)))
+  (kept, poses, last) = (trip.kept(), trip.caver.trail.poses, trip.caver.pose())
+  expect kept.carried_on(poses) == trip
+  expect KeptTrip { ..kept, number: 2 }.carried_on(poses) is none
+  expect kept.carried_on([]) is none and kept.carried_on(poses[1..]) is none
+  expect kept.carried_on(poses[..10] + poses[30..]) is none
+  expect kept.carried_on(poses + [Pose { ..last, lungs: 1.01 }]) is none
+  sinking = List.filled_by(40, i => Pose { ..last, helmet: last.helmet + xy(0, F64(i)) })
+  expect kept.carried_on(poses + sinking) is none
+}

@@ -1,4 +1,5 @@
 // The tackle bag, which she drags on a tether from her ankle. Hurried past a root, it snags.
+import bytes { Bytes }
 import ./cave { Cave }
 import ./vector { Disc, Vector, xy }
 
@@ -19,6 +20,9 @@ pub type Bag {
   pub readonly snagged_on: Vector? = none,
   pub readonly snapped_roots: List<Vector> = [],
 }
+  claim @tether.size == links + 1
+
+pub Bag is Bytes
 
 pub fn Bag.new(boots: Vector) -> Bag {
   Bag { tether: List.filled_by(links + 1, i => boots - xy(F64(i) * 5.0, 0.0)) }

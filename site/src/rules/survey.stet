@@ -1,4 +1,5 @@
 // The survey: which stretches of the cave her lamp has reached, and the squeezes among them.
+import bytes { Bytes }
 import ./cave { Cave, Stretch }
 import ./lamp { Lamp }
 import ./vector { Disc }
@@ -8,6 +9,7 @@ pub const squeeze_width = 30
 
 // `lit` has positions in the cave's list of stretches.
 pub type Survey { pub readonly lit: Set<Int> }
+pub Survey is Bytes
 
 pub fn Survey.new() -> Survey {
   claim result.lit.size == 0

@@ -52,7 +52,8 @@ hgroup { gap: 0 }
 }
 .title h1 { margin: 0; font-size: clamp(1.8rem, min(10vw, 6.5vh), 3.3rem); line-height: 1.05; color: var(--lamp); text-shadow: 0 3px 0 var(--ink) }
 .title p { margin: 0; max-width: 34rem; font-size: clamp(.95rem, 2.2vh, 1.15rem); text-shadow: 0 1px 4px var(--ink) }
-.title .primary { height: auto; padding: .6em 1.4em; border-radius: 2rem; font-size: 1.15rem; font-weight: bold }
+.title .primary { width: 11.8em; height: auto; padding: .6em 0; border-radius: 2rem; font-size: 1.15rem; font-weight: bold; visibility: hidden }
+.title .primary.shown { visibility: visible }
 
 /* No button moves as the cave changes, since a press on one is what finishes a typed number. */
 .choices { display: flex; flex-wrap: wrap; align-items: center; gap: min(.6rem, 1.5vh) 1rem }

@@ -3,6 +3,7 @@ import browser
 import widgets/dialog
 import ./controls
 import ./game
+import ./keeper
 import ./rules/advice
 import ./rules/handover
 import ./rules/hollow { Cellar }
@@ -43,6 +44,7 @@ action go_home() {
     accept: "End the trip",
     is_destructive: true,
   ) {
+    await keeper.drop()
     game.go_home()
   }
 }

@@ -2,10 +2,12 @@
 import ./address
 import ./art/camera { Camera }
 import ./controls
+import ./keeper
 import ./rules/caver { ticks_a_second }
 import ./rules/caves { CaveNumber }
 import ./rules/handover
 import ./rules/hollow { House }
+import ./rules/keepsake { Cutter }
 import ./rules/trip { Trip }
 import ./rules/vector { Vector, mix, xy }
 
@@ -17,6 +19,9 @@ pub var gloom = 0.0
 pub var is_reading_survey = false
 var has_started = false
 var is_going_back_down = false
+
+// Until her first tick, whatever a kept trip has brought with it is old news.
+pub var has_just_carried_on = false
 
 // How many pixels the arrival card takes from the bottom of the window.
 var card_room = 0.0
@@ -82,7 +87,9 @@ fn tick() {
     :surfaced(_) => @trip.tick(controls.effort(pose, @shot))
   }
 
-  @gloom = mix(@gloom, if @phase == :underground { 1.0 } else { 0.0 }, 0.03)
+  @has_just_carried_on = false
+  keeper.follow_tick()
+  @gloom = mix(@gloom, wanted_gloom(), 0.03)
   @shot = @shot.eased_toward(wanted_shot(), 0.07)
 }
 
@@ -90,6 +97,8 @@ fn back_down_the_shaft() {
   @trip.tick(:back_out)
   @is_going_back_down = @trip.caver.pose().helmet.y < hollow.cellar_floor + 70.0
 }
+
+fn wanted_gloom() -> F64 { if @phase == :underground { 1.0 } else { 0.0 } }
 
 fn wanted_shot() -> Camera {
   shoulders = @trip.caver.pose().parts()[1].center
@@ -124,6 +133,17 @@ pub fn choose(number: CaveNumber) {
 pub fn start() {
   controls.release_all()
   (@has_started, @is_reading_survey) = (true, false)
+  keeper.begin(Cutter {})
+}
+
+pub fn carry_on(take kept: Trip, take pieces: Cutter) {
+  if is_under_way() or kept.number != @trip.number { return }
+  controls.release_all()
+  (@trip, @has_started, @has_just_carried_on) = (kept, true, true)
+  keeper.begin(pieces)
+
+  // She may be short of breath, so there's no time for the camera to fly to her.
+  (@shot, @gloom) = (wanted_shot(), wanted_gloom())
 }
 
 pub fn start_over() {

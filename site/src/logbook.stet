@@ -26,6 +26,12 @@ task log_visit {
 task log_find {
   restart on @finds
 
+  // A browser that was killed may have kept the trip, and yet lost the logbook's last minute.
+  if game.has_just_carried_on {
+    for find in @finds { write_up(:find(find)) }
+    return
+  }
+
   find: Find = @finds.last() else return
   write_up(:find(find))
   toasts.show("Her lamp has found {find.label}!", kind: :success)

@@ -66,7 +66,7 @@ task drip {
 }
 
 fn speakers() -> AudioContext? {
-  if @is_muted.value or game.phase == :title { return none }
+  if @is_muted.value or game.phase == :title or game.has_just_carried_on { return none }
   if @audio is none and window.supports("AudioContext") { @audio = AudioContext() }
   @audio
 }

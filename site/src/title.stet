@@ -2,8 +2,9 @@
 import icons { Icon }
 import ./address
 import ./game
+import ./keeper
 import ./logbook
-import ./rules/caves
+import ./rules/caves { CaveNumber }
 import ./rules/choice
 
 pub view Title() {
@@ -14,10 +15,31 @@ pub view Title() {
     </p>
     <div class="choices">
       <Chooser/>
-      <button class="primary" autofocus on.click={game.start()}>"Go underground"</button>
+      <SetOut/>
     </div>
     <logbook.Entries number={game.number}/>
   </section>
+}
+
+// It's one button whichever it says, since a press on it may be what finishes a typed number.
+view SetOut() {
+  var kept_cave: CaveNumber? = none
+  var has_looked = false
+
+  task look {
+    @kept_cave = await keeper.kept_cave()
+    @has_looked = true
+  }
+
+  fn set_out() {
+    if @kept_cave != game.number { return game.start() }
+    (trip, pieces) = await keeper.kept_trip() else return
+    game.carry_on(trip, pieces)
+  }
+
+  <button class="primary" class.shown={@has_looked} autofocus={@has_looked} on.click={await set_out()}>
+    if @kept_cave == game.number { "Carry on" } else { "Go underground" }
+  </button>
 }
 
 view Chooser() {

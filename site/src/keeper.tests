@@ -1,0 +1,139 @@
+import test_tabs { BrowserTab, css, wait }
+import ./player { at_title, helmet, hold, lead_along, tip, underground }
+import ./rules/caves
+import ./rules/pilot
+
+with test_tabs
+
+fn offer(tab: BrowserTab) -> Text { tab.texts(css(".title .primary")).join("") }
+
+fn state(tab: BrowserTab) -> List<Text> { tab.texts(css(".whereabouts")) }
+
+// The survey's list, widths and "?" marks, and the air and the route that it draws.
+fn sheet(tab: BrowserTab) -> List<Text> {
+  tab.press("s")
+  wait(1s)
+  air = tab.attribute(css(".sheet .air"), "d") else panic("it has no air")
+  shown = tab.texts(css(".sheet li, .sheet text, .finds")) + [air]
+  places = tab.bounding_boxes(css(".sheet text, .sheet .route")).map(it => "{it.x} {it.width}")
+  tab.press("escape")
+  shown + places
+}
+
+fn carry_on(tab: BrowserTab) {
+  tab.reload()
+  tab.click("Carry on")
+}
+
+test "at the Letterbox, she carries on in the same place with the same survey, and gets through" {
+  set_time_limit(5m)
+  tab = at_title()
+  expect offer(tab) == "Go underground"
+  tab.click("Go underground")
+  start = helmet(tab)
+  hold(tab, "right", 10s)
+  wait(3s)
+  (place, before, surveyed) = (helmet(tab), state(tab), sheet(tab))
+  expect tab.texts(css("h1")) == ["The Letterbox"] and surveyed.has("26 cm") and surveyed.has("?")
+
+  tab.reload()
+  expect offer(tab) == "Carry on" and tab.is_focused("Carry on")
+  tab.click("Carry on")
+  expect (helmet(tab), state(tab), sheet(tab)) == (place, before, surveyed)
+  tab.press("space")
+  hold(tab, "right", 4s)
+  expect tab.texts(css("h1")) == ["Pancake Parlor"]
+
+  wait(2s)
+  carry_on(tab)
+  hold(tab, "b", 8s)
+  expect helmet(tab) == start
+}
+
+test "her breath waits for her while she reads the survey, and while she's away" {
+  set_time_limit(5m)
+  tab = underground()
+  tab.resize(400, 400)
+  tab.press("space")
+  wait(3s)
+  tab.press("s")
+  wait(63s)
+  carry_on(tab)
+  expect state(tab)[0].ends_with("chest 22 cm")
+  expect ["2 s", "3 s", "4 s"].any(it => tab.has_text("Breathe in", it))
+  wait(5s)
+  expect state(tab)[0].ends_with("chest 29 cm")
+}
+
+test "a find stays found, and isn't announced again" {
+  set_time_limit(5m)
+  tab = underground()
+  tab.resize(400, 400)
+  lead_along(tab, pilot.to_parlor + ["The Belfry"])
+  expect tab.is_visible("Her lamp has found three sleeping bats!")
+  wait(3s)
+  tab.reload()
+  expect tab.is_visible("1 of 4 finds")
+
+  // This is what a killed browser can do to the logbook.
+  tab.store(:local, "logbook", none)
+  tab.click("Carry on")
+  wait(1s)
+  expect tab.count(css(".toast")) == 0 and sheet(tab).has("Found on the way: three sleeping bats.")
+  tab.reload()
+  expect tab.is_visible("1 of 4 finds")
+}
+
+test "she carries on in a cellar with the same time, until Go home drops the trip" {
+  set_time_limit(15m)
+  tab = underground("/?cave=2")
+  tab.resize(400, 400)
+  lead_along(tab, pilot.way_up(caves.numbered(2), :jam), number: 2)
+  wait(6s)
+  (place, card) = (helmet(tab), tab.texts(css(".arrival")))
+  time = tab.texts(css("h1"))[0].strip_prefix("Up through the jam cellar in ") else panic("not up")
+
+  tab.reload()
+  wait(60s)
+  expect tab.texts(css(".logbook .done")) == ["Mrs. Pickering {time}"]
+  tab.click("Carry on")
+  wait(2s)
+  expect helmet(tab) == place and tab.texts(css(".arrival")) == card
+
+  tab.click("Go home")
+  tab.click("End the trip")
+  expect offer(tab) == "Go underground"
+  tab.reload()
+  expect offer(tab) == "Go underground"
+  expect tab.texts(css(".logbook .done")) == ["Mrs. Pickering {time}"]
+}
+
+test "Start over replaces the kept trip" {
+  set_time_limit(5m)
+  tab = underground()
+  (start, fresh) = (helmet(tab), sheet(tab))
+  hold(tab, "right", 9s)
+  expect tab.texts(css("h1")) == ["The Letterbox"] and sheet(tab) != fresh
+  tab.press("s")
+  tab.click("Start over")
+  tab.click("Tear it up")
+  wait(3s)
+  carry_on(tab)
+  expect helmet(tab) == start and sheet(tab) == fresh
+}
+
+test "closing the tab in mid-crawl loses under two seconds, and nothing if the tab was hidden first" {
+  set_time_limit(5m)
+  (time, is_hidden) = (each(2200ms, 2800ms), each(false, true))
+  tab = underground()
+  tab.key_down("right")
+  wait(time)
+  if is_hidden { tab.hide() }
+  place = helmet(tab)
+  tab.close()
+  reopened = at_title()
+  reopened.click("Carry on")
+
+  // She crawls 57 cm a second.
+  expect place.x > 320 and 0 <= place.x - helmet(reopened).x <= (if is_hidden { 0 } else { 110 })
+}

@@ -6,6 +6,7 @@ import ./arrival { Arrival }
 import ./controls
 import ./game
 import ./hud { Hud }
+import ./keeper
 import ./papers { SurveyDialog }
 import ./rules/trip { Trip }
 import ./sound
@@ -15,6 +16,13 @@ import ./title { Title }
 // Nothing on the page throws a trip away for a new one until the player has said yes.
 claim before game.discard_trip() { dialog.confirm returned true }
 claim never uses Trip.new except [game.first_trip, game.choose, game.discard_trip]
+
+// Nor is the kept trip dropped or replaced by a new one, unless there's none.
+claim before keeper.drop() { dialog.confirm returned true }
+
+claim before game.start() {
+  dialog.confirm returned true or last keeper.kept_cave returned none
+}
 
 type Shortcut = breathe | roll | survey
 

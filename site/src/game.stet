@@ -98,7 +98,9 @@ fn back_down_the_shaft() {
   @is_going_back_down = @trip.caver.pose().helmet.y < hollow.cellar_floor + 70.0
 }
 
-fn wanted_gloom() -> F64 { if @phase == :underground { 1.0 } else { 0.0 } }
+fn wanted_gloom() -> F64 {
+  if @phase == :underground { 1.0 } else { 0.0 }
+}
 
 fn wanted_shot() -> Camera {
   shoulders = @trip.caver.pose().parts()[1].center

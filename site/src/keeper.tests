@@ -137,3 +137,57 @@ test "closing the tab in mid-crawl loses under two seconds, and nothing if the t
   // She crawls 57 cm a second.
   expect place.x > 320 and 0 <= place.x - helmet(reopened).x <= (if is_hidden { 0 } else { 110 })
 }
+
+test "going underground in another cave asks first, and only a yes replaces the kept trip" {
+  set_time_limit(5m)
+  tab = underground("/?cave=7")
+  tab.visit("/?cave=8")
+  expect offer(tab) == "Go underground"
+  button = tab.bounding_box("Go underground")
+  for is_by_escape in [true, false] {
+    tab.click("Go underground")
+    expect tab.is_visible("End the trip in cave 7?")
+    if is_by_escape { tab.press("escape") } else { tab.click("Cancel") }
+    wait(2s)
+  }
+
+  tab.click("Previous cave")
+  expect offer(tab) == "Carry on" and tab.bounding_box("Carry on") == button
+  tab.reload()
+  expect offer(tab) == "Carry on"
+
+  tab.click("Next cave")
+  tab.click("Go underground")
+  tab.click("End that trip")
+  wait(3s)
+  tab.reload()
+  expect tab.value("Cave") == "8" and offer(tab) == "Carry on"
+  tab.click("Previous cave")
+  expect offer(tab) == "Go underground"
+}
+
+test "a number that's typed without Enter decides whether she carries on or is asked" {
+  set_time_limit(5m)
+  tab = underground("/?cave=7")
+  tab.reload()
+  tab.type("Cave", "8")
+  tab.click(css(".title .primary"))
+  expect tab.is_visible("End the trip in cave 7?")
+  tab.click("Cancel")
+  wait(1s)
+  tab.type("Cave", "7")
+  tab.click(css(".title .primary"))
+  expect tab.texts(css(".whereabouts .cave-number")) == ["Cave 7"]
+}
+
+test "a first screen that's already open follows what another tab keeps" {
+  set_time_limit(5m)
+  waiting = at_title("/?cave=7")
+  expect offer(waiting) == "Go underground"
+  playing = underground("/?cave=7")
+  expect offer(waiting) == "Carry on"
+  hold(playing, "right", 2s)
+  wait(2s)
+  waiting.click("Carry on")
+  expect helmet(waiting) == helmet(playing)
+}

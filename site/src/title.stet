@@ -1,11 +1,14 @@
 // The first screen.
 import icons { Icon }
+import storage
+import widgets/dialog
 import ./address
 import ./game
 import ./keeper
 import ./logbook
 import ./rules/caves { CaveNumber }
 import ./rules/choice
+import ./rules/keepsake
 
 pub view Title() {
   <section class="title">
@@ -26,20 +29,51 @@ view SetOut() {
   var kept_cave: CaveNumber? = none
   var has_looked = false
 
-  task look {
+  live other_tabs = storage.watch(keepsake.folder, on.outside_change: look())
+
+  task look_first { look() }
+
+  action look() {
+    restart if running
+
     @kept_cave = await keeper.kept_cave()
     @has_looked = true
   }
 
   fn set_out() {
-    if @kept_cave != game.number { return game.start() }
-    (trip, pieces) = await keeper.kept_trip() else return
-    game.carry_on(trip, pieces)
+    if @kept_cave == game.number { await carry_on() } else { await go_underground() }
+    if game.phase == :title { look() }
   }
 
-  <button class="primary" class.shown={@has_looked} autofocus={@has_looked} on.click={await set_out()}>
+  <button
+    class="primary"
+    class.shown={@has_looked}
+    autofocus={@has_looked}
+    on.click={await set_out()}
+  >
     if @kept_cave == game.number { "Carry on" } else { "Go underground" }
   </button>
+}
+
+fn carry_on() {
+  (trip, pieces) = await keeper.kept_trip() else return
+  game.carry_on(trip, pieces)
+}
+
+// This looks again, since a tab that was frozen hasn't heard what the others have kept.
+fn go_underground() {
+  if await keeper.kept_cave() is some(number) {
+    is_agreed = await dialog.confirm(
+      "End the trip in cave {number}?",
+      detail: "Only one trip is kept, so that one and its survey will be lost. The logbook stays.",
+      accept: "End that trip",
+      is_destructive: true,
+    )
+
+    if not is_agreed { return }
+  }
+
+  game.start()
 }
 
 view Chooser() {

@@ -79,16 +79,18 @@ fn tick() {
   }
 
   pose = @trip.caver.pose()
+  effort = controls.effort(pose, @shot)
   match @phase {
     :title => {}
     :underground if @is_reading_survey => {}
     _ if @is_going_back_down => back_down_the_shaft()
-    :underground => @trip.tick(controls.effort(pose, @shot), gaze: controls.gaze(pose, @shot))
-    :surfaced(_) => @trip.tick(controls.effort(pose, @shot))
+    :underground => @trip.tick(effort, gaze: controls.gaze(pose, @shot))
+    :surfaced(_) => @trip.tick(effort)
   }
 
   @has_just_carried_on = false
   keeper.follow_tick()
+  if effort is not :rest and not @is_reading_survey { keeper.note_play() }
   @gloom = mix(@gloom, wanted_gloom(), 0.03)
   @shot = @shot.eased_toward(wanted_shot(), 0.07)
 }
@@ -155,8 +157,15 @@ pub fn start_over() {
 
 pub fn leave_room_for_card(pixels: F64) { @card_room = pixels }
 
-pub fn toggle_breath() { @trip.toggle_breath() }
-pub fn roll() { @trip.start_roll() }
+pub fn toggle_breath() {
+  @trip.toggle_breath()
+  keeper.note_play()
+}
+
+pub fn roll() {
+  @trip.start_roll()
+  keeper.note_play()
+}
 
 // Time stands still while she reads.
 pub fn open_survey() {
@@ -169,6 +178,7 @@ pub fn close_survey() { @is_reading_survey = false }
 pub fn go_back_down() {
   controls.release_all()
   @is_going_back_down = true
+  keeper.note_play()
 }
 
 pub fn go_home() {

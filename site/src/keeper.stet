@@ -9,7 +9,16 @@ import ./rules/trip { Trip }
 var begun_at: Moment? = none
 var cutter = Cutter {}
 
-pub fn begin(take pieces: Cutter) { (@begun_at, @cutter) = (Clock.now(), pieces) }
+// When the player last did something to this tab's trip, and whether that has yet to be kept.
+var played_at = Clock.now()
+var has_news = false
+
+pub fn begin(take pieces: Cutter) {
+  (@begun_at, @cutter) = (Clock.now(), pieces)
+  note_play()
+}
+
+pub fn note_play() { (@played_at, @has_news) = (Clock.now(), true) }
 
 pub fn follow_tick() { @cutter.follow(game.trip) }
 
@@ -25,23 +34,39 @@ task keep_up {
   }
 }
 
-// She plays on during each wait, so the pieces and the head are cut from the trip as it is by then.
+// Returns false if the browser refused. It goes by what's stored now, and not by what this tab last
+// wrote, so it also mends what two tabs may leave if they write at once.
 fn keep() -> Bool {
   files = await list() else return false
+  earlier = await head_in(files)
+  if not is_played_last(earlier) {
+    @has_news = false
+    return true
+  }
+
+  // She plays on during each wait, so the pieces and the head are cut from the trip as it is by
+  // then.
   var stored = Set.of(files.keys())
   while @cutter.next_piece(game.trip, stored) is some((key, contents)) {
     if not await write(key, contents) { return false }
     stored.add(key)
   }
 
-  head = @cutter.head(game.trip, Clock.now())
-  if not await write(head_key, head.written()) { return false }
+  head = @cutter.head(game.trip, @played_at)
+  if head != earlier and not await write(head_key, head.written()) { return false }
+  @has_news = @played_at != head.played_at
   wanted = Set.of(head.piece_keys() + [head_key])
   for key in stored {
     if not wanted.has(key) { _ = await Storage.set_file(key, none) }
   }
 
   true
+}
+
+// If nothing is kept, another tab may have dropped it, and a tab that's left open mustn't undo
+// that.
+fn is_played_last(kept: Head?) -> Bool {
+  kept.map(head => head.gives_way_to(@played_at, Clock.now())) else @has_news
 }
 
 fn write(key: Str, contents: [u8]) -> Bool {
@@ -68,8 +93,14 @@ pub fn kept_trip() -> (Trip, Cutter)? {
   (try head.carried_on(try await pieces_in(files, head)), Cutter { sums: head.sums })
 }
 
+// Ends the keeping of this tab's trip. What has been played since, in another tab, stays.
 pub fn drop() {
   @begun_at = none
-  _ = await Storage.set_file(head_key, none)
-  for key, _ in await list() else Map() { _ = await Storage.set_file(key, none) }
+  files = await list() else return
+  if await head_in(files) is some(head) and not is_played_last(head) { return }
+  await erase(files)
+}
+
+fn erase(files: Map<Text, File>) {
+  for key in [head_key].list() + files.keys() { _ = await Storage.set_file(key, none) }
 }

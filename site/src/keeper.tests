@@ -1,7 +1,9 @@
 import test_tabs { BrowserTab, css, wait }
 import ./player { at_title, helmet, hold, lead_along, tip, underground }
 import ./rules/caves
+import ./rules/keepsake { Cutter, Head, head_key }
 import ./rules/pilot
+import ./rules/trip { Trip }
 
 with test_tabs
 
@@ -190,4 +192,104 @@ test "a first screen that's already open follows what another tab keeps" {
   wait(2s)
   waiting.click("Carry on")
   expect helmet(waiting) == helmet(playing)
+}
+
+fn kept_head(tab: BrowserTab) -> Head? { keepsake.read_head((try tab.stored_file(head_key)).body) }
+
+// Both tabs have a trip under way, and the second one's is kept.
+fn two_trips() -> (BrowserTab, BrowserTab) {
+  first = underground("/?cave=7")
+  first.resize(400, 400)
+  hold(first, "right", 5s)
+  wait(200ms)
+  second = at_title("/?cave=8")
+  second.resize(400, 600)
+  second.click("Go underground")
+  second.click("End that trip")
+  (first, second)
+}
+
+test "of two trips that are open, the one that was played last is kept, whole" {
+  set_time_limit(10m)
+  (first, second) = two_trips()
+  for (tab, key, number) in [
+    (first, "s", 8),
+    (first, "escape", 8),
+    (first, "r", 7),
+    (second, "space", 8),
+  ] {
+    tab.press(key)
+    wait(1s)
+    for _ in 0..4 {
+      wait(400ms)
+      expect kept_head(tab)?.trip.number == number
+    }
+  }
+
+  // They write at the same moments, and each takes away the other's pieces.
+  second.key_down("right")
+  hold(first, "down", 5s)
+  second.key_up("right")
+  hold(first, "b", 400ms)
+  wait(3s)
+  (place, surveyed) = (helmet(first), sheet(first))
+  expect kept_head(first)?.sums.size != 0
+  carry_on(first)
+  expect helmet(first) == place and sheet(first) == surveyed
+}
+
+// Keeps a trip that's made here, as another tab would.
+fn store(tab: BrowserTab, trip: Trip, when: Moment) {
+  var pieces = Cutter {}, stored = Set<Text>()
+  while pieces.next_piece(trip, stored) is some((key, contents)) {
+    tab.store_file(key, contents)
+    stored.add(key)
+  }
+
+  tab.store_file(head_key, pieces.head(trip, when).written())
+}
+
+const long_ago = Moment.from_ms(0)
+
+fn in_jam_cellar() -> Trip {
+  var trip = Trip(1)
+  pilot.follow(edit trip, pilot.way_to(:jam))
+  pilot.spend(edit trip, 240, :rest)
+  trip
+}
+
+fn go_home(tab: BrowserTab) {
+  wait(1s)
+  tab.click("Go home")
+  tab.click("End the trip")
+  wait(3s)
+}
+
+test "Go home leaves a trip that was played later, and a tab that's left open brings none back" {
+  set_time_limit(10m)
+  first = at_title()
+  store(first, in_jam_cellar(), long_ago)
+  pieces = kept_head(first)?.piece_keys() else panic("nothing is kept")
+  first.click("Carry on")
+  wait(1s)
+  second = at_title()
+  second.click("Carry on")
+  wait(1s)
+  third = at_title()
+  third.click("Carry on")
+
+  go_home(first)
+  expect offer(first) == "Carry on"
+  go_home(third)
+  expect offer(first) == "Go underground" and second.is_visible("Go home")
+  expect pieces.size > 5 and (pieces + [head_key]).all(key => first.stored_file(key) is none)
+}
+
+test "a kept trip that's dated in the future doesn't keep out the next" {
+  tab = at_title()
+  store(tab, Trip(7), Moment.from_ms(4_000_000_000_000))
+  tab.click("Go underground")
+  tab.click("End that trip")
+  wait(1s)
+  expect kept_head(tab)?.trip.number == 1
 }

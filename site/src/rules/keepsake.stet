@@ -27,6 +27,15 @@ pub fn Head.piece_keys(self) -> List<Text> {
   List.filled_by(@sums.size, i => piece_key(i, @sums[i]))
 }
 
+// Whether a trip that was played at that moment may take this one's place. If this one is dated
+// after now, the device's clock has been put back, and it mustn't keep every other trip out.
+pub fn Head.gives_way_to(self, played_at: Moment, now: Moment) -> Bool {
+  claim if played_at < @played_at <= now { not result }
+  claim if played_at == now { result }
+
+  @played_at <= played_at or @played_at > now
+}
+
 pub fn Head.written(self) -> List<u8> {
   claim identical(read_head(result), some(self))
 

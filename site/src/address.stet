@@ -6,7 +6,8 @@ import ./game
 import ./rules/caves { CaveNumber, cave_count }
 import ./rules/choice
 
-live last_cave = storage.slot<CaveNumber>("last_cave", 1)
+// This is saved as a trip begins, when the keeper has its own message for a browser that refuses.
+live last_cave = storage.slot<CaveNumber>("last_cave", 1, shows_notice: false)
 
 // This is what the address said as the page opened.
 var asked_for = router.query("cave")

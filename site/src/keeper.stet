@@ -1,5 +1,6 @@
 // Keeps the trip in the browser, so that she can carry on after a reload. It goes among the
 // browser's files, since a long trail would fill the small storage that the logbook is in.
+import widgets/toasts
 import ./game
 import ./rules/caves { CaveNumber }
 import ./rules/keepsake { Cutter, Head, head_key }
@@ -12,6 +13,7 @@ var cutter = Cutter {}
 // When the player last did something to this tab's trip, and whether that has yet to be kept.
 var played_at = Clock.now()
 var has_news = false
+var has_warned = false
 
 pub fn begin(take pieces: Cutter) {
   (@begun_at, @cutter) = (Clock.now(), pieces)
@@ -27,7 +29,10 @@ task keep_up {
   restart on @begun_at
 
   loop {
-    _ = await keep()
+    if not await keep() and not @has_warned {
+      @has_warned = true
+      toasts.show("This browser won't keep the trip, so a reload will lose it.", kind: :warning)
+    }
 
     // A phone may freeze the page as soon as it's hidden.
     await race(() => await sleep(1s), () => await Window.wait_for(["visibilitychange"]))
@@ -73,7 +78,18 @@ fn write(key: Str, contents: [u8]) -> Bool {
   await Storage.set_file(key, Files.from_bytes("trip", "application/octet-stream", contents))
 }
 
-fn list() -> Map<Text, File>? { Map.of(try await Storage.files(keepsake.folder), it => it) }
+// A browser that never answers counts as refusing, or it would keep her from going underground.
+fn list() -> Map<Text, File>? {
+  files = await race(
+    () => await Storage.files(keepsake.folder),
+    () => {
+      await sleep(5s)
+      none
+    },
+  )
+
+  Map.of(try files, it => it)
+}
 
 fn head_in(files: Map<Text, File>) -> Head? {
   keepsake.read_head(try await Files.read_bytes(try files.get(head_key)))
@@ -87,10 +103,32 @@ fn pieces_in(files: Map<Text, File>, head: Head) -> List<List<u8>>? {
 
 pub fn kept_cave() -> CaveNumber? { (try await head_in(try await list())).trip.number }
 
+// This finds damage without the work of leading her along her trail.
+pub fn drop_if_damaged() {
+  _ = await read((head, pieces) => if head.owns(pieces) { some(head) } else { none })
+}
+
 pub fn kept_trip() -> (Trip, Cutter)? {
-  files = try await list()
-  head = try await head_in(files)
-  (try head.carried_on(try await pieces_in(files, head)), Cutter { sums: head.sums })
+  await read((head, pieces) => (try head.carried_on(pieces), Cutter { sums: head.sums }))
+}
+
+// Drops the kept trip, if there is one, unless `make` can make something of it. It tries twice,
+// since another tab may replace a file just as it's being read.
+fn read<T: Owned>(make: fn(Head, [List<u8>]) -> T?) -> T? {
+  for is_last_try in [false, true] {
+    files = try await list()
+    if not files.has(head_key) { return none }
+    if await head_in(files) is some(head) and await pieces_in(files, head) is some(pieces) {
+      if make(head, pieces) is some(made) { return made }
+    }
+
+    if is_last_try {
+      await erase(files)
+      toasts.show("The kept trip couldn't be read, so it has been dropped.", kind: :warning)
+    }
+  }
+
+  none
 }
 
 // Ends the keeping of this tab's trip. What has been played since, in another tab, stays.

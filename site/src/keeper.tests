@@ -4,6 +4,7 @@ import ./rules/caves
 import ./rules/keepsake { Cutter, Head, head_key }
 import ./rules/pilot
 import ./rules/trip { Trip }
+import ./rules/vector { xy }
 
 with test_tabs
 
@@ -292,4 +293,84 @@ test "a kept trip that's dated in the future doesn't keep out the next" {
   tab.click("End that trip")
   wait(1s)
   expect kept_head(tab)?.trip.number == 1
+}
+
+const dropped = "The kept trip couldn't be read, so it has been dropped."
+const refused = "This browser won't keep the trip, so a reload will lose it."
+const logbooks = `{"books":[[2,{"best_times":{"jam":83},"finds":[]}]]}`
+
+type Damage = nonsense | empty_head | changed_time | changed_piece | lost_piece
+
+test "a kept trip that can't be read is dropped with one message, and the logbook is unharmed" {
+  set_time_limit(5m)
+  tab = at_title("/?cave=2")
+  tab.store(:local, "logbooks", logbooks)
+  var trip = Trip(2)
+  pilot.spend(edit trip, 300, :crawl(xy(0.3, 0)))
+  store(tab, trip, long_ago)
+  head = kept_head(tab) else panic("nothing is kept")
+  piece = head.piece_keys()[0]
+  expect offer(tab) == "Carry on"
+  match each(Damage.all) {
+    :nonsense => tab.store_file(head_key, "nonsense".bytes)
+    :empty_head => tab.store_file(head_key, [])
+    :changed_time => {
+      // This is how 300 ticks are written, and then 256.
+      changed = head.written().replace([25, 44, 1], [25, 0, 1])
+      expect changed != head.written()
+      tab.store_file(head_key, changed)
+    }
+    :changed_piece => tab.store_file(piece, "nonsense".bytes)
+    :lost_piece => tab.store_file(piece, none)
+  }
+
+  tab.reload()
+  expect tab.is_visible(dropped) and offer(tab) == "Go underground"
+  expect tab.is_visible("Mrs. Pickering 1:23") and tab.stored_file(piece) is none
+  tab.click("Go underground")
+  expect tab.texts(css(".whereabouts .cave-number")) == ["Cave 2"]
+  tab.reload()
+  expect not tab.is_visible(dropped) and tab.stored(:local, "logbooks") == logbooks
+}
+
+test "a kept trip that doesn't fit its cave is dropped when she tries to carry on" {
+  tab = at_title("/?cave=2")
+  var head = Cutter {}.head(Trip(1), long_ago)
+  head.trip.number = 2
+  tab.store_file(head_key, head.written())
+  tab.click("Carry on")
+  expect tab.is_visible(dropped) and offer(tab) == "Go underground"
+  tab.reload()
+  expect not tab.is_visible(dropped) and offer(tab) == "Go underground"
+}
+
+test "if the browser won't keep the trip, it says so once, plays on, and keeps it when it can" {
+  set_time_limit(5m)
+  tab = at_title()
+  tab.store(:local, "logbooks", logbooks)
+  tab.set_storage_full(true)
+  tab.click("Go underground")
+  tab.resize(400, 400)
+  hold(tab, "right", 3s)
+  expect tab.is_visible(refused) and tab.count(css(".toast")) == 1
+  expect not tab.screen().contains("couldn't be saved")
+  hold(tab, "right", 6s)
+  expect tab.texts(css("h1")) == ["The Letterbox"] and not tab.is_visible(refused)
+  tab.press("s")
+  tab.click("Start over")
+  tab.click("Tear it up")
+  hold(tab, "right", 2s)
+  expect not tab.is_visible(refused) and kept_head(tab) is none
+
+  tab.set_storage_full(false)
+  wait(2s)
+  place = helmet(tab)
+  carry_on(tab)
+  expect helmet(tab) == place and tab.stored(:local, "logbooks") == logbooks
+}
+
+test "a trip takes none of the logbook's storage" {
+  tab = underground()
+  hold(tab, "right", 2s)
+  expect kept_head(tab) is not none and tab.stored_keys(:local).all(key => key == "last_cave")
 }

@@ -31,7 +31,10 @@ view SetOut() {
 
   live other_tabs = storage.watch(keepsake.folder, on.outside_change: look())
 
-  task look_first { look() }
+  task look_first {
+    await keeper.drop_if_damaged()
+    look()
+  }
 
   action look() {
     restart if running

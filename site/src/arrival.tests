@@ -245,7 +245,10 @@ test "wherever a held pointer leads her up, she stays in the cellar until it's d
       pointer = pixel_at(shot, way)
       tab.point_at(css("canvas"), pointer.x, pointer.y)
       tab.pointer_down()
-      wait(7s)
+
+      // The nearest pointer barely leads her, so how long she takes depends on how she lies.
+      expect becomes_true(10s, () => helmet(tab).y < 250)
+      wait(5s)
       expect (width, way, helmet(tab).y <= 190 and is_still(tab)) == (width, way, true)
 
       tab.point_at(css("canvas"), shot.screen.x / 2 - 20, shot.screen.y - 5)

@@ -1,5 +1,6 @@
 // Keeps the trip in the browser, so that she can carry on after a reload. It goes among the
 // browser's files, since a long trail would fill the small storage that the logbook is in.
+import storage
 import widgets/toasts
 import ./game
 import ./rules/caves { CaveNumber }
@@ -13,10 +14,15 @@ var cutter = Cutter {}
 // When the player last did something to this tab's trip, and whether that has yet to be kept.
 var played_at = Clock.now()
 var has_news = false
-var has_warned = false
+var was_ever_refused = false
+
+// Listing a long trail's pieces would drop frames, so the head's word is taken for them until
+// something may have gone wrong, as it can if two tabs write at once.
+var should_list = true
+live other_tabs = storage.watch(keepsake.folder, on.outside_change: @should_list = true)
 
 pub fn begin(take pieces: Cutter) {
-  (@begun_at, @cutter) = (Clock.now(), pieces)
+  (@begun_at, @cutter, @should_list) = (Clock.now(), pieces, true)
   note_play()
 }
 
@@ -29,29 +35,38 @@ task keep_up {
   restart on @begun_at
 
   loop {
-    if not await keep() and not @has_warned {
-      @has_warned = true
-      toasts.show("This browser won't keep the trip, so a reload will lose it.", kind: :warning)
-    }
-
-    // A phone may freeze the page as soon as it's hidden.
-    await race(() => await sleep(1s), () => await Window.wait_for(["visibilitychange"]))
+    _ = await all(() => if not await keep() { note_refusal() }, () => await wait_until_due())
   }
 }
 
-// Returns false if the browser refused. It goes by what's stored now, and not by what this tab last
-// wrote, so it also mends what two tabs may leave if they write at once.
+task warn {
+  run while @was_ever_refused
+
+  toasts.show("This browser won't keep the trip, so a reload will lose it.", kind: :warning)
+}
+
+// A phone may freeze the page as soon as it's hidden.
+fn wait_until_due() {
+  await race(() => await sleep(1s), () => await Window.wait_for(["visibilitychange"]))
+}
+
+fn note_refusal() { (@should_list, @was_ever_refused) = (true, true) }
+
+// Returns false if the browser refused.
 fn keep() -> Bool {
-  files = await list() else return false
-  earlier = await head_in(files)
+  earlier = await stored_head()
   if not is_played_last(earlier) {
     @has_news = false
     return true
   }
 
-  // She plays on during each wait, so the pieces and the head are cut from the trip as it is by
-  // then.
-  var stored = Set.of(files.keys())
+  var stored = Set.of(earlier?.piece_keys() else [])
+  if @should_list {
+    @should_list = false
+    stored = Set.of((await list() else return false).keys())
+  }
+
+  // She plays on during each wait, so everything is cut from the trip as it is by then.
   while @cutter.next_piece(game.trip, stored) is some((key, contents)) {
     if not await write(key, contents) { return false }
     stored.add(key)
@@ -61,15 +76,11 @@ fn keep() -> Bool {
   if head != earlier and not await write(head_key, head.written()) { return false }
   @has_news = @played_at != head.played_at
   wanted = Set.of(head.piece_keys() + [head_key])
-  for key in stored {
-    if not wanted.has(key) { _ = await Storage.set_file(key, none) }
-  }
-
+  await remove(stored.keys().filter(key => not wanted.has(key)))
   true
 }
 
-// If nothing is kept, another tab may have dropped it, and a tab that's left open mustn't undo
-// that.
+// With nothing kept, another tab may have gone home, and one that's left open mustn't undo that.
 fn is_played_last(kept: Head?) -> Bool {
   kept.map(head => head.gives_way_to(@played_at, Clock.now())) else @has_news
 }
@@ -78,34 +89,43 @@ fn write(key: Str, contents: [u8]) -> Bool {
   await Storage.set_file(key, Files.from_bytes("trip", "application/octet-stream", contents))
 }
 
+fn remove(keys: [Text]) {
+  _ = await all_of(keys, key => await Storage.set_file(key, none))
+}
+
 // A browser that never answers counts as refusing, or it would keep her from going underground.
-fn list() -> Map<Text, File>? {
-  files = await race(
-    () => await Storage.files(keepsake.folder),
+fn in_time<T: Owned>(ask: fn() -> T?) -> T? {
+  await race(
+    () => await ask(),
     () => {
-      await sleep(5s)
+      // One long sleep would run out while the page was frozen.
+      for _ in 0..5 { await sleep(1s) }
       none
     },
   )
-
-  Map.of(try files, it => it)
 }
 
-fn head_in(files: Map<Text, File>) -> Head? {
-  keepsake.read_head(try await Files.read_bytes(try files.get(head_key)))
+fn list() -> Map<Text, File>? {
+  Map.of(try await in_time(() => await Storage.files(keepsake.folder)), it => it)
 }
 
-fn pieces_in(files: Map<Text, File>, head: Head) -> List<List<u8>>? {
-  var pieces = List<List<u8>>()
-  for key in head.piece_keys() { pieces.push(try await Files.read_bytes(try files.get(key))) }
-  pieces
+fn stored_head() -> Head? {
+  :found(file) = try await in_time(() => some(await Storage.get_file(head_key))) else return none
+  await head_in(file)
 }
 
-pub fn kept_cave() -> CaveNumber? { (try await head_in(try await list())).trip.number }
+fn head_in(file: File) -> Head? { keepsake.read_head(try await Files.read_bytes(file)) }
 
-// This finds damage without the work of leading her along her trail.
-pub fn drop_if_damaged() {
-  _ = await read((head, pieces) => if head.owns(pieces) { some(head) } else { none })
+fn pieces_in(files: Map<Text, File>, head: Head) -> List<List<u8>> {
+  found = head.piece_keys().filter_map(key => files.get(key))
+  (await all_of(found, file => await Files.read_bytes(file))).filter_map(it => it)
+}
+
+pub fn kept_cave() -> CaveNumber? { (await stored_head())?.trip.number }
+
+// The same, but it drops a trip whose files are damaged.
+pub fn checked_cave() -> CaveNumber? {
+  await read((head, pieces) => if head.owns(pieces) { some(head.trip.number) } else { none })
 }
 
 pub fn kept_trip() -> (Trip, Cutter)? {
@@ -117,13 +137,12 @@ pub fn kept_trip() -> (Trip, Cutter)? {
 fn read<T: Owned>(make: fn(Head, [List<u8>]) -> T?) -> T? {
   for is_last_try in [false, true] {
     files = try await list()
-    if not files.has(head_key) { return none }
-    if await head_in(files) is some(head) and await pieces_in(files, head) is some(pieces) {
-      if make(head, pieces) is some(made) { return made }
+    if await head_in(try files.get(head_key)) is some(head) {
+      if make(head, await pieces_in(files, head)) is some(made) { return made }
     }
 
     if is_last_try {
-      await erase(files)
+      await remove(files.keys())
       toasts.show("The kept trip couldn't be read, so it has been dropped.", kind: :warning)
     }
   }
@@ -134,11 +153,7 @@ fn read<T: Owned>(make: fn(Head, [List<u8>]) -> T?) -> T? {
 // Ends the keeping of this tab's trip. What has been played since, in another tab, stays.
 pub fn drop() {
   @begun_at = none
-  files = await list() else return
-  if await head_in(files) is some(head) and not is_played_last(head) { return }
-  await erase(files)
-}
-
-fn erase(files: Map<Text, File>) {
-  for key in [head_key].list() + files.keys() { _ = await Storage.set_file(key, none) }
+  if await stored_head() is some(head) and not is_played_last(head) { return }
+  await remove([head_key])
+  await remove((await list() else return).keys())
 }

@@ -374,3 +374,18 @@ test "a trip takes none of the logbook's storage" {
   hold(tab, "right", 2s)
   expect kept_head(tab) is not none and tab.stored_keys(:local).all(key => key == "last_cave")
 }
+
+test "a piece that another tab takes away is written again, and one that she backs into goes" {
+  set_time_limit(5m)
+  tab = underground()
+  tab.resize(400, 400)
+  hold(tab, "right", 5s)
+  wait(2s)
+  piece = kept_head(tab)?.piece_keys().first() else panic("it has no piece")
+  tab.store_file(piece, none)
+  wait(2s)
+  expect tab.stored_file(piece) is not none
+  hold(tab, "b", 2s)
+  wait(2s)
+  expect tab.stored_file(piece) is none and kept_head(tab)?.sums.size == 0
+}

@@ -32,15 +32,14 @@ view SetOut() {
   live other_tabs = storage.watch(keepsake.folder, on.outside_change: look())
 
   task look_first {
-    await keeper.drop_if_damaged()
-    look()
+    @kept_cave = await keeper.checked_cave()
+    @has_looked = true
   }
 
   action look() {
     restart if running
 
     @kept_cave = await keeper.kept_cave()
-    @has_looked = true
   }
 
   fn set_out() {

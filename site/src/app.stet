@@ -21,7 +21,7 @@ claim never uses Trip.new except [game.first_trip, game.choose, game.discard_tri
 claim before keeper.drop() { dialog.confirm returned true }
 
 claim before game.start() {
-  dialog.confirm returned true or last keeper.kept_cave returned none
+  dialog.confirm returned true or keeper.kept_cave returned none
 }
 
 type Shortcut = breathe | roll | survey

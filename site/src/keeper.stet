@@ -54,6 +54,9 @@ fn note_refusal() { (@should_list, @was_ever_refused) = (true, true) }
 
 // Returns false if the browser refused.
 fn keep() -> Bool {
+  // The logbook is among the texts in storage, and this reaches only the files.
+  claim never uses Storage except [Storage.files, Storage.get_file, Storage.set_file]
+
   earlier = await stored_head()
   if not is_played_last(earlier) {
     @has_news = false
@@ -125,10 +128,14 @@ pub fn kept_cave() -> CaveNumber? { (await stored_head())?.trip.number }
 
 // The same, but it drops a trip whose files are damaged.
 pub fn checked_cave() -> CaveNumber? {
+  claim never uses Storage except [Storage.files, Storage.get_file, Storage.set_file]
+
   await read((head, pieces) => if head.owns(pieces) { some(head.trip.number) } else { none })
 }
 
 pub fn kept_trip() -> (Trip, Cutter)? {
+  claim never uses Storage except [Storage.files, Storage.get_file, Storage.set_file]
+
   await read((head, pieces) => (try head.carried_on(pieces), Cutter { sums: head.sums }))
 }
 
@@ -152,6 +159,8 @@ fn read<T: Owned>(make: fn(Head, [List<u8>]) -> T?) -> T? {
 
 // Ends the keeping of this tab's trip. What has been played since, in another tab, stays.
 pub fn drop() {
+  claim never uses Storage except [Storage.files, Storage.get_file, Storage.set_file]
+
   @begun_at = none
   if await stored_head() is some(head) and not is_played_last(head) { return }
   await remove([head_key])

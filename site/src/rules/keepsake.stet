@@ -37,8 +37,9 @@ pub fn Head.gives_way_to(self, played_at: Moment, now: Moment) -> Bool {
 }
 
 pub fn Head.written(self) -> List<u8> {
-  claim identical(read_head(result), some(self))
+  claim if read_head(result) returns again { identical(again, some(self)) }
 
+  proof maps_go_by_entries()
   contents = bytes.encode(self)
   bytes.encode(Checked { sum: crc32(0, contents), contents })
 }
@@ -53,6 +54,9 @@ pub fn read_head(file: [u8]) -> Head? {
 pub fn Head.owns(self, pieces: [List<u8>]) -> Bool { pieces.map(it => crc32(0, it)) == @sums }
 
 pub fn Head.carried_on(self, pieces: [List<u8>]) -> Trip? {
+  // Whatever the pieces hold, she gets the cave, survey and time that the head has.
+  claim if result is some(trip) { identical(trip.kept(), @trip) }
+
   if not @owns(pieces) { return none }
   var poses = List<Pose>()
   for piece in pieces { poses.extend((try bytes.try_decode<Piece>(piece)).poses) }

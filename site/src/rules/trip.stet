@@ -84,9 +84,8 @@ pub fn Trip.kept(self) -> KeptTrip {
 
 // This is none unless she could have come by these poses from the cave's entrance.
 pub fn KeptTrip.carried_on(self, poses: [Pose]) -> Trip? {
-  claim if result is some(trip) {
-    trip.number == @number and trip.is_in_its_cave() and trip.starts_at_entrance()
-  }
+  claim if result is some(trip) { identical(trip.kept(), self) }
+  claim if result is some(trip) { trip.is_in_its_cave() and trip.starts_at_entrance() }
 
   hollow = Frozen.of(caves.numbered(@number))
   trail = try Trail.through(hollow.cave, poses)

@@ -200,6 +200,11 @@ test "rocking at the corner of cave 36's Crankshaft, she's told to roll until sh
 
   expect state(tab).contains("on her front")
   tab.key_up("right")
+  tab.press("r")
+  wait(1s)
+  expect tip(tab).starts_with("No room for her shoulders")
+  wait(3s)
+  expect tip(tab) == words
 
   // The way back goes through all that rocking.
   tab.key_down("b")

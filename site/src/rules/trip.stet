@@ -149,7 +149,8 @@ pub fn Trip.route(self) -> List<Vector> {
 
 // What's keeping her from getting on, if anything is.
 pub fn Trip.trouble(self) -> Trouble? {
-  if @attempt is some(attempt) and attempt.is_held { :back_wont_arch } else { @caver.trouble() }
+  (felt, is_held) = (@caver.trouble(), @attempt?.is_held else false)
+  if is_held and felt != :no_room_to_roll { :back_wont_arch } else { felt }
 }
 
 pub fn Trip.toggle_breath(edit self) {

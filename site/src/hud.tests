@@ -2,6 +2,7 @@ import test_tabs { BrowserTab, becomes_true, css, wait }
 import ./player { helmet, hold, is_still, tip, underground }
 import ./rules/caves
 import ./rules/pilot
+import ./rules/vector { xy }
 
 with test_tabs
 
@@ -209,4 +210,52 @@ test "rocking at the corner of cave 36's Crankshaft, she's told to roll until sh
   // The way back goes through all that rocking.
   tab.key_down("b")
   expect becomes_true(10s, () => tab.is_visible("room here")) and tip(tab) == ""
+}
+
+const roll_over = "Her back won't arch that far. Back out to somewhere roomy, and roll over."
+
+test "lying still at the Crankshaft's corner, she's told to roll, and the same keys then take her round" {
+  set_time_limit(5m)
+  tab = underground("/?cave=36")
+  tab.resize(400, 400)
+  tab.set_frame_rate(10)
+  hold(tab, "right", 6s)
+  hold(tab, "down", 8100ms)
+  expect helmet(tab) == xy(700, 800)
+  for key in ["up", "right"] { tab.key_down(key) }
+  expect becomes_true(3s, () => tip(tab) == roll_over)
+  always(() => tip(tab) == roll_over, () => wait(5s))
+  expect helmet(tab) == xy(700, 800)
+  for key in ["up", "right"] { tab.key_up(key) }
+
+  while not tab.is_visible("room here") { hold(tab, "b", 600ms) }
+  tab.press("r")
+  wait(2s)
+  always(
+    () => tip(tab) != roll_over,
+    () => {
+      tab.key_down("down")
+      expect becomes_true(8s, () => helmet(tab) == xy(700, 800))
+      tab.key_up("down")
+      tab.key_down("up")
+      hold(tab, "right", 4s)
+    },
+  )
+
+  expect helmet(tab).distance_to(xy(700, 800)) > 100 and helmet(tab).x > 700
+}
+
+test "against a plain roof, she's told that it's solid rock, and never to roll" {
+  set_time_limit(5m)
+  tab = underground("/?cave={each(40, 24)}")
+  tab.resize(400, 400)
+  always(
+    () => tip(tab) != roll_over,
+    () => {
+      hold(tab, "right", 2s)
+      hold(tab, "up", 4s)
+    },
+  )
+
+  expect tip(tab) == "That's solid rock. Steer round it, or back out."
 }

@@ -37,6 +37,8 @@ pub fn tip(trip: Trip) -> Tip? {
   claim (result == :too_tight)
     == (trip.hollow.slot is some(slot) and slot.distance_to(trip.caver.pose().helmet) < 70.0)
 
+  claim if result == :wrong_way_up { trip.trouble() == :back_wont_arch }
+
   if trip.hollow.slot is some(slot) and slot.distance_to(trip.caver.pose().helmet) < slot_reach {
     return :too_tight
   }

@@ -51,6 +51,10 @@ fn around(passages: [Passage], pose: Pose) -> Corner? {
   none
 }
 
+pub spec fn is_wrong_way_up(passages: [Passage], pose: Pose) -> Bool {
+  around(passages, pose) is some(corner) and corner.is_against(pose)
+}
+
 // Her try at a corner that she's the wrong way up for. The ticks count from her last gain.
 pub data Attempt {
   // How far her helmet still had to go then.
@@ -67,6 +71,8 @@ pub fn attempt_after(
   caver: Caver,
   effort: Effort,
 ) -> Attempt? {
+  claim (result is not none) == is_wrong_way_up(passages, caver.pose())
+
   pose = caver.pose()
   corner = try around(passages, pose)
   if not corner.is_against(pose) { return none }

@@ -66,9 +66,11 @@ fn arrived_at(corner: Corner, hollow: Hollow, is_right_way_up: Bool) -> Approach
 fn expect_told(corner: Corner, arrived: Approach, way: fn(Int, Vector) -> Vector) {
   var approach = copy arrived, was_told = false, recent_presses = 0
   for tick in 0..240 {
-    effort = approach.steer(way(tick, approach.caver.pose().helmet))
+    wanted = way(tick, approach.caver.pose().helmet)
+    effort = approach.steer(wanted)
     if approach.caver.pose().helmet.distance_to(corner.tip) > 65 { return }
-    if effort is :crawl(_) and tick >= 120 { recent_presses += 1 }
+    is_pressing_on = effort is :crawl(_) or wanted.dot(corner.way_out) > 0.01
+    if is_pressing_on and tick >= 120 { recent_presses += 1 }
     if was_told or (tick >= 179 and recent_presses >= 30) {
       expect (corner.tip, tick, approach.is_held()) == (corner.tip, tick, true)
     }
@@ -89,6 +91,17 @@ test "at every corner, switching between two arrow keys every half second gets t
       for second in onward[..i] {
         expect_told(corner, arrived, (tick, _) => if tick / 30 % 2 == 0 { first } else { second })
       }
+    }
+  }
+}
+
+test "at every corner, steering toward the way out gets the tip, however sharp the turn" {
+  set_time_limit(10m)
+  hollow = caves.numbered(each(1..=50))
+  for corner in corners_of(hollow) {
+    arrived = arrived_at(corner, hollow, false)
+    for way in List.filled_by(24, i => toward(F64(i) * 15)) {
+      if way.dot(corner.way_out) > 0.01 { expect_told(corner, arrived, (_, _) => way) }
     }
   }
 }

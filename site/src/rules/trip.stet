@@ -188,6 +188,9 @@ pub fn Trip.tick(edit self, effort: Effort, gaze: Vector? = none) {
     @survey.lit.has(i) == ((old @survey).lit.has(i) or @lamp().lit_stretches(@cave()).has(i))
   }
 
+  // Her back is blamed only at a corner that she's the wrong way up for.
+  claim if @trouble() == :back_wont_arch { corner.is_wrong_way_up(@hollow.passages, @caver.pose()) }
+
   if @should_turn_round() { @caver.start_roll() }
   @caver.tick(@possible(effort))
   @attempt = corner.attempt_after(@attempt, @hollow.passages, @caver, effort)

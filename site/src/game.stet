@@ -90,7 +90,7 @@ fn tick() {
 
   @has_just_carried_on = false
   keeper.follow_tick()
-  if effort is not :rest and not @is_reading_survey { keeper.note_play() }
+  if effort is :crawl(_) | :back_out and not @is_reading_survey { keeper.note_play() }
   @gloom = mix(@gloom, wanted_gloom(), 0.03)
   @shot = @shot.eased_toward(wanted_shot(), 0.07)
 }

@@ -177,6 +177,8 @@ test "at cave 12's slot she's told to back out, breathing out doesn't help, and 
   expect helmet(tab) == start
 }
 
+const roll_over = "Her back won't arch that far. Back out to somewhere roomy, and roll over."
+
 test "rocking at the corner of cave 36's Crankshaft, she's told to roll until she has backed out" {
   set_time_limit(5m)
   tab = underground("/?cave=36")
@@ -189,14 +191,13 @@ test "rocking at the corner of cave 36's Crankshaft, she's told to roll until sh
   tab.key_up("down")
   expect tab.texts(css("h1")) == ["The Crankshaft"] and tip(tab) == ""
 
-  words = "Her back won't arch that far. Back out to somewhere roomy, and roll over."
   tab.key_down("right")
   var was_told = false
   for half_second in 1..=20 {
     if half_second % 2 == 1 { tab.key_down("up") } else { tab.key_up("up") }
     wait(500ms)
-    if was_told or half_second >= 6 { expect tip(tab) == words }
-    was_told = tip(tab) == words
+    if was_told or half_second >= 6 { expect tip(tab) == roll_over }
+    was_told = tip(tab) == roll_over
   }
 
   expect state(tab).contains("on her front")
@@ -205,14 +206,12 @@ test "rocking at the corner of cave 36's Crankshaft, she's told to roll until sh
   wait(1s)
   expect tip(tab).starts_with("No room for her shoulders")
   wait(3s)
-  expect tip(tab) == words
+  expect tip(tab) == roll_over
 
   // The way back goes through all that rocking.
   tab.key_down("b")
   expect becomes_true(10s, () => tab.is_visible("room here")) and tip(tab) == ""
 }
-
-const roll_over = "Her back won't arch that far. Back out to somewhere roomy, and roll over."
 
 test "lying still at the Crankshaft's corner, she's told to roll, and the same keys then take her round" {
   set_time_limit(5m)

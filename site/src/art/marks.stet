@@ -53,7 +53,7 @@ pub fn draw_lead(pen: Pen, helmet: Vector, pointer: Vector, effort: Effort) {
   color = match effort {
     :crawl(direction) => if direction.length() <= careful_pace { "#5df0a8" } else { "#ff8a3d" }
     :back_out => "#7cc4ff"
-    :rest => return
+    :rest | :balk(_) => return
   }
 
   way = (pointer - helmet).unit()

@@ -17,6 +17,8 @@ pub type Effort =
   | rest
   // She crawls at full speed if the direction's length is 1 or more.
   | crawl(direction: Vector)
+  // She's steered too sharply round to follow, and lies still.
+  | balk(direction: Vector)
   | back_out
 
 pub type Trouble = chest_too_thick | out_of_breath | back_wont_arch | no_room_to_roll | rock_ahead
@@ -199,7 +201,8 @@ fn Caver.continue_roll(edit self) {
   }
 }
 
-// What she can feel is keeping her from getting on, if anything is.
+// What she can feel is keeping her from getting on, if anything is. A corner feels like any other
+// rock, since a plain roof can arch her back just as far.
 pub fn Caver.trouble(self) -> Trouble? {
   if @ticks_wedged > 10 { return :out_of_breath }
   if @failed_roll_ticks > 0 { return :no_room_to_roll }
@@ -208,7 +211,7 @@ pub fn Caver.trouble(self) -> Trouble? {
     return if @is_holding_breath() { none } else { :chest_too_thick }
   }
 
-  if @is_bridging() { :back_wont_arch } else { :rock_ahead }
+  :rock_ahead
 }
 
 fn Caver.is_chest_pinched(self) -> Bool {
@@ -220,13 +223,6 @@ fn Caver.is_chest_pinched(self) -> Bool {
 fn Caver.is_helmet_pinched(self) -> Bool {
   ahead = @pose().helmet + toward(@pose().heading) * body.helmet_radius
   @trail.cave.air_around(ahead) is some(air) and air.radius < body.helmet_radius
-}
-
-// Whether her back is arched as far as it goes, with rock pressing into it.
-fn Caver.is_bridging(self) -> Bool {
-  spine = @pose().discs()[body.discs_per_bone..3 * body.discs_per_bone + 3]
-  @pose().bend(:back) < Joint.back.least + 2.0
-    and spine.any(disc => @trail.cave.room_at(disc.center) < disc.radius + 0.6)
 }
 
 // A guide for the player. The roll itself finds out for certain.

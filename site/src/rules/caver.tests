@@ -1,5 +1,6 @@
+import ./corner
 import ./fixtures { cave_along, caver_in, tube }
-import ./passage { elbow, via }
+import ./passage { Passage, elbow, via }
 import ./vector { xy }
 
 const east = Effort.crawl(xy(1, 0))
@@ -88,12 +89,29 @@ test "a touch of backing out takes back a whole roll" {
 }
 
 test "she can tell a corner that's the wrong way up from a dead end" {
-  var bent = caver_in(cave_along([via(-200, 0, 38), elbow(50, 0, 38), via(50, -300, 38)]))
+  bend = Passage {
+    name: "Bend",
+    waypoints: [via(-200, 0, 38), elbow(50, 0, 38), via(50, -300, 38)],
+  }
+
+  var bent = caver_in(cave_along(bend.waypoints))
   bent.spend(1, east)
   bent.spend(3, :crawl(xy(0, -1)))
-  expect bent.trouble() == :back_wont_arch
+  expect corner.attempt_after(none, [bend], bent, :rest)?.is_held == true
 
-  var blocked = caver_in(cave_along([via(-200, 0, 38), via(50, 0, 38)]))
+  dead_end = Passage { name: "Dead end", waypoints: [via(-200, 0, 38), via(50, 0, 38)] }
+  var blocked = caver_in(cave_along(dead_end.waypoints))
   blocked.spend(3, east)
   expect blocked.trouble() == :rock_ahead
+  expect corner.attempt_after(none, [dead_end], blocked, :rest) is none
+}
+
+test "steered too sharply to follow, she does just as she does at rest" {
+  var balking = caver_in(tube(60))
+  balking.spend(1, east)
+  balking.start_roll()
+  var resting = copy balking
+  balking.spend(1, :balk(xy(-1, 1)))
+  resting.spend(1, :rest)
+  expect balking == resting
 }

@@ -1,5 +1,5 @@
 // Notices when a corner holds her because she's the wrong way up. Straining isn't enough to go by,
-// since she can also rock to and fro there, or slide about on its inside wall.
+// since she can also rock to and fro there, slide about on its inside wall, or lie still.
 import ./body { Pose }
 import ./caver { Caver, Effort }
 import ./passage { Passage }
@@ -29,6 +29,14 @@ fn Corner.has(self, point: Vector) -> Bool {
 // Whether it turns toward her back.
 fn Corner.is_against(self, pose: Pose) -> Bool {
   @way_in.quarter_turn().dot(@way_out) * pose.belly.sign < 0.0
+}
+
+fn Corner.is_pressed_by(self, effort: Effort) -> Bool {
+  match effort {
+    :crawl(_) => true
+    :balk(direction) => direction.dot(@way_out) > 0.0
+    :rest | :back_out => false
+  }
 }
 
 // The corner that she's at, if there is one.
@@ -82,8 +90,8 @@ pub fn attempt_after(
   if attempt.is_held { return attempt }
   if attempt.to_go - fresh.to_go >= least_gain { attempt = fresh }
   attempt.ticks += 1
-  if effort is :crawl(_) { attempt.ticks_pressing += 1 }
-  attempt.is_held = caver.trouble() is some(:back_wont_arch | :rock_ahead)
+  if corner.is_pressed_by(effort) { attempt.ticks_pressing += 1 }
+  attempt.is_held = caver.trouble() == :rock_ahead
     or (attempt.ticks >= patience_ticks and attempt.ticks_pressing >= pressing_ticks)
   attempt
 }

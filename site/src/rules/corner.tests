@@ -69,7 +69,8 @@ fn expect_told(corner: Corner, arrived: Approach, way: fn(Int, Vector) -> Vector
     wanted = way(tick, approach.caver.pose().helmet)
     effort = approach.steer(wanted)
     if approach.caver.pose().helmet.distance_to(corner.tip) > 65 { return }
-    is_pressing_on = effort is :crawl(_) or wanted.dot(corner.way_out) > 0.01
+    is_pressing_on =
+      effort is :crawl(_) or (effort is not :back_out and wanted.dot(corner.way_out) > 0.01)
     if is_pressing_on and tick >= 120 { recent_presses += 1 }
     if was_told or (tick >= 179 and recent_presses >= 30) {
       expect (corner.tip, tick, approach.is_held()) == (corner.tip, tick, true)
@@ -95,7 +96,7 @@ test "at every corner, switching between two arrow keys every half second gets t
   }
 }
 
-test "at every corner, steering toward the way out gets the tip, however sharp the turn" {
+test "at every corner, steering toward the way out gets the tip, unless it backs her out" {
   set_time_limit(10m)
   hollow = caves.numbered(each(1..=50))
   for corner in corners_of(hollow) {

@@ -25,7 +25,7 @@ pub fn along(pose: Pose, direction: Vector) -> Effort {
   if direction.length() == 0.0 { return :rest }
   ahead = pose.helmet - pose.parts()[2].center
   turn = turn_between(ahead.degrees(), direction.degrees()).abs()
-  if turn < 120.0 { :crawl(direction) } else if turn < 140.0 { :rest } else { :back_out }
+  if turn < 120.0 { :crawl(direction) } else if turn < 140.0 { :balk(direction) } else { :back_out }
 }
 
 pub fn at_a_creep(effort: Effort) -> Effort {

@@ -7,7 +7,7 @@ expect toward_pointer(pose, xy(170, 0)) == :crawl(xy(1, 0))
 expect toward_pointer(pose, xy(0, -42.5)) == :crawl(xy(0, -0.5))
 expect toward_pointer(pose, xy(3, 0)) == :rest
 expect toward_pointer(pose, xy(-10, 0)) == :rest
-expect toward_pointer(pose, xy(-60, 60)) == :rest
+expect toward_pointer(pose, xy(-42.5, 42.5)) == :balk(xy(-0.5, 0.5))
 expect toward_pointer(pose, xy(-60, 10)) == :back_out
 
 expect creeping_pace < bag.careful_pace

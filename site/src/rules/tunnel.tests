@@ -2,7 +2,8 @@
 import ./bag { Bag }
 import ./body { Pose, Side }
 import ./cave { Cave }
-import ./caver { Caver, Trouble }
+import ./caver { Caver, Effort, Trouble }
+import ./corner
 import ./passage { Passage }
 import ./pilot
 import ./trail { Trail }
@@ -32,11 +33,14 @@ test "she gets round a corner with her belly on the inside, and is told to roll 
   tunnel.run(60, 52)
   line = passage_of(tunnel).stations().map(it => it.center)
   for veer in [-20.0, 0.0, 20.0] {
-    var caver = caver_in(tunnel, heading, belly), was_told = false
+    var caver = caver_in(tunnel, heading, belly), attempt: corner.Attempt? = none
+    var was_told = false
     for _ in 0..720 {
       ahead = pilot.way_on(line, caver.pose().helmet) else break
-      caver.tick(:crawl(toward(ahead.degrees() + veer)))
-      was_told = was_told or caver.trouble() == :back_wont_arch
+      effort = Effort.crawl(toward(ahead.degrees() + veer))
+      caver.tick(effort)
+      attempt = corner.attempt_after(attempt, [passage_of(tunnel)], caver, effort)
+      was_told = was_told or attempt?.is_held == true
     }
 
     is_through = pilot.way_on(line, caver.pose().helmet) is none

@@ -4,6 +4,7 @@ import widgets/shortcuts { Command }
 import widgets/toasts
 import ./arrival { Arrival }
 import ./controls
+import ./device { Browser, TripFiles, WallClock }
 import ./game
 import ./hud { Hud }
 import ./keeper
@@ -12,6 +13,9 @@ import ./rules/trip { Trip }
 import ./sound
 import ./stage { Stage }
 import ./title { Title }
+
+with TripFiles = Browser {}
+with WallClock = Browser {}
 
 // Nothing on the page throws a trip away for a new one until the player has said yes.
 claim before game.discard_trip() { dialog.confirm returned true }

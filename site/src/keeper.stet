@@ -2,6 +2,7 @@
 // browser's files, since a long trail would fill the small storage that the logbook is in.
 import storage
 import widgets/toasts
+import ./device { TripFiles, WallClock }
 import ./game
 import ./rules/caves { CaveNumber }
 import ./rules/keepsake { Cutter, Head, head_key }
@@ -12,7 +13,7 @@ var begun_at: Moment? = none
 var cutter = Cutter {}
 
 // When the player last did something to this tab's trip, and whether that has yet to be kept.
-var played_at = Clock.now()
+var played_at = WallClock.now()
 var has_news = false
 var was_ever_refused = false
 
@@ -22,11 +23,11 @@ var should_list = true
 live other_tabs = storage.watch(keepsake.folder, on.outside_change: @should_list = true)
 
 pub fn begin(take pieces: Cutter) {
-  (@begun_at, @cutter, @should_list) = (Clock.now(), pieces, true)
+  (@begun_at, @cutter, @should_list) = (WallClock.now(), pieces, true)
   note_play()
 }
 
-pub fn note_play() { (@played_at, @has_news) = (Clock.now(), true) }
+pub fn note_play() { (@played_at, @has_news) = (WallClock.now(), true) }
 
 pub fn follow_tick() { @cutter.follow(game.trip) }
 
@@ -55,7 +56,7 @@ fn note_refusal() { (@should_list, @was_ever_refused) = (true, true) }
 // Returns false if the browser refused.
 fn keep() -> Bool {
   // The logbook is among the texts in storage, and this reaches only the files.
-  claim never uses Storage except [Storage.files, Storage.get_file, Storage.set_file]
+  claim never uses Storage except [TripFiles]
 
   earlier = await stored_head()
   if not is_played_last(earlier) {
@@ -66,7 +67,7 @@ fn keep() -> Bool {
   var stored = Set.of(earlier?.piece_keys() else [])
   if @should_list {
     @should_list = false
-    stored = Set.of((await list() else return false).keys())
+    stored = Set.of(await list() else return false)
   }
 
   // She plays on during each wait, so everything is cut from the trip as it is by then.
@@ -85,16 +86,12 @@ fn keep() -> Bool {
 
 // With nothing kept, another tab may have gone home, and one that's left open mustn't undo that.
 fn is_played_last(kept: Head?) -> Bool {
-  kept.map(head => head.gives_way_to(@played_at, Clock.now())) else @has_news
+  kept.map(head => head.gives_way_to(@played_at, WallClock.now())) else @has_news
 }
 
-fn write(key: Str, contents: [u8]) -> Bool {
-  await Storage.set_file(key, Files.from_bytes("trip", "application/octet-stream", contents))
-}
+fn write(key: Str, contents: [u8]) -> Bool { await TripFiles.put(key, contents) is :done }
 
-fn remove(keys: [Text]) {
-  _ = await all_of(keys, key => await Storage.set_file(key, none))
-}
+fn remove(keys: [Text]) { _ = await all_of(keys, key => await TripFiles.remove(key)) }
 
 // A browser that never answers counts as refusing, or it would keep her from going underground.
 fn in_time<T: Owned>(ask: fn() -> T?) -> T? {
@@ -108,33 +105,27 @@ fn in_time<T: Owned>(ask: fn() -> T?) -> T? {
   )
 }
 
-fn list() -> Map<Text, File>? {
-  Map.of(try await in_time(() => await Storage.files(keepsake.folder)), it => it)
+fn list() -> List<Text>? {
+  :listed(keys) = try await in_time(() => some(await TripFiles.keys())) else return none
+  keys
 }
 
 fn stored_head() -> Head? {
-  :found(file) = try await in_time(() => some(await Storage.get_file(head_key))) else return none
-  await head_in(file)
-}
-
-fn head_in(file: File) -> Head? { keepsake.read_head(try await Files.read_bytes(file)) }
-
-fn pieces_in(files: Map<Text, File>, head: Head) -> List<List<u8>> {
-  found = head.piece_keys().filter_map(key => files.get(key))
-  (await all_of(found, file => await Files.read_bytes(file))).filter_map(it => it)
+  :found(file) = try await in_time(() => some(await TripFiles.get(head_key))) else return none
+  keepsake.read_head(file)
 }
 
 pub fn kept_cave() -> CaveNumber? { (await stored_head())?.trip.number }
 
 // The same, but it drops a trip whose files are damaged.
 pub fn checked_cave() -> CaveNumber? {
-  claim never uses Storage except [Storage.files, Storage.get_file, Storage.set_file]
+  claim never uses Storage except [TripFiles]
 
   await read((head, pieces) => if head.owns(pieces) { some(head.trip.number) } else { none })
 }
 
 pub fn kept_trip() -> (Trip, Cutter)? {
-  claim never uses Storage except [Storage.files, Storage.get_file, Storage.set_file]
+  claim never uses Storage except [TripFiles]
 
   await read((head, pieces) => (try head.carried_on(pieces), Cutter { sums: head.sums }))
 }
@@ -143,9 +134,10 @@ pub fn kept_trip() -> (Trip, Cutter)? {
 // since another tab may replace a file just as it's being read.
 fn read<T: Owned>(make: fn(Head, [List<u8>]) -> T?) -> T? {
   for is_last_try in [false, true] {
-    files = try await list()
-    if await head_in(try files.get(head_key)) is some(head) {
-      if make(head, await pieces_in(files, head)) is some(made) { return made }
+    :found(files) = try await in_time(() => some(await TripFiles.get_all())) else return none
+    if keepsake.read_head((try files.get(head_key)) else []) is some(head) {
+      pieces = head.piece_keys().filter_map(key => try files.get(key))
+      if make(head, pieces) is some(made) { return made }
     }
 
     if is_last_try {
@@ -159,10 +151,10 @@ fn read<T: Owned>(make: fn(Head, [List<u8>]) -> T?) -> T? {
 
 // Ends the keeping of this tab's trip. What has been played since, in another tab, stays.
 pub fn drop() {
-  claim never uses Storage except [Storage.files, Storage.get_file, Storage.set_file]
+  claim never uses Storage except [TripFiles]
 
   @begun_at = none
   if await stored_head() is some(head) and not is_played_last(head) { return }
   await remove([head_key])
-  await remove((await list() else return).keys())
+  await remove(await list() else return)
 }

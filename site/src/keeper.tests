@@ -1,5 +1,5 @@
 import test_tabs { BrowserTab, css, wait }
-import ./player { at_title, helmet, hold, lead_along, tip, underground }
+import ./player { at_title, carry_on, helmet, hold, lead_along, offer, tip, underground }
 import ./rules/caves
 import ./rules/keepsake { Cutter, Head, head_key }
 import ./rules/pilot
@@ -7,8 +7,6 @@ import ./rules/trip { Trip }
 import ./rules/vector { xy }
 
 with test_tabs
-
-fn offer(tab: BrowserTab) -> Text { tab.texts(css(".title .primary")).join("") }
 
 fn state(tab: BrowserTab) -> List<Text> { tab.texts(css(".whereabouts")) }
 
@@ -21,11 +19,6 @@ fn sheet(tab: BrowserTab) -> List<Text> {
   places = tab.bounding_boxes(css(".sheet text, .sheet .route")).map(it => "{it.x} {it.width}")
   tab.press("escape")
   shown + places
-}
-
-fn carry_on(tab: BrowserTab) {
-  tab.reload()
-  tab.click("Carry on")
 }
 
 test "at the Letterbox, she carries on in the same place with the same survey, and gets through" {

@@ -20,6 +20,13 @@ pub fn underground(address: Str = "/", browser: Str = "tab") -> BrowserTab {
   tab
 }
 
+pub fn offer(tab: BrowserTab) -> Text { tab.texts(css(".title .primary")).join("") }
+
+pub fn carry_on(tab: BrowserTab) {
+  tab.reload()
+  tab.click("Carry on")
+}
+
 pub fn type_cave(tab: BrowserTab, text: Str) {
   tab.type("Cave", text)
   tab.press("enter")

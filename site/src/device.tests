@@ -21,3 +21,36 @@ test "with no fault, the trip is kept on the test's device" {
   carry_on(tab)
   expect helmet(tab) == xy(380, 490)
 }
+
+const cant_tell = "This page can't tell whether a trip is kept"
+
+fn is_asking(tab: BrowserTab) -> Bool { tab.count(css("dialog[open]")) == 1 }
+
+test "after one failed read, Go underground still asks, and declining leaves the kept trip" {
+  set_time_limit(5m)
+  tab = in_cave_7()
+  tab.visit("/?cave=8")
+  Faults.set(:one_failed_read)
+  tab.click("Go underground")
+  expect is_asking(tab)
+  tab.click("Cancel")
+  tab.click("Previous cave")
+  tab.click("Carry on")
+  expect helmet(tab) == xy(380, 490)
+}
+
+test "while storage is silent Go underground asks, and once it answers Carry on is offered" {
+  set_time_limit(5m)
+  tab = in_cave_7()
+  Faults.set(:silent)
+  tab.reload()
+  wait(13s)
+  tab.click("Go underground")
+  expect becomes_true(6s, () => is_asking(tab)) and tab.has_text(css("dialog[open]"), cant_tell)
+  tab.click("Cancel")
+  wait(13s)
+  Faults.set(none)
+  expect becomes_true(2s, () => offer(tab) == "Carry on")
+  tab.click("Carry on")
+  expect helmet(tab) == xy(380, 490)
+}

@@ -9,6 +9,7 @@ import ./game
 import ./hud { Hud }
 import ./keeper
 import ./papers { SurveyDialog }
+import ./rules/keepsake { head_key }
 import ./rules/trip { Trip }
 import ./sound
 import ./stage { Stage }
@@ -21,11 +22,11 @@ with WallClock = Browser {}
 claim before game.discard_trip() { dialog.confirm returned true }
 claim never uses Trip.new except [game.first_trip, game.choose, game.discard_trip]
 
-// Nor is the kept trip dropped or replaced by a new one, unless there's none.
+// Nor is the kept trip dropped or replaced by a new one, unless the browser says that there's none.
 claim before keeper.drop() { dialog.confirm returned true }
 
 claim before game.start() {
-  dialog.confirm returned true or keeper.kept_cave returned none
+  dialog.confirm returned true or Storage.get_file(head_key) returned :missing
 }
 
 type Shortcut = breathe | roll | survey

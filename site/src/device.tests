@@ -2,6 +2,9 @@
 import test_tabs { BrowserTab, becomes_true, css, wait }
 import ./faults { Fault, Faults, FaultyDevice, stored_cave }
 import ./player { at_title, carry_on, helmet, hold, offer, underground }
+import ./rules/keepsake { Cutter, head_key }
+import ./rules/pilot
+import ./rules/trip { Trip }
 import ./rules/vector { xy }
 
 with test_tabs, Faults, TripFiles, WallClock = FaultyDevice {}
@@ -53,4 +56,69 @@ test "while storage is silent Go underground asks, and once it answers Carry on 
   expect becomes_true(2s, () => offer(tab) == "Carry on")
   tab.click("Carry on")
   expect helmet(tab) == xy(380, 490)
+}
+
+// Keeps a trip that's made here, as a page that has since been closed would have.
+fn store(trip: Trip) {
+  var pieces = Cutter {}
+  while pieces.next_piece(trip, Set.of(Faults.stored().keys())) is some((key, contents)) {
+    expect TripFiles.put(key, contents) is :done
+  }
+
+  expect TripFiles.put(head_key, pieces.head(trip, WallClock.now() - 1s).written()) is :done
+}
+
+fn store_trip_in_cave_7() {
+  var trip = Trip(7)
+  pilot.spend(edit trip, 300, :crawl(xy(1, 0)))
+  store(trip)
+}
+
+fn small_title(number: Int) -> BrowserTab {
+  tab = at_title("/?cave={number}")
+  tab.resize(400, 600)
+  tab
+}
+
+test "whatever storage does, and whenever, the first screen loses no trip without a yes" {
+  set_time_limit(10m)
+  (fault, is_from_load, number) = (each(Fault.all), each(true, false), each(7, 8))
+  store_trip_in_cave_7()
+  kept = Faults.stored()
+  if is_from_load { Faults.set(fault) }
+  tab = small_title(number)
+  tab.set_frame_rate(1)
+  if not is_from_load { Faults.set(fault) }
+  expect becomes_true(6s, () => offer(tab) != "")
+
+  // A press on Carry on that gets no answer is followed by one on Go underground.
+  for _ in 0..2 {
+    tab.click(css(".title .primary"))
+    expect becomes_true(11s, () => is_asking(tab) or tab.count(css(".toast, .moves")) > 0)
+    if tab.count(css(".moves")) > 0 {
+      expect (fault, number, helmet(tab)) == (:one_failed_read, 7, xy(380, 490))
+      return
+    }
+
+    if becomes_true(3s, () => is_asking(tab)) { tab.click("Cancel") }
+  }
+
+  Faults.set(none)
+  if number == 8 { tab.click("Previous cave") }
+  expect becomes_true(2s, () => offer(tab) == "Carry on") and Faults.stored() == kept
+}
+
+test "whatever storage does, she sets out after a yes, and that trip is kept once it can be" {
+  set_time_limit(5m)
+  store_trip_in_cave_7()
+  tab = small_title(8)
+  Faults.set(each(Fault.all))
+  tab.click("Go underground")
+  expect becomes_true(3s, () => is_asking(tab)) and tab.has_text(css("dialog[open]"), cant_tell)
+  tab.click("Go anyway")
+  expect tab.texts(css(".whereabouts .cave-number")) == ["Cave 8"]
+  wait(2s)
+  Faults.set(none)
+  wait(2s)
+  expect stored_cave() == 8
 }

@@ -46,7 +46,10 @@ pub FaultyDevice is TripFiles {
     if @fault == :silent { return :timed_out }
     if @fails_to_read() { return :refused }
     var found = Map<Text, List<u8>?>()
-    for key, contents in @files { found[key] = if @fault == :unreadable { none } else { contents } }
+    for key, contents in @files {
+      found[key] = if @fault == :unreadable { none } else { contents }
+    }
+
     :found(found)
   }
 

@@ -93,60 +93,72 @@ fn write(key: Str, contents: [u8]) -> Bool { await TripFiles.put(key, contents) 
 
 fn remove(keys: [Text]) { _ = await all_of(keys, key => await TripFiles.remove(key)) }
 
-// A browser that never answers counts as refusing, or it would keep her from going underground.
-fn in_time<T: Owned>(ask: fn() -> T?) -> T? {
+// This is none if the browser takes longer to answer.
+pub fn in_time<T: Owned>(seconds: Int, ask: fn() -> T) -> T? {
   await race(
-    () => await ask(),
+    () => some(await ask()),
     () => {
       // One long sleep would run out while the page was frozen.
-      for _ in 0..5 { await sleep(1s) }
+      for _ in 0..seconds { await sleep(1s) }
       none
     },
   )
 }
 
 fn list() -> List<Text>? {
-  :listed(keys) = try await in_time(() => some(await TripFiles.keys())) else return none
+  :listed(keys) = try await in_time(5, () => await TripFiles.keys()) else return none
   keys
 }
 
 fn stored_head() -> Head? {
-  :found(file) = try await in_time(() => some(await TripFiles.get(head_key))) else return none
+  :found(file) = try await in_time(5, () => await TripFiles.get(head_key)) else return none
   keepsake.read_head(file)
 }
 
-pub fn kept_cave() -> CaveNumber? { (await stored_head())?.trip.number }
+// What a look for the kept trip finds. A look waits for as long as the browser does.
+pub type Kept<T> = found(T) | nothing | unknown
+
+pub fn kept_cave() -> Kept<CaveNumber> {
+  match await TripFiles.get(head_key) {
+    :found(file) => :found(keepsake.read_head(file)?.trip.number else return :unknown)
+    :missing => :nothing
+    else => :unknown
+  }
+}
 
 // The same, but it drops a trip whose files are damaged.
-pub fn checked_cave() -> CaveNumber? {
+pub fn checked_cave() -> Kept<CaveNumber> {
   claim never uses Storage except [TripFiles]
 
   await read((head, pieces) => if head.owns(pieces) { some(head.trip.number) } else { none })
 }
 
-pub fn kept_trip() -> (Trip, Cutter)? {
+pub fn kept_trip() -> Kept<(Trip, Cutter)> {
   claim never uses Storage except [TripFiles]
 
   await read((head, pieces) => (try head.carried_on(pieces), Cutter { sums: head.sums }))
 }
 
-// Drops the kept trip, if there is one, unless `make` can make something of it. It tries twice,
-// since another tab may replace a file just as it's being read.
-fn read<T: Owned>(make: fn(Head, [List<u8>]) -> T?) -> T? {
+// Drops the kept trip if the browser gives its files, and `make` can make nothing of them. It tries
+// twice, since another tab may replace a file just as it's being read.
+fn read<T: Owned>(make: fn(Head, [List<u8>]) -> T?) -> Kept<T> {
   for is_last_try in [false, true] {
-    :found(files) = try await in_time(() => some(await TripFiles.get_all())) else return none
-    if keepsake.read_head((try files.get(head_key)) else []) is some(head) {
-      pieces = head.piece_keys().filter_map(key => try files.get(key))
-      if make(head, pieces) is some(made) { return made }
+    :found(files) = await TripFiles.get_all() else continue
+    head_file = files.get(head_key) else return :nothing
+    if keepsake.read_head(head_file else continue) is some(head) {
+      pieces = head.piece_keys().filter_map(key => files.get(key))
+      if pieces.any(it => it is none) { continue }
+      if make(head, pieces.filter_map(it => it)) is some(made) { return :found(made) }
     }
 
     if is_last_try {
       await remove(files.keys())
       toasts.show("The kept trip couldn't be read, so it has been dropped.", kind: :warning)
+      return :nothing
     }
   }
 
-  none
+  :unknown
 }
 
 // Ends the keeping of this tab's trip. What has been played since, in another tab, stays.

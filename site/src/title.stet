@@ -2,9 +2,10 @@
 import icons { Icon }
 import storage
 import widgets/dialog
+import widgets/toasts
 import ./address
 import ./game
-import ./keeper
+import ./keeper { Kept }
 import ./logbook
 import ./rules/caves { CaveNumber }
 import ./rules/choice
@@ -27,19 +28,47 @@ pub view Title() {
 // It's one button whichever it says, since a press on it may be what finishes a typed number.
 view SetOut() {
   var kept_cave: CaveNumber? = none
-  var has_looked = false
+  var is_shown = false
 
   live other_tabs = storage.watch(keepsake.folder, on.outside_change: look())
 
   task look_first {
-    @kept_cave = await keeper.checked_cave()
-    @has_looked = true
+    while not hear(await keeper.checked_cave()) { await sleep(1s) }
   }
 
   action look() {
     restart if running
 
-    @kept_cave = await keeper.kept_cave()
+    while not hear(await keeper.kept_cave()) { await sleep(1s) }
+  }
+
+  // Returns whether that was an answer.
+  fn hear(kept: Kept<CaveNumber>) -> Bool {
+    @is_shown = true
+    match kept {
+      :found(number) => @kept_cave = number
+      :nothing => @kept_cave = none
+      :unknown => return false
+    }
+
+    true
+  }
+
+  // A browser that never answers mustn't keep her from going underground.
+  task show_anyway {
+    await sleep(5s)
+    @is_shown = true
+  }
+
+  fn carry_on() {
+    match await keeper.in_time(10, () => await keeper.kept_trip()) else :unknown {
+      :found((trip, pieces)) => game.carry_on(trip, pieces)
+      :nothing => @kept_cave = none
+      :unknown => {
+        @kept_cave = none
+        toasts.show("This browser won't give the kept trip back just now.", kind: :warning)
+      }
+    }
   }
 
   fn set_out() {
@@ -47,35 +76,36 @@ view SetOut() {
     if game.phase == :title { look() }
   }
 
-  <button
-    class="primary"
-    class.shown={@has_looked}
-    autofocus={@has_looked}
-    on.click={await set_out()}
-  >
+  <button class="primary" class.shown={@is_shown} autofocus={@is_shown} on.click={await set_out()}>
     if @kept_cave == game.number { "Carry on" } else { "Go underground" }
   </button>
 }
 
-fn carry_on() {
-  (trip, pieces) = await keeper.kept_trip() else return
-  game.carry_on(trip, pieces)
+// This looks again, since a tab that was frozen hasn't heard what the others have kept.
+fn start_if_none_is_kept() -> Kept<CaveNumber> {
+  kept = await keeper.kept_cave()
+  if kept is :nothing { game.start() }
+  kept
 }
 
-// This looks again, since a tab that was frozen hasn't heard what the others have kept.
 fn go_underground() {
-  if await keeper.kept_cave() is some(number) {
-    is_agreed = await dialog.confirm(
+  is_agreed = match await keeper.in_time(2, () => await start_if_none_is_kept()) else :unknown {
+    :nothing => return
+    :found(number) => await dialog.confirm(
       "End the trip in cave {number}?",
       detail: "Only one trip is kept, so that one and its survey will be lost. The logbook stays.",
       accept: "End that trip",
       is_destructive: true,
     )
-
-    if not is_agreed { return }
+    :unknown => await dialog.confirm(
+      "Go underground anyway?",
+      detail: "This page can't tell whether a trip is kept. If one is, it and its survey will be lost. The logbook stays.",
+      accept: "Go anyway",
+      is_destructive: true,
+    )
   }
 
-  game.start()
+  if is_agreed { game.start() }
 }
 
 view Chooser() {

@@ -122,3 +122,54 @@ test "whatever storage does, she sets out after a yes, and that trip is kept onc
   wait(2s)
   expect stored_cave() == 8
 }
+
+fn at_the_card() -> BrowserTab {
+  store(pilot.in_jam_cellar())
+  tab = small_title(1)
+  tab.click("Carry on")
+  wait(2s)
+  tab
+}
+
+fn go_home(tab: BrowserTab) {
+  tab.click("Go home")
+  tab.click("End the trip")
+  expect becomes_true(2s, () => offer(tab) != "")
+}
+
+fn go_anyway(tab: BrowserTab) {
+  tab.click("Go underground")
+  expect becomes_true(3s, () => is_asking(tab))
+  tab.click("Go anyway")
+}
+
+test "while storage is silent she goes home at once, and its answer doesn't end her next trip" {
+  set_time_limit(5m)
+  tab = at_the_card()
+  time = tab.texts(css("h1"))[0].strip_prefix("Up through the jam cellar in ") else panic("not up")
+  Faults.set(:silent)
+  go_home(tab)
+  expect tab.texts(css(".logbook .done")) == ["Mrs. Pickering {time}"]
+  go_anyway(tab)
+  hold(tab, "right", 8s)
+  place = helmet(tab)
+  Faults.set(none)
+  always(() => tab.texts(css("h1")) == ["The Letterbox"], () => wait(5s))
+  carry_on(tab)
+  expect helmet(tab) == place
+}
+
+test "if storage never answers, she can still go home from a cellar and set out in another cave" {
+  set_time_limit(15m)
+  Faults.set(:silent)
+  tab = small_title(1)
+  wait(5s)
+  go_anyway(tab)
+  tab.resize(400, 400)
+  player.lead_along(tab, pilot.way_to(:jam))
+  wait(6s)
+  go_home(tab)
+  tab.click("Next cave")
+  go_anyway(tab)
+  expect tab.texts(css(".whereabouts .cave-number")) == ["Cave 2"]
+}

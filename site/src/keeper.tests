@@ -245,13 +245,6 @@ fn store(tab: BrowserTab, trip: Trip, when: Moment) {
 
 const long_ago = Moment.from_ms(0)
 
-fn in_jam_cellar() -> Trip {
-  var trip = Trip(1)
-  pilot.follow(edit trip, pilot.way_to(:jam))
-  pilot.spend(edit trip, 240, :rest)
-  trip
-}
-
 fn go_home(tab: BrowserTab) {
   wait(1s)
   tab.click("Go home")
@@ -262,7 +255,7 @@ fn go_home(tab: BrowserTab) {
 test "Go home leaves a trip that was played later, and a tab that's left open brings none back" {
   set_time_limit(10m)
   first = at_title()
-  store(first, in_jam_cellar(), long_ago)
+  store(first, pilot.in_jam_cellar(), long_ago)
   pieces = kept_head(first)?.piece_keys() else panic("nothing is kept")
   first.click("Carry on")
   wait(1s)

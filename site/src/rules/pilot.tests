@@ -107,3 +107,10 @@ fn back_out_and_roll(edit trip: Trip) {
 pub fn spend(edit trip: Trip, ticks: Int, effort: Effort) {
   for _ in 0..ticks { trip.tick(effort) }
 }
+
+pub fn in_jam_cellar() -> Trip {
+  var trip = Trip(1)
+  follow(edit trip, way_to(:jam))
+  spend(edit trip, 240, :rest)
+  trip
+}

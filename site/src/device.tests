@@ -173,3 +173,35 @@ test "if storage never answers, she can still go home from a cellar and set out 
   go_anyway(tab)
   expect tab.texts(css(".whereabouts .cave-number")) == ["Cave 2"]
 }
+
+// When a later trip is begun in another tab, if one is.
+type Rival = absent | before_the_yes | after_the_yes
+
+test "whatever storage does, Go home brings the first screen, and drops that trip and no later one" {
+  set_time_limit(15m)
+  (fault, rival) = (each(Fault.all), each(Rival.all))
+  (tab, other) = (at_the_card(), small_title(8))
+  for it in [tab, other] { it.set_frame_rate(2) }
+  other.click("Go underground")
+  if rival == :before_the_yes { other.click("End that trip") }
+  if rival != :after_the_yes { other.close() }
+
+  Faults.set(fault)
+  always(
+    () => offer(tab) != "Carry on",
+    () => {
+      go_home(tab)
+      if rival == :after_the_yes { other.click("End that trip") }
+
+      // A press on the first screen isn't play.
+      tab.point_at(css("canvas"), 390, 500)
+      tab.pointer_down()
+      wait(1s)
+      tab.pointer_up()
+      Faults.set(none)
+      wait(2s)
+    },
+  )
+
+  expect if rival == :absent { Faults.stored().is_empty() } else { stored_cave() == 8 }
+}

@@ -44,7 +44,7 @@ action go_home() {
     accept: "End the trip",
     is_destructive: true,
   ) {
-    await keeper.drop()
+    keeper.drop()
     game.go_home()
   }
 }

@@ -7,10 +7,14 @@ import ./game
 import ./rules/caves { CaveNumber }
 import ./rules/keepsake { Cutter, Head, head_key }
 import ./rules/trip { Trip }
+import ./turns
 
 // This is none unless a trip is under way in this tab.
 var begun_at: Moment? = none
 var cutter = Cutter {}
+
+// Whether the trip that she went home from may still be among the browser's files.
+pub var is_dropping = false
 
 // When the player last did something to this tab's trip, and whether that has yet to be kept.
 var played_at = WallClock.now()
@@ -24,10 +28,15 @@ live other_tabs = storage.watch(keepsake.folder, on.outside_change: @should_list
 
 pub fn begin(take pieces: Cutter) {
   (@begun_at, @cutter, @should_list) = (WallClock.now(), pieces, true)
+  @is_dropping = false
   note_play()
 }
 
-pub fn note_play() { (@played_at, @has_news) = (WallClock.now(), true) }
+pub fn note_play() {
+  if @begun_at is none { return }
+  (@played_at, @has_news) = (WallClock.now(), true)
+  turns.note_play()
+}
 
 pub fn follow_tick() { @cutter.follow(game.trip) }
 
@@ -119,6 +128,7 @@ fn stored_head() -> Head? {
 pub type Kept<T> = found(T) | nothing | unknown
 
 pub fn kept_cave() -> Kept<CaveNumber> {
+  await until not @is_dropping
   match await TripFiles.get(head_key) {
     :found(file) => :found(keepsake.read_head(file)?.trip.number else return :unknown)
     :missing => :nothing
@@ -142,6 +152,7 @@ pub fn kept_trip() -> Kept<(Trip, Cutter)> {
 // Drops the kept trip if the browser gives its files, and `make` can make nothing of them. It tries
 // twice, since another tab may replace a file just as it's being read.
 fn read<T: Owned>(make: fn(Head, [List<u8>]) -> T?) -> Kept<T> {
+  await until not @is_dropping
   for is_last_try in [false, true] {
     :found(files) = await TripFiles.get_all() else continue
     head_file = files.get(head_key) else return :nothing
@@ -161,12 +172,29 @@ fn read<T: Owned>(make: fn(Head, [List<u8>]) -> T?) -> Kept<T> {
   :unknown
 }
 
-// Ends the keeping of this tab's trip. What has been played since, in another tab, stays.
-pub fn drop() {
-  claim never uses Storage except [TripFiles]
+// Ends the keeping of this tab's trip at once. Its files go when the browser allows, unless a new
+// trip has begun by then, which replaces them.
+pub fn drop() { (@begun_at, @is_dropping) = (none, true) }
 
-  @begun_at = none
-  if await stored_head() is some(head) and not is_played_last(head) { return }
-  await remove([head_key])
-  await remove(await list() else return)
+task finish_dropping {
+  run while @is_dropping
+
+  while not await remove_trip() { await sleep(1s) }
+  @is_dropping = false
+}
+
+// Returns false if it has to be tried again. What has been played since, in another tab, stays.
+fn remove_trip() -> Bool {
+  claim never uses Storage except [TripFiles, Storage.get]
+
+  :listed(keys) = await TripFiles.keys() else return false
+  if not keys.has(head_key) { return true }
+  :found(file) = await TripFiles.get(head_key) else return false
+  if keepsake.read_head(file) is some(head) and not is_played_last(head) { return true }
+
+  // A tab that has been played in since is about to replace that head, or just has.
+  if turns.current() == :theirs { return false }
+  if await TripFiles.remove(head_key) is not :done { return false }
+  await remove(keys.filter(key => key != head_key))
+  true
 }

@@ -355,10 +355,11 @@ test "if the browser won't keep the trip, it says so once, plays on, and keeps i
   expect helmet(tab) == place and tab.stored(:local, "logbooks") == logbooks
 }
 
-test "a trip takes none of the logbook's storage" {
+test "a trip takes none of the logbook's storage, but for the count of turns" {
   tab = underground()
   hold(tab, "right", 2s)
-  expect kept_head(tab) is not none and tab.stored_keys(:local).all(key => key == "last_cave")
+  expect kept_head(tab) is not none and tab.stored(:local, "turn") == "1"
+  expect tab.stored_keys(:local).all(key => key == "last_cave" or key == "turn")
 }
 
 test "a piece that another tab takes away is written again, and one that she backs into goes" {

@@ -54,9 +54,10 @@ view SetOut() {
     true
   }
 
-  // A browser that never answers mustn't keep her from going underground.
+  // A browser that never answers mustn't keep her from going underground. If she has just gone
+  // home, there's unlikely to be a trip to wait for.
   task show_anyway {
-    await sleep(5s)
+    await sleep(if keeper.is_dropping { 1s } else { 5s })
     @is_shown = true
   }
 

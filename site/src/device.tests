@@ -205,3 +205,24 @@ test "whatever storage does, Go home brings the first screen, and drops that tri
 
   expect if rival == :absent { Faults.stored().is_empty() } else { stored_cave() == 8 }
 }
+
+const wont_keep = "This browser won't keep the trip, so a reload will lose it."
+
+fn warnings(tab: BrowserTab) -> Int { tab.count(css(".toast"), showing: wont_keep) }
+
+test "if storage goes silent in mid-trip, the page says so, and keeps the trip when it answers" {
+  set_time_limit(5m)
+  tab = underground()
+  tab.resize(400, 400)
+  hold(tab, "right", 1s)
+  wait(2s)
+  Faults.set(:silent)
+  tab.key_down("right")
+  expect becomes_true(10s, () => warnings(tab) == 1)
+  wait(3s)
+  tab.key_up("right")
+  Faults.set(none)
+  wait(5s)
+  carry_on(tab)
+  expect tab.texts(css("h1")) == ["The Letterbox"]
+}

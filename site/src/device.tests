@@ -226,3 +226,52 @@ test "if storage goes silent in mid-trip, the page says so, and keeps the trip w
   carry_on(tab)
   expect tab.texts(css("h1")) == ["The Letterbox"]
 }
+
+test "whichever call meets the silence, there's one warning in time, even if she starts over" {
+  set_time_limit(10m)
+  store_trip_in_cave_7()
+  tab = small_title(8)
+  tab.set_frame_rate(1)
+  tab.click("Go underground")
+
+  // It reads the head, lists the files, writes its own head and removes the old trip's piece.
+  Faults.go_silent_after(each(0..4))
+  tab.click("End that trip")
+  for _ in 0..2 {
+    wait(4s)
+    tab.press("s")
+    tab.click("Start over")
+    tab.click("Tear it up")
+  }
+
+  expect becomes_true(2s, () => warnings(tab) == 1)
+  Faults.set(none)
+  wait(8s)
+  expect stored_cave() == 8
+  Faults.set(:silent)
+  always(() => warnings(tab) == 0, () => wait(10s))
+}
+
+test "there's no warning for a short silence, or for one while the page is hidden" {
+  set_time_limit(5m)
+  tab = small_title(1)
+  tab.set_frame_rate(1)
+  tab.click("Go underground")
+  always(
+    () => warnings(tab) == 0,
+    () => {
+      for is_hidden in [false, false, true] {
+        Faults.set(:silent)
+        if is_hidden {
+          tab.hide()
+          wait(20s)
+          tab.show()
+        }
+
+        wait(4s)
+        Faults.set(none)
+        wait(1s)
+      }
+    },
+  )
+}

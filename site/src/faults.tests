@@ -8,6 +8,7 @@ pub type Fault = silent | refusing | unreadable | one_failed_read
 
 pub port Faults {
   set(fault: Fault?)
+  go_silent_after(calls: Int)
   move_clock(by: Duration)
   stored() readonly -> Map<Text, List<u8>>
 }
@@ -15,11 +16,13 @@ pub port Faults {
 pub shared type FaultyDevice {
   pub files: Map<Text, List<u8>> = Map(),
   pub fault: Fault? = none,
+  pub calls_to_silence: Int? = none,
   pub clock_error: Duration = 0s,
 }
 
 pub FaultyDevice is Faults {
   fn set(edit self, fault: Fault?) { @fault = fault }
+  fn go_silent_after(edit self, calls: Int) { @calls_to_silence = calls }
   fn move_clock(edit self, by: Duration) { @clock_error += by }
   fn stored(self) -> Map<Text, List<u8>> { @files }
 }
@@ -31,19 +34,19 @@ pub FaultyDevice is WallClock {
 // A call that's answered with :timed_out goes on waiting, and is tried again later.
 pub FaultyDevice is TripFiles {
   fn keys(edit self) -> TripFiles.keys {
-    if @fault == :silent { return :timed_out }
+    if @is_silent() { return :timed_out }
     if @fails_to_read() { :refused } else { :listed(@files.keys()) }
   }
 
   fn get(edit self, key: Str) -> TripFiles.get {
-    if @fault == :silent { return :timed_out }
+    if @is_silent() { return :timed_out }
     if @fails_to_read() { return :refused }
     contents = @files.get(key) else return :missing
     if @fault == :unreadable { :refused } else { :found(contents) }
   }
 
   fn get_all(edit self) -> TripFiles.get_all {
-    if @fault == :silent { return :timed_out }
+    if @is_silent() { return :timed_out }
     if @fails_to_read() { return :refused }
     var found = Map<Text, List<u8>?>()
     for key, contents in @files {
@@ -54,18 +57,26 @@ pub FaultyDevice is TripFiles {
   }
 
   fn put(edit self, key: Str, contents: [u8]) -> TripFiles.put {
-    if @fault == :silent { return :timed_out }
+    if @is_silent() { return :timed_out }
     if @fault == :refusing { return :refused }
     @files[key] = contents
     :done
   }
 
   fn remove(edit self, key: Str) -> TripFiles.remove {
-    if @fault == :silent { return :timed_out }
+    if @is_silent() { return :timed_out }
     if @fault == :refusing { return :refused }
     _ = @files.swap_remove(key)
     :done
   }
+}
+
+fn FaultyDevice.is_silent(edit self) -> Bool {
+  if @calls_to_silence.take() is some(calls) {
+    if calls == 0 { @fault = :silent } else { @calls_to_silence = calls - 1 }
+  }
+
+  @fault == :silent
 }
 
 fn FaultyDevice.fails_to_read(edit self) -> Bool {

@@ -9,6 +9,9 @@ import ./rules/keepsake { Cutter, Head, head_key }
 import ./rules/trip { Trip }
 import ./turns
 
+// How many seconds the browser has for each call as a trip is kept, before it counts as refusing.
+const patience = 5
+
 // This is none unless a trip is under way in this tab.
 var begun_at: Moment? = none
 var cutter = Cutter {}
@@ -42,7 +45,6 @@ pub fn follow_tick() { @cutter.follow(game.trip) }
 
 task keep_up {
   run while @begun_at is not none
-  restart on @begun_at
 
   loop {
     _ = await all(() => if not await keep() { note_refusal() }, () => await wait_until_due())
@@ -57,17 +59,23 @@ task warn {
 
 // A phone may freeze the page as soon as it's hidden.
 fn wait_until_due() {
-  await race(() => await sleep(1s), () => await Window.wait_for(["visibilitychange"]))
+  begun = @begun_at
+  await race(
+    () => await sleep(1s),
+    () => await Window.wait_for(["visibilitychange"]),
+    () => { await until @begun_at != begun },
+  )
 }
 
 fn note_refusal() { (@should_list, @was_ever_refused) = (true, true) }
 
-// Returns false if the browser refused.
+// Returns false if the browser refused, or didn't answer.
 fn keep() -> Bool {
   // The logbook is among the texts in storage, and this reaches only the files.
   claim never uses Storage except [TripFiles]
 
-  earlier = await stored_head()
+  answer = await in_time(patience, () => await TripFiles.get(head_key)) else return false
+  earlier = if answer is :found(file) { keepsake.read_head(file) } else { none }
   if not is_played_last(earlier) {
     @has_news = false
     return true
@@ -76,7 +84,8 @@ fn keep() -> Bool {
   var stored = Set.of(earlier?.piece_keys() else [])
   if @should_list {
     @should_list = false
-    stored = Set.of(await list() else return false)
+    some(:listed(keys)) = await in_time(patience, () => await TripFiles.keys()) else return false
+    stored = Set.of(keys)
   }
 
   // She plays on during each wait, so everything is cut from the trip as it is by then.
@@ -89,8 +98,8 @@ fn keep() -> Bool {
   if head != earlier and not await write(head_key, head.written()) { return false }
   @has_news = @played_at != head.played_at
   wanted = Set.of(head.piece_keys() + [head_key])
-  await remove(stored.keys().filter(key => not wanted.has(key)))
-  true
+  unwanted = stored.keys().filter(key => not wanted.has(key))
+  await in_time(patience, () => await remove(unwanted)) is not none
 }
 
 // With nothing kept, another tab may have gone home, and one that's left open mustn't undo that.
@@ -98,30 +107,25 @@ fn is_played_last(kept: Head?) -> Bool {
   kept.map(head => head.gives_way_to(@played_at, WallClock.now())) else @has_news
 }
 
-fn write(key: Str, contents: [u8]) -> Bool { await TripFiles.put(key, contents) is :done }
+fn write(key: Str, contents: [u8]) -> Bool { await in_time(patience, () => await TripFiles.put(key, contents)) is some(:done) }
 
 fn remove(keys: [Text]) { _ = await all_of(keys, key => await TripFiles.remove(key)) }
 
-// This is none if the browser takes longer to answer.
+// This is none if the browser takes longer to answer, not counting while the page is hidden.
 pub fn in_time<T: Owned>(seconds: Int, ask: fn() -> T) -> T? {
   await race(
     () => some(await ask()),
     () => {
       // One long sleep would run out while the page was frozen.
-      for _ in 0..seconds { await sleep(1s) }
+      var waited = 0
+      while waited < seconds {
+        await sleep(1s)
+        if Window.is_visible() { waited += 1 }
+      }
+
       none
     },
   )
-}
-
-fn list() -> List<Text>? {
-  :listed(keys) = try await in_time(5, () => await TripFiles.keys()) else return none
-  keys
-}
-
-fn stored_head() -> Head? {
-  :found(file) = try await in_time(5, () => await TripFiles.get(head_key)) else return none
-  keepsake.read_head(file)
 }
 
 // What a look for the kept trip finds. A look waits for as long as the browser does.

@@ -275,3 +275,22 @@ test "there's no warning for a short silence, or for one while the page is hidde
     },
   )
 }
+
+test "after the clock is changed, a tab that's left open doesn't replace the trip that's played" {
+  set_time_limit(10m)
+  left_open = underground("/?cave=7")
+  left_open.resize(400, 400)
+  hold(left_open, "right", 2s)
+  wait(2s)
+  left_open.hide()
+  tab = small_title(8)
+  Faults.move_clock(each(-1h, -1m, 1h))
+  tab.click("Go underground")
+  tab.click("End that trip")
+  hold(tab, "right", 5s)
+  wait(3s)
+  tab.reload()
+  always(() => offer(tab) == "Carry on" and stored_cave() == 8, () => wait(2s))
+  tab.click("Previous cave")
+  expect offer(tab) == "Go underground"
+}

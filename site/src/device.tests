@@ -294,3 +294,48 @@ test "after the clock is changed, a tab that's left open doesn't replace the tri
   tab.click("Previous cave")
   expect offer(tab) == "Go underground"
 }
+
+// Both have a trip under way, and cave 8's was played last.
+fn two_tabs(has_count: Bool) -> List<BrowserTab> {
+  tabs: List<BrowserTab> = [small_title(7), small_title(8)]
+  for tab in tabs {
+    tab.set_frame_rate(1)
+
+    // That's just the texts, since the files are the test's.
+    tab.set_storage_full(not has_count)
+    tab.click("Go underground")
+    if is_asking(tab) { tab.click("End that trip") }
+    wait(1500ms)
+  }
+
+  tabs
+}
+
+test "the trip that was played last is kept, however the clock is changed between plays" {
+  set_time_limit(10m)
+  tabs = two_tabs(each(true, false))
+  for i, change in [-1h, -3s, 1h, 0s, -2s] {
+    Faults.move_clock(change)
+    tabs[i % 2].press("space")
+    wait(1100ms)
+    always(() => stored_cave() == 7 + i % 2, () => wait(1900ms))
+  }
+}
+
+test "of two trips that were both played while storage was down, the later one is kept" {
+  set_time_limit(10m)
+  (fault, last) = (each(Fault.silent, Fault.refusing), each(0, 1))
+  tabs = two_tabs(true)
+  for change in [-1h, 1h] {
+    Faults.set(fault)
+    for tab in [tabs[1 - last], tabs[last]] {
+      tab.press("space")
+      wait(1s)
+      Faults.move_clock(change)
+    }
+
+    Faults.set(none)
+    wait(1100ms)
+    always(() => stored_cave() == 7 + last, () => wait(2s))
+  }
+}

@@ -104,6 +104,9 @@ fn keep() -> Bool {
 
 // With nothing kept, another tab may have gone home, and one that's left open mustn't undo that.
 fn is_played_last(kept: Head?) -> Bool {
+  // A tab that has only been left open writes over its own trip, and over no other.
+  claim if not @has_news { result == (kept?.played_at == @played_at) }
+
   kept.map(head => head.gives_way_to(@played_at, WallClock.now())) else @has_news
 }
 

@@ -5,7 +5,7 @@ import widgets/toasts
 import ./device { TripFiles, WallClock }
 import ./game
 import ./rules/caves { CaveNumber }
-import ./rules/keepsake { Cutter, Head, head_key }
+import ./rules/keepsake { Cutter, Head, Play, head_key }
 import ./rules/trip { Trip }
 import ./turns
 
@@ -19,9 +19,7 @@ var cutter = Cutter {}
 // Whether the trip that she went home from may still be among the browser's files.
 pub var is_dropping = false
 
-// When the player last did something to this tab's trip, and whether that has yet to be kept.
-var played_at = WallClock.now()
-var has_news = false
+var play = Play { at: WallClock.now(), is_news: false }
 var was_ever_refused = false
 
 // Listing a long trail's pieces would drop frames, so the head's word is taken for them until
@@ -37,7 +35,7 @@ pub fn begin(take pieces: Cutter) {
 
 pub fn note_play() {
   if @begun_at is none { return }
-  (@played_at, @has_news) = (WallClock.now(), true)
+  @play = Play { at: WallClock.now(), is_news: true }
   turns.note_play()
 }
 
@@ -71,15 +69,16 @@ fn note_refusal() { (@should_list, @was_ever_refused) = (true, true) }
 
 // Returns false if the browser refused, or didn't answer.
 fn keep() -> Bool {
-  // The logbook is among the texts in storage, and this reaches only the files.
-  claim never uses Storage except [TripFiles]
+  // The logbook is among the texts in storage, and this writes only the files.
+  claim never uses Storage except [TripFiles, Storage.get]
+  claim before write { last may_replace returned true }
 
+  if turns.current() == :theirs { return give_way() }
   answer = await in_time(patience, () => await TripFiles.get(head_key)) else return false
   earlier = if answer is :found(file) { keepsake.read_head(file) } else { none }
-  if not is_played_last(earlier) {
-    @has_news = false
-    return true
-  }
+  date = earlier?.played_at
+  if date == @play.at { @play.is_news = false }
+  if not may_replace(date) { return give_way() }
 
   var stored = Set.of(earlier?.piece_keys() else [])
   if @should_list {
@@ -88,29 +87,33 @@ fn keep() -> Bool {
     stored = Set.of(keys)
   }
 
-  // She plays on during each wait, so everything is cut from the trip as it is by then.
+  // She plays on during each wait, here or in another tab, so each write goes by how things stand.
   while @cutter.next_piece(game.trip, stored) is some((key, contents)) {
+    if not may_replace(date) { return give_way() }
     if not await write(key, contents) { return false }
     stored.add(key)
   }
 
-  head = @cutter.head(game.trip, @played_at)
+  if not may_replace(date) { return give_way() }
+  head = @cutter.head(game.trip, @play.at)
   if head != earlier and not await write(head_key, head.written()) { return false }
-  @has_news = @played_at != head.played_at
+  if not may_replace(head.played_at) { return give_way() }
   wanted = Set.of(head.piece_keys() + [head_key])
   unwanted = stored.keys().filter(key => not wanted.has(key))
   await in_time(patience, () => await remove(unwanted)) is not none
 }
 
-// With nothing kept, another tab may have gone home, and one that's left open mustn't undo that.
-fn is_played_last(kept: Head?) -> Bool {
-  // A tab that has only been left open writes over its own trip, and over no other.
-  claim if not @has_news { result == (kept?.played_at == @played_at) }
+fn may_replace(kept: Moment?) -> Bool { @play.may_replace(kept, turns.current(), WallClock.now()) }
 
-  kept.map(head => head.gives_way_to(@played_at, WallClock.now())) else @has_news
+// Leaving the files to another tab isn't a refusal, so this returns true.
+fn give_way() -> Bool {
+  @play.is_news = false
+  true
 }
 
-fn write(key: Str, contents: [u8]) -> Bool { await in_time(patience, () => await TripFiles.put(key, contents)) is some(:done) }
+fn write(key: Str, contents: [u8]) -> Bool {
+  await in_time(patience, () => await TripFiles.put(key, contents)) is some(:done)
+}
 
 fn remove(keys: [Text]) { _ = await all_of(keys, key => await TripFiles.remove(key)) }
 
@@ -197,10 +200,11 @@ fn remove_trip() -> Bool {
   :listed(keys) = await TripFiles.keys() else return false
   if not keys.has(head_key) { return true }
   :found(file) = await TripFiles.get(head_key) else return false
-  if keepsake.read_head(file) is some(head) and not is_played_last(head) { return true }
+  if keepsake.read_head(file) is some(head) and not may_replace(head.played_at) {
+    // If it's still this trip's head, the other tab has yet to replace it.
+    return head.played_at != @play.at
+  }
 
-  // A tab that has been played in since is about to replace that head, or just has.
-  if turns.current() == :theirs { return false }
   if await TripFiles.remove(head_key) is not :done { return false }
   await remove(keys.filter(key => key != head_key))
   true

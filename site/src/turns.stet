@@ -1,13 +1,13 @@
-// Which tab was played in last. The tabs share a count, which goes up whenever play moves to another
-// of them. It isn't among the trip's files, since it has to answer at once when those don't.
+// Which tab was played in last. The tabs share a count, which goes up whenever play moves to
+// another of them. It isn't among the trip's files, since it has to answer at once when those
+// don't.
+import ./rules/keepsake { Turn }
+
 const key = "turn"
 
 // The count as it stood when this tab was last played in, and whether this tab had written it.
 var count: Text? = none
 var is_ours = false
-
-// It's unknown if the browser won't keep the count.
-pub type Turn = ours | theirs | unknown
 
 pub fn note_play() {
   // The logbook is in the same storage.

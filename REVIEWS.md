@@ -1,5 +1,7 @@
 # Reviews
 
+The bugs in both reviews below have since been fixed.
+
 ## 2027-01-08, of aea2061 (Carry on after a reload)
 
 ### What was tried

@@ -99,8 +99,7 @@ fn keep() -> Bool {
   if head != earlier and not await write(head_key, head.written()) { return false }
   if not may_replace(head.played_at) { return give_way() }
   wanted = Set.of(head.piece_keys() + [head_key])
-  unwanted = stored.keys().filter(key => not wanted.has(key))
-  await in_time(patience, () => await remove(unwanted)) is not none
+  await remove(stored.keys().filter(key => not wanted.has(key)))
 }
 
 fn may_replace(kept: Moment?) -> Bool { @play.may_replace(kept, turns.current(), WallClock.now()) }
@@ -115,7 +114,15 @@ fn write(key: Str, contents: [u8]) -> Bool {
   await in_time(patience, () => await TripFiles.put(key, contents)) is some(:done)
 }
 
-fn remove(keys: [Text]) { _ = await all_of(keys, key => await TripFiles.remove(key)) }
+// Returns false if the browser went silent. They go one at a time, since a long trail's would hold
+// up every other call for so long that it seemed to have.
+fn remove(keys: [Text]) -> Bool {
+  for key in keys {
+    if await in_time(patience, () => await TripFiles.remove(key)) is none { return false }
+  }
+
+  true
+}
 
 // This is none if the browser takes longer to answer, not counting while the page is hidden.
 pub fn in_time<T: Owned>(seconds: Int, ask: fn() -> T) -> T? {
@@ -173,7 +180,7 @@ fn read<T: Owned>(make: fn(Head, [List<u8>]) -> T?) -> Kept<T> {
     }
 
     if is_last_try {
-      await remove(files.keys())
+      _ = await remove(files.keys().sorted_by(key => key != head_key))
       toasts.show("The kept trip couldn't be read, so it has been dropped.", kind: :warning)
       return :nothing
     }
@@ -206,6 +213,6 @@ fn remove_trip() -> Bool {
   }
 
   if await TripFiles.remove(head_key) is not :done { return false }
-  await remove(keys.filter(key => key != head_key))
+  _ = await remove(keys.filter(key => key != head_key))
   true
 }

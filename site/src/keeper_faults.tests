@@ -1,6 +1,7 @@
 // Keeping a trip on a device whose storage fails or goes silent, or whose clock is changed.
 import test_tabs { BrowserTab, becomes_true, css, wait }
-import ./faults { Fault, Faults, FaultyDevice, stored_cave }
+import ./device { TripFiles, WallClock }
+import ./fake_device { Fault, Faults, FaultyDevice, stored_cave }
 import ./player { at_title, carry_on, helmet, hold, offer, underground }
 import ./rules/keepsake { Cutter, head_key }
 import ./rules/pilot

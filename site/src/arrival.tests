@@ -1,7 +1,7 @@
 import test_tabs { BrowserTab, TestColor, becomes_true, css, wait }
 import ./rules/badger
 import ./art/camera { Camera }
-import ./player { helmet, is_still, lead_along, underground }
+import ./player { arrival_time, go_home, helmet, is_still, lead_along, underground }
 import ./rules/caves { CaveNumber }
 import ./rules/hollow { Cellar, Hollow, House }
 import ./rules/pilot
@@ -38,8 +38,7 @@ test "a whole trip: she surfaces, hands over the survey, backs down and comes up
   wait(4s)
 
   // It's about 22 m at 57 cm a second, and then there's the backing out and the rolling.
-  heading = tab.texts(css("h1"))[0]
-  time = heading.strip_prefix("Up through the jam cellar in ") else panic("she hasn't surfaced")
+  (heading, time) = (tab.texts(css("h1"))[0], arrival_time(tab))
   expect "0:45" < time < "1:30"
   expect tab.has_text(css(".arrival"), "Mrs. Pickering") and tab.is_focused("Read the survey")
 
@@ -84,8 +83,7 @@ test "a whole trip: she surfaces, hands over the survey, backs down and comes up
   expect tab.texts(css("h1")) == ["Pickle Chimney"] and helmet(tab).y == 320 and is_still(tab)
 
   player.hold(tab, "up", 6s)
-  tab.click("Go home")
-  tab.click("End the trip")
+  go_home(tab)
   expect tab.texts(css(".logbook .done")) == ["Mrs. Pickering {time}"]
   tab.click("Go underground")
   expect tab.texts(css("h1")) == ["Badger Pot"]

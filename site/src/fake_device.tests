@@ -1,7 +1,9 @@
 // A device whose files and clock a test can upset. All of the test's tabs share it.
 import ./device { TripFiles, WallClock }
 import ./rules/caves { CaveNumber }
+import ./rules/fixtures { files_of }
 import ./rules/keepsake { head_key }
+import ./rules/trip { Trip }
 
 // `unreadable` lists the files, but won't give their contents.
 pub type Fault = silent | refusing | unreadable | one_failed_read
@@ -83,6 +85,13 @@ fn FaultyDevice.fails_to_read(edit self) -> Bool {
   if @fault != :one_failed_read { return @fault == :refusing }
   @fault = none
   true
+}
+
+// Keeps a trip that's made by the test, as a page that has since been closed would have.
+pub fn leave_on_device(trip: Trip) {
+  for key, contents in files_of(trip, WallClock.now() - 1s) {
+    expect TripFiles.put(key, contents) is :done
+  }
 }
 
 pub fn stored_cave() -> CaveNumber? {

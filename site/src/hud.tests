@@ -1,17 +1,15 @@
 import test_tabs { BrowserTab, becomes_true, css, wait }
-import ./player { helmet, hold, is_still, tip, underground }
+import ./player { helmet, hold, is_still, state, tip, underground }
 import ./rules/caves
 import ./rules/pilot
 import ./rules/vector { xy }
 
 with test_tabs
 
-fn state(tab: BrowserTab) -> Text { tab.texts(css(".whereabouts p"))[0] }
-
 test "she starts on her front in Badger Pot, and the page says how to crawl" {
   tab = underground()
   expect tab.texts(css("h1")) == ["Badger Pot"]
-  expect state(tab) == "4.1 m down · on her front · chest 29 cm"
+  expect state(tab) == "Cave 1 Badger Pot 4.1 m down · on her front · chest 29 cm"
   expect tip(tab).starts_with("Press and hold ahead")
 }
 

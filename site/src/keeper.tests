@@ -1,14 +1,16 @@
 import test_tabs { BrowserTab, css, wait }
-import ./player { at_title, carry_on, helmet, hold, lead_along, offer, tip, underground }
+import ./player {
+  arrival_time, at_title, carry_on, go_home, helmet, hold, lead_along, offer, start_over, state,
+  underground, wont_keep,
+}
 import ./rules/caves
+import ./rules/fixtures { files_of }
 import ./rules/keepsake { Cutter, Head, head_key }
 import ./rules/pilot
 import ./rules/trip { Trip }
 import ./rules/vector { xy }
 
 with test_tabs
-
-fn state(tab: BrowserTab) -> List<Text> { tab.texts(css(".whereabouts")) }
 
 // The survey's list, widths and "?" marks, and the air and the route that it draws.
 fn sheet(tab: BrowserTab) -> List<Text> {
@@ -55,10 +57,10 @@ test "her breath waits for her while she reads the survey, and while she's away"
   tab.press("s")
   wait(63s)
   carry_on(tab)
-  expect state(tab)[0].ends_with("chest 22 cm")
+  expect state(tab).ends_with("chest 22 cm")
   expect ["2 s", "3 s", "4 s"].any(it => tab.has_text("Breathe in", it))
   wait(5s)
-  expect state(tab)[0].ends_with("chest 29 cm")
+  expect state(tab).ends_with("chest 29 cm")
 }
 
 test "a find stays found, and isn't announced again" {
@@ -87,7 +89,7 @@ test "she carries on in a cellar with the same time, until Go home drops the tri
   lead_along(tab, pilot.way_up(caves.numbered(2), :jam), number: 2)
   wait(6s)
   (place, card) = (helmet(tab), tab.texts(css(".arrival")))
-  time = tab.texts(css("h1"))[0].strip_prefix("Up through the jam cellar in ") else panic("not up")
+  time = arrival_time(tab)
 
   tab.reload()
   wait(60s)
@@ -96,8 +98,7 @@ test "she carries on in a cellar with the same time, until Go home drops the tri
   wait(2s)
   expect helmet(tab) == place and tab.texts(css(".arrival")) == card
 
-  tab.click("Go home")
-  tab.click("End the trip")
+  go_home(tab)
   expect offer(tab) == "Go underground"
   tab.reload()
   expect offer(tab) == "Go underground"
@@ -110,9 +111,7 @@ test "Start over replaces the kept trip" {
   (start, fresh) = (helmet(tab), sheet(tab))
   hold(tab, "right", 9s)
   expect tab.texts(css("h1")) == ["The Letterbox"] and sheet(tab) != fresh
-  tab.press("s")
-  tab.click("Start over")
-  tab.click("Tear it up")
+  start_over(tab)
   wait(3s)
   carry_on(tab)
   expect helmet(tab) == start and sheet(tab) == fresh
@@ -234,23 +233,10 @@ test "of two trips that are open, the one that was played last is kept, whole" {
 
 // Keeps a trip that's made here, as another tab would.
 fn store(tab: BrowserTab, trip: Trip, when: Moment) {
-  var pieces = Cutter {}, stored = Set<Text>()
-  while pieces.next_piece(trip, stored) is some((key, contents)) {
-    tab.store_file(key, contents)
-    stored.add(key)
-  }
-
-  tab.store_file(head_key, pieces.head(trip, when).written())
+  for key, contents in files_of(trip, when) { tab.store_file(key, contents) }
 }
 
 const long_ago = Moment.from_ms(0)
-
-fn go_home(tab: BrowserTab) {
-  wait(1s)
-  tab.click("Go home")
-  tab.click("End the trip")
-  wait(3s)
-}
 
 test "Go home leaves a trip that was played later, and a tab that's left open brings none back" {
   set_time_limit(10m)
@@ -264,10 +250,13 @@ test "Go home leaves a trip that was played later, and a tab that's left open br
   wait(1s)
   third = at_title()
   third.click("Carry on")
+  wait(1s)
 
   go_home(first)
+  wait(3s)
   expect offer(first) == "Carry on"
   go_home(third)
+  wait(3s)
   expect offer(first) == "Go underground" and second.is_visible("Go home")
   expect pieces.size > 5 and (pieces + [head_key]).all(key => first.stored_file(key) is none)
 }
@@ -282,7 +271,6 @@ test "a kept trip that's dated in the future doesn't keep out the next" {
 }
 
 const dropped = "The kept trip couldn't be read, so it has been dropped."
-const refused = "This browser won't keep the trip, so a reload will lose it."
 const logbooks = `{"books":[[2,{"best_times":{"jam":83},"finds":[]}]]}`
 
 type Damage = nonsense | empty_head | changed_time | changed_piece | lost_piece
@@ -338,15 +326,13 @@ test "if the browser won't keep the trip, it says so once, plays on, and keeps i
   tab.click("Go underground")
   tab.resize(400, 400)
   hold(tab, "right", 3s)
-  expect tab.is_visible(refused) and tab.count(css(".toast")) == 1
+  expect tab.is_visible(wont_keep) and tab.count(css(".toast")) == 1
   expect not tab.screen().contains("couldn't be saved")
   hold(tab, "right", 6s)
-  expect tab.texts(css("h1")) == ["The Letterbox"] and not tab.is_visible(refused)
-  tab.press("s")
-  tab.click("Start over")
-  tab.click("Tear it up")
+  expect tab.texts(css("h1")) == ["The Letterbox"] and not tab.is_visible(wont_keep)
+  start_over(tab)
   hold(tab, "right", 2s)
-  expect not tab.is_visible(refused) and kept_head(tab) is none
+  expect not tab.is_visible(wont_keep) and kept_head(tab) is none
 
   tab.set_storage_full(false)
   wait(2s)

@@ -1,9 +1,11 @@
 // Keeping a trip on a device whose storage fails or goes silent, or whose clock is changed.
 import test_tabs { BrowserTab, becomes_true, css, wait }
 import ./device { TripFiles, WallClock }
-import ./fake_device { Fault, Faults, FaultyDevice, stored_cave }
-import ./player { at_title, carry_on, helmet, hold, offer, underground }
-import ./rules/keepsake { Cutter, head_key }
+import ./fake_device { Fault, Faults, FaultyDevice, leave_on_device, stored_cave }
+import ./player {
+  arrival_time, at_title, carry_on, go_home, helmet, hold, offer, start_over, underground,
+  wont_keep,
+}
 import ./rules/pilot
 import ./rules/trip { Trip }
 import ./rules/vector { xy }
@@ -59,20 +61,10 @@ test "while storage is silent Go underground asks, and once it answers Carry on 
   expect helmet(tab) == xy(380, 490)
 }
 
-// Keeps a trip that's made here, as a page that has since been closed would have.
-fn store(trip: Trip) {
-  var pieces = Cutter {}
-  while pieces.next_piece(trip, Set.of(Faults.stored().keys())) is some((key, contents)) {
-    expect TripFiles.put(key, contents) is :done
-  }
-
-  expect TripFiles.put(head_key, pieces.head(trip, WallClock.now() - 1s).written()) is :done
-}
-
-fn store_trip_in_cave_7() {
+fn leave_trip_in_cave_7() {
   var trip = Trip(7)
   pilot.spend(edit trip, 300, :crawl(xy(1, 0)))
-  store(trip)
+  leave_on_device(trip)
 }
 
 fn small_title(number: Int) -> BrowserTab {
@@ -84,7 +76,7 @@ fn small_title(number: Int) -> BrowserTab {
 test "whatever storage does, and whenever, the first screen loses no trip without a yes" {
   set_time_limit(10m)
   (fault, is_from_load, number) = (each(Fault.all), each(true, false), each(7, 8))
-  store_trip_in_cave_7()
+  leave_trip_in_cave_7()
   kept = Faults.stored()
   if is_from_load { Faults.set(fault) }
   tab = small_title(number)
@@ -111,7 +103,7 @@ test "whatever storage does, and whenever, the first screen loses no trip withou
 
 test "whatever storage does, she sets out after a yes, and that trip is kept once it can be" {
   set_time_limit(5m)
-  store_trip_in_cave_7()
+  leave_trip_in_cave_7()
   tab = small_title(8)
   Faults.set(each(Fault.all))
   tab.click("Go underground")
@@ -125,17 +117,11 @@ test "whatever storage does, she sets out after a yes, and that trip is kept onc
 }
 
 fn at_the_card() -> BrowserTab {
-  store(pilot.in_jam_cellar())
+  leave_on_device(pilot.in_jam_cellar())
   tab = small_title(1)
   tab.click("Carry on")
   wait(2s)
   tab
-}
-
-fn go_home(tab: BrowserTab) {
-  tab.click("Go home")
-  tab.click("End the trip")
-  expect becomes_true(2s, () => offer(tab) != "")
 }
 
 fn go_anyway(tab: BrowserTab) {
@@ -147,7 +133,7 @@ fn go_anyway(tab: BrowserTab) {
 test "while storage is silent she goes home at once, and its answer doesn't end her next trip" {
   set_time_limit(5m)
   tab = at_the_card()
-  time = tab.texts(css("h1"))[0].strip_prefix("Up through the jam cellar in ") else panic("not up")
+  time = arrival_time(tab)
   Faults.set(:silent)
   go_home(tab)
   expect tab.texts(css(".logbook .done")) == ["Mrs. Pickering {time}"]
@@ -207,8 +193,6 @@ test "whatever storage does, Go home brings the first screen, and drops that tri
   expect if rival == :absent { Faults.stored().is_empty() } else { stored_cave() == 8 }
 }
 
-const wont_keep = "This browser won't keep the trip, so a reload will lose it."
-
 fn warnings(tab: BrowserTab) -> Int { tab.count(css(".toast"), showing: wont_keep) }
 
 test "if storage goes silent in mid-trip, the page says so, and keeps the trip when it answers" {
@@ -230,7 +214,7 @@ test "if storage goes silent in mid-trip, the page says so, and keeps the trip w
 
 test "whichever call meets the silence, there's one warning in time, even if she starts over" {
   set_time_limit(10m)
-  store_trip_in_cave_7()
+  leave_trip_in_cave_7()
   tab = small_title(8)
   tab.set_frame_rate(1)
   tab.click("Go underground")
@@ -240,9 +224,7 @@ test "whichever call meets the silence, there's one warning in time, even if she
   tab.click("End that trip")
   for _ in 0..2 {
     wait(4s)
-    tab.press("s")
-    tab.click("Start over")
-    tab.click("Tear it up")
+    start_over(tab)
   }
 
   expect becomes_true(2s, () => warnings(tab) == 1)

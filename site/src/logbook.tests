@@ -1,6 +1,6 @@
 import json
 import test_tabs { BrowserTab, css, open_tab, wait }
-import ./player { at_title, helmet, lead_along, type_cave, underground }
+import ./player { arrival_time, at_title, go_home, helmet, lead_along, type_cave, underground }
 import ./rules/pilot
 
 with test_tabs
@@ -64,9 +64,8 @@ test "today's logbook is cave 1's, and a time in cave 2 goes under cave 2 alone"
   wait(2s)
   lead_along(tab, pilot.way_up(caves.numbered(2), :jam), number: 2)
   wait(4s)
-  time = tab.texts(css("h1"))[0].strip_prefix("Up through the jam cellar in ") else panic("not up")
-  tab.click("Go home")
-  tab.click("End the trip")
+  time = arrival_time(tab)
+  go_home(tab)
   new_entries: List<Text> = [
     "Mrs. Pickering {time}",
     "Cellar 2: ?",

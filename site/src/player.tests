@@ -1,9 +1,11 @@
 // What the page tests do with a tab.
-import test_tabs { BoundingBox, BrowserTab, css, open_tab, wait }
+import test_tabs { BoundingBox, BrowserTab, becomes_true, css, open_tab, wait }
 import ./rules/caves { CaveNumber }
 import ./rules/pilot
 import ./rules/trip { Trip }
 import ./rules/vector { Vector, xy }
+
+pub const wont_keep = "This browser won't keep the trip, so a reload will lose it."
 
 // Few frames make for quick tests, and the game's ticks keep their rate regardless.
 pub fn at_title(address: Str = "/", browser: Str = "tab") -> BrowserTab {
@@ -25,6 +27,18 @@ pub fn offer(tab: BrowserTab) -> Text { tab.texts(css(".title .primary")).join("
 pub fn carry_on(tab: BrowserTab) {
   tab.reload()
   tab.click("Carry on")
+}
+
+pub fn start_over(tab: BrowserTab) {
+  tab.press("s")
+  tab.click("Start over")
+  tab.click("Tear it up")
+}
+
+pub fn go_home(tab: BrowserTab) {
+  tab.click("Go home")
+  tab.click("End the trip")
+  expect becomes_true(2s, () => offer(tab) != "")
 }
 
 pub fn type_cave(tab: BrowserTab, text: Str) {
@@ -95,6 +109,15 @@ pub fn expect_legible_sheet(tab: BrowserTab) {
 fn encloses(outer: BoundingBox, inner: BoundingBox) -> Bool {
   outer.x <= inner.x <= outer.x + outer.width - inner.width
     and outer.y <= inner.y <= outer.y + outer.height - inner.height
+}
+
+// Her cave, passage, depth, posture and chest, as the corner of the screen has them.
+pub fn state(tab: BrowserTab) -> Text { tab.texts(css(".whereabouts"))[0] }
+
+// The time on the card, once she has come up in the jam cellar.
+pub fn arrival_time(tab: BrowserTab) -> Text {
+  heading = tab.texts(css("h1"))[0]
+  heading.strip_prefix("Up through the jam cellar in ") else panic("she hasn't surfaced")
 }
 
 pub fn tip(tab: BrowserTab) -> Text { tab.texts(css(".tip")).join("") }

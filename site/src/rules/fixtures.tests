@@ -1,13 +1,15 @@
-// Small caves for the tests, and her outline. Each cave begins as a tube that runs east along y
-// = 0.
+// What several files of tests share: small caves, measurements of their own, and a trip's files.
 import ./arms { Arm, arm_radius }
 import ./body { Pose }
 import ./cave { Cave }
 import ./caver { Caver }
+import ./keepsake { Cutter, head_key }
 import ./passage { Passage, Waypoint, via }
 import ./trail { Trail }
+import ./trip { Trip }
 import ./vector { Disc, Vector, toward, xy }
 
+// Each small cave begins as a tube that runs east along y = 0.
 pub fn cave_along(take waypoints: List<Waypoint>) -> Frozen<Cave> {
   Frozen.of(Cave([Passage { name: "Tube", waypoints }]))
 }
@@ -38,4 +40,15 @@ pub fn flanks(joints: [Disc]) -> List<Vector> {
 
 pub fn arm_flanks(arm: Arm) -> List<Vector> {
   flanks([arm.shoulder, arm.elbow, arm.hand].map(center => Disc { center, radius: arm_radius }))
+}
+
+// The files that a page would keep this trip in, with the head last.
+pub fn files_of(trip: Trip, played_at: Moment) -> Map<Text, List<u8>> {
+  var cutter = Cutter {}, files = Map<Text, List<u8>>()
+  while cutter.next_piece(trip, Set.of(files.keys())) is some((key, contents)) {
+    files[key] = contents
+  }
+
+  files[head_key] = cutter.head(trip, played_at).written()
+  files
 }

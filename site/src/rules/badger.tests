@@ -1,5 +1,6 @@
 // Where the side passages begin. These go by the passages as they're laid out, and not by the Cave.
 import ./cave { Stretch }
+import ./fixtures { along_rays }
 import ./lamp { Lamp }
 import ./plan
 import ./survey { Survey }
@@ -96,13 +97,7 @@ test "from anywhere in a chamber, a side passage is listed just when her light g
     is_listed = seen.entries(hollow).any(entry => entry.name == fork.side)
     listings.add(is_listed)
 
-    // These are every 2 cm along each painted ray.
-    lit = lamp.outline(hollow).flat_map(corner => {
-      steps = (corner.distance_to(lamp.position) / 2).to_int_clamped() + 1
-      List.filled_by(steps + 1, i => corner.blend(lamp.position, F64(i) / F64(steps)))
-    })
-
-    is_past = lit.any(
+    is_past = along_rays(lamp, hollow, 2).any(
       place => place.distance_to(mouth) < 70
         and room_in(chamber, place) < 0
         and room_in(side, place) > 0

@@ -1,4 +1,5 @@
 // These go by each cave's shape, and not by how it was dug.
+import ./fixtures { tape_across }
 import ./pilot { line_along, way_along, way_up }
 import ./survey
 import ./vector { Disc }
@@ -91,9 +92,7 @@ test "each squeeze has a mark that agrees with a tape, and only the slot's is un
       continue
     }
 
-    (middle, across) = (survey.narrow_end(squeeze).center, squeeze.direction().quarter_turn())
-    millimeters = List.filled_by(500, i => middle + across * (F64(i) / 10 - 25))
-    width = (millimeters.count(point => cave.room_at(point) > 0) + 5) / 10
+    width = tape_across(cave, squeeze)
     expect narrowings == 1 and width == survey.width(squeeze)
     expect if passage == slot { 16 <= width <= 20 } else { 25 <= width <= 27 }
   }

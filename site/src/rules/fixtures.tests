@@ -1,10 +1,12 @@
 // What several files of tests share: small caves, measurements of their own, and a trip's files.
 import ./arms { Arm, arm_radius }
 import ./body { Pose }
-import ./cave { Cave }
+import ./cave { Cave, Stretch }
 import ./caver { Caver }
 import ./keepsake { Cutter, head_key }
+import ./lamp { Lamp }
 import ./passage { Passage, Waypoint, via }
+import ./survey
 import ./trail { Trail }
 import ./trip { Trip }
 import ./vector { Disc, Vector, toward, xy }
@@ -40,6 +42,21 @@ pub fn flanks(joints: [Disc]) -> List<Vector> {
 
 pub fn arm_flanks(arm: Arm) -> List<Vector> {
   flanks([arm.shoulder, arm.elbow, arm.hand].map(center => Disc { center, radius: arm_radius }))
+}
+
+// A squeeze's width in centimeters, by a tape that's held across it and read every millimeter.
+pub fn tape_across(cave: Cave, squeeze: Stretch) -> Int {
+  (middle, across) = (survey.narrow_end(squeeze).center, squeeze.direction().quarter_turn())
+  millimeters = List.filled_by(500, i => middle + across * (F64(i) / 10 - 25))
+  (millimeters.count(point => cave.room_at(point) > 0) + 5) / 10
+}
+
+// Points along each of a lamp's painted rays, which are no farther apart than `gap`.
+pub fn along_rays(lamp: Lamp, cave: Cave, gap: F64) -> List<Vector> {
+  lamp.outline(cave).flat_map(corner => {
+    steps = (corner.distance_to(lamp.position) / gap).to_int_clamped() + 1
+    List.filled_by(steps + 1, i => corner.blend(lamp.position, F64(i) / F64(steps)))
+  })
 }
 
 // The files that a page would keep this trip in, with the head last.

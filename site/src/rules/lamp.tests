@@ -1,5 +1,5 @@
 import ./badger
-import ./fixtures { tube }
+import ./fixtures { along_rays, tube }
 import ./survey { Survey }
 import ./vector { xy }
 
@@ -91,13 +91,7 @@ test "all through the cave, the survey draws all the air that's painted lit, and
     var seen = Survey()
     seen.record(cave, lamp)
     (listed, drawn) = (seen.stretches(cave), seen.air(cave))
-
-    // These are every 3 cm along each painted ray.
-    lit = lamp.outline(cave).flat_map(corner => {
-      steps = (corner.distance_to(lamp.position) / 3).to_int_clamped() + 1
-      List.filled_by(steps + 1, i => corner.blend(lamp.position, F64(i) / F64(steps)))
-    })
-
+    lit = along_rays(lamp, cave, 3)
     expect lit.first_where(place => drawn.all(it => room_in(it, place) < 0)) == none
     expect listed.first_where(it => lit.all(place => room_in(it, place) < 0)) == none
   }

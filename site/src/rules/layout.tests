@@ -52,9 +52,8 @@ test "all the way to each cellar, on each size of paper, every label has a place
   }
 }
 
-test "with all of the cave lit, every label has a place near its home, wherever she is" {
-  set_time_limit(240s)
-  hollow = badger.lay_out()
+// Lights all of a cave, and tries the sheet with her in one stretch of every `stride`.
+fn expect_legible_all_lit(hollow: Hollow, stride: Int) {
   cave = hollow.cave
   var surveyed = Survey()
   for stretch in cave.stretches {
@@ -62,9 +61,14 @@ test "with all of the cave lit, every label has a place near its home, wherever 
   }
 
   expect surveyed.lit.size == cave.stretches.size
-  for i in 0..cave.stretches.size by 13 {
+  for i in 0..cave.stretches.size by stride {
     expect_legible(surveyed, hollow, cave.stretches[i].middle(), papers[i % papers.size])
   }
+}
+
+test "with all of the cave lit, every label has a place near its home, wherever she is" {
+  set_time_limit(240s)
+  expect_legible_all_lit(badger.lay_out(), 13)
 }
 
 test "labels that all want one place are set round it, and keep off a mark" {
@@ -96,13 +100,5 @@ fn expect_legible_throughout(hollow: Hollow) {
     for paper in papers { expect_legible(surveyed, hollow, line[line.size - 8], paper) }
   }
 
-  var surveyed = Survey()
-  for stretch in cave.stretches {
-    surveyed.record(cave, Lamp { position: stretch.middle(), aim: 0 })
-  }
-
-  expect surveyed.lit.size == cave.stretches.size
-  for i in 0..cave.stretches.size by 53 {
-    expect_legible(surveyed, hollow, cave.stretches[i].middle(), papers[i % papers.size])
-  }
+  expect_legible_all_lit(hollow, 53)
 }

@@ -1,6 +1,6 @@
 import ./badger
 import ./body { Pose }
-import ./fixtures { arm_flanks, flanks }
+import ./fixtures { arm_flanks, flanks, tape_across }
 import ./likeness
 import ./pilot { follow, spend, to_ballroom, to_grovel, to_parlor, way_to }
 import ./plan
@@ -88,9 +88,7 @@ test "each squeeze's mark agrees with a tape held across it" {
   var marks = List<Int>()
   for passage in 0..cave.names.size {
     squeeze = survey.squeeze_in(cave.stretches, passage) else continue
-    (middle, across) = (survey.narrow_end(squeeze).center, squeeze.direction().quarter_turn())
-    millimeters = List.filled_by(500, i => middle + across * (F64(i) / 10 - 25))
-    expect (millimeters.count(point => cave.room_at(point) > 0) + 5) / 10 == survey.width(squeeze)
+    expect tape_across(cave, squeeze) == survey.width(squeeze)
     marks.push(survey.width(squeeze))
   }
 

@@ -33,6 +33,19 @@ test "the arrows steer, Shift halves her speed, and B backs out" {
   expect helmet(tab) == start
 }
 
+test "an arrow does nothing with Ctrl, or with its opposite" {
+  tab = underground()
+  tab.key_down("control")
+  hold(tab, "right", 2s)
+  tab.key_up("control")
+  expect helmet(tab).x == 240
+  hold(tab, "right", 1s)
+  expect helmet(tab).x == 290
+  tab.key_down("left")
+  hold(tab, "right", 2s)
+  expect helmet(tab).x == 290
+}
+
 test "a second finger doesn't take over the steering, or end it" {
   tab = underground()
   start = helmet(tab)

@@ -1,5 +1,5 @@
 import test_tabs { BrowserTab, becomes_true, css, wait }
-import ./player { helmet, hold, is_still, state, tip, underground }
+import ./player { helmet, hold, is_still, roll_over, state, tip, underground }
 import ./rules/caves
 import ./rules/pilot
 import ./rules/vector { xy }
@@ -28,6 +28,27 @@ test "the Letterbox stops her until she does as the tip says" {
   tab.press("space")
   hold(tab, "right", 4s)
   expect tab.texts(css("h1")) == ["Pancake Parlor"] and tip(tab) == ""
+}
+
+test "out of breath in the Letterbox, she can't go on, and gets her breath back by backing out" {
+  set_time_limit(5m)
+  tab = underground()
+  tab.resize(400, 400)
+  tab.set_frame_rate(10)
+  hold(tab, "right", 9s)
+  tab.press("space")
+  hold(tab, "right", 500ms)
+  wait(6s)
+  place = helmet(tab)
+  expect place.x == 600
+  expect tip(tab) == "Out of breath, with no room to take another. Back out and try again."
+
+  tab.press("space")
+  hold(tab, "right", 2s)
+  expect helmet(tab) == place
+  hold(tab, "b", 2s)
+  wait(2s)
+  expect tip(tab) == "" and state(tab).ends_with("chest 29 cm")
 }
 
 test "a breath lasts five seconds, or until it's pressed again" {
@@ -174,8 +195,6 @@ test "at cave 12's slot she's told to back out, breathing out doesn't help, and 
   hold(tab, "b", 30s)
   expect helmet(tab) == start
 }
-
-const roll_over = "Her back won't arch that far. Back out to somewhere roomy, and roll over."
 
 test "rocking at the corner of cave 36's Crankshaft, she's told to roll until she has backed out" {
   set_time_limit(5m)

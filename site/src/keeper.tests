@@ -1,7 +1,7 @@
 import test_tabs { BrowserTab, css, wait }
 import ./player {
-  arrival_time, at_title, carry_on, go_home, helmet, hold, lead_along, offer, start_over, state,
-  underground, wont_keep,
+  arrival_time, at_title, carry_on, go_home, helmet, hold, lead_along, offer, roll_over, start_over,
+  state, tip, underground, wont_keep,
 }
 import ./rules/caves
 import ./rules/fixtures { files_of }
@@ -63,6 +63,54 @@ test "her breath waits for her while she reads the survey, and while she's away"
   expect state(tab).ends_with("chest 29 cm")
 }
 
+test "held at the Crankshaft's corner, she's still told to roll when she carries on" {
+  set_time_limit(5m)
+  tab = underground("/?cave=36")
+  tab.resize(400, 600)
+  tab.set_frame_rate(10)
+  hold(tab, "right", 6s)
+  hold(tab, "down", 8100ms)
+  tab.key_down("up")
+  hold(tab, "right", 4s)
+  tab.key_up("up")
+  wait(2s)
+  carry_on(tab)
+  always(() => helmet(tab) == xy(700, 800) and tip(tab) == roll_over, () => wait(2s))
+}
+
+test "a snagged bag still holds her when she carries on, until she backs up to it" {
+  set_time_limit(5m)
+  tab = underground()
+  tab.resize(400, 600)
+  hold(tab, "right", 8s)
+  tab.press("space")
+  for (key, time) in [("right", 8s), ("down", 3s), ("right", 9s)] { hold(tab, key, time) }
+  expect tip(tab).starts_with("Her bag has snagged")
+  wait(2s)
+  place = helmet(tab)
+  carry_on(tab)
+  hold(tab, "right", 2s)
+  expect helmet(tab) == place and tip(tab).starts_with("Her bag has snagged")
+  hold(tab, "b", 1500ms)
+  expect tip(tab) == ""
+}
+
+// An earlier version of the game left these in Chromium, after five seconds of Right in cave 7.
+// Players have such files, so don't make them afresh to get this test to pass.
+const old_head: [u8] = embed "old_trip/head.bin"
+const old_piece: [u8] = embed "old_trip/piece.bin"
+
+test "she carries on with a trip that an earlier version of the game kept" {
+  tab = at_title("/?cave=7")
+  tab.store(:local, "turn", "1")
+  tab.store_file("trip/0-3429554697", old_piece)
+  tab.store_file("trip/head", old_head)
+  tab.reload()
+  expect offer(tab) == "Carry on"
+  tab.click("Carry on")
+  expect helmet(tab) == xy(380, 490) and tab.count(css(".toast")) == 0
+}
+
 test "a find stays found, and isn't announced again" {
   set_time_limit(5m)
   tab = underground()
@@ -115,6 +163,22 @@ test "Start over replaces the kept trip" {
   wait(3s)
   carry_on(tab)
   expect helmet(tab) == start and sheet(tab) == fresh
+}
+
+test "Start over in a cellar replaces the kept trip, and the logbook keeps the visit" {
+  set_time_limit(15m)
+  tab = underground()
+  tab.resize(400, 400)
+  lead_along(tab, pilot.way_to(:jam))
+  wait(4s)
+  time = arrival_time(tab)
+  for label in ["Read the survey", "Start over", "Tear it up"] { tab.click(label) }
+  expect tab.texts(css("h1")) == ["Badger Pot"] and tab.count(css(".arrival")) == 0
+  wait(3s)
+  tab.reload()
+  expect tab.texts(css(".logbook .done")) == ["Mrs. Pickering {time}"]
+  tab.click("Carry on")
+  expect helmet(tab) == xy(240, 410)
 }
 
 test "closing the tab in mid-crawl loses under two seconds, and nothing if the tab was hidden first" {

@@ -61,6 +61,25 @@ test "while storage is silent Go underground asks, and once it answers Carry on 
   expect helmet(tab) == xy(380, 490)
 }
 
+test "if storage is silent for ten seconds after Carry on, the page says so, and looks again" {
+  set_time_limit(5m)
+  tab = in_cave_7()
+  tab.reload()
+  expect offer(tab) == "Carry on"
+  Faults.set(:silent)
+  tab.click("Carry on")
+  always(() => tab.count(css(".toast")) == 0, () => wait(8s))
+  wait(4s)
+  expect tab.is_visible("This browser won't give the kept trip back just now.")
+  expect offer(tab) == "Go underground"
+
+  Faults.set(none)
+  always(() => tab.count(css(".moves")) == 0, () => wait(2s))
+  expect offer(tab) == "Carry on"
+  tab.click("Carry on")
+  expect helmet(tab) == xy(380, 490)
+}
+
 fn leave_trip_in_cave_7() {
   var trip = Trip(7)
   pilot.spend(edit trip, 300, :crawl(xy(1, 0)))

@@ -6,6 +6,7 @@ import ./rules/trip { Trip }
 import ./rules/vector { Vector, xy }
 
 pub const wont_keep = "This browser won't keep the trip, so a reload will lose it."
+pub const roll_over = "Her back won't arch that far. Back out to somewhere roomy, and roll over."
 
 // Few frames make for quick tests, and the game's ticks keep their rate regardless.
 pub fn at_title(address: Str = "/", browser: Str = "tab") -> BrowserTab {

@@ -75,6 +75,12 @@ test "a number that's typed without Enter is still the cave that she goes down" 
   expect tab.texts(css("h1")) == ["Nettle Pot"] and tab.address() == "/?cave=12"
 }
 
+test "an address with a leading zero names its cave, and loses the zero" {
+  tab = at_title("/?cave=07")
+  expect tab.texts(css(".chosen")) == ["Cave 7: Weasel Pot"] and tab.count(css(".toast")) == 0
+  expect tab.address() == "/?cave=7"
+}
+
 test "an address with any other number gets a message, and is ignored" {
   set_time_limit(3m)
   address = "/?cave={each("51", "0", "3.5", "abc", "")}"

@@ -5,7 +5,7 @@ import widgets/toasts
 import ./device { TripFiles, WallClock }
 import ./game
 import ./rules/caves { CaveNumber }
-import ./rules/keepsake { Cutter, Head, Play, head_key }
+import ./rules/keepsake { Cutter, Head, head_key }
 import ./rules/trip { Trip }
 import ./turns
 
@@ -19,7 +19,6 @@ var cutter = Cutter {}
 // Whether the trip that she went home from may still be among the browser's files.
 pub var is_dropping = false
 
-var play = Play { at: WallClock.now(), is_news: false }
 var was_ever_refused = false
 
 // Listing a long trail's pieces would drop frames, so the head's word is taken for them until
@@ -34,9 +33,7 @@ pub fn begin(take pieces: Cutter) {
 }
 
 pub fn note_play() {
-  if @begun_at is none { return }
-  @play = Play { at: WallClock.now(), is_news: true }
-  turns.note_play()
+  if @begun_at is not none { turns.note_play() }
 }
 
 pub fn follow_tick() { @cutter.follow(game.trip) }
@@ -71,14 +68,14 @@ fn note_refusal() { (@should_list, @was_ever_refused) = (true, true) }
 fn keep() -> Bool {
   // The logbook is among the texts in storage, and this writes only the files.
   claim never uses Storage except [TripFiles, Storage.get]
-  claim before write { last may_replace returned true }
+  claim before write { last turns.may_replace returned true }
 
   if turns.current() == :theirs { return give_way() }
   answer = await in_time(patience, () => await TripFiles.get(head_key)) else return false
   earlier = if answer is :found(file) { keepsake.read_head(file) } else { none }
   date = earlier?.played_at
-  if date == @play.at { @play.is_news = false }
-  if not may_replace(date) { return give_way() }
+  if date == turns.played_at() { turns.settle_play() }
+  if not turns.may_replace(date) { return give_way() }
 
   var stored = Set.of(earlier?.piece_keys() else [])
   if @should_list {
@@ -89,24 +86,22 @@ fn keep() -> Bool {
 
   // She plays on during each wait, here or in another tab, so each write goes by how things stand.
   while @cutter.next_piece(game.trip, stored) is some((key, contents)) {
-    if not may_replace(date) { return give_way() }
+    if not turns.may_replace(date) { return give_way() }
     if not await write(key, contents) { return false }
     stored.add(key)
   }
 
-  if not may_replace(date) { return give_way() }
-  head = @cutter.head(game.trip, @play.at)
+  if not turns.may_replace(date) { return give_way() }
+  head = @cutter.head(game.trip, turns.played_at())
   if head != earlier and not await write(head_key, head.written()) { return false }
-  if not may_replace(head.played_at) { return give_way() }
+  if not turns.may_replace(head.played_at) { return give_way() }
   wanted = Set.of(head.piece_keys() + [head_key])
   await remove(stored.keys().filter(key => not wanted.has(key)))
 }
 
-fn may_replace(kept: Moment?) -> Bool { @play.may_replace(kept, turns.current(), WallClock.now()) }
-
 // Leaving the files to another tab isn't a refusal, so this returns true.
 fn give_way() -> Bool {
-  @play.is_news = false
+  turns.settle_play()
   true
 }
 
@@ -207,9 +202,9 @@ fn remove_trip() -> Bool {
   :listed(keys) = await TripFiles.keys() else return false
   if not keys.has(head_key) { return true }
   :found(file) = await TripFiles.get(head_key) else return false
-  if keepsake.read_head(file) is some(head) and not may_replace(head.played_at) {
+  if keepsake.read_head(file) is some(head) and not turns.may_replace(head.played_at) {
     // If it's still this trip's head, the other tab has yet to replace it.
-    return head.played_at != @play.at
+    return head.played_at != turns.played_at()
   }
 
   if await TripFiles.remove(head_key) is not :done { return false }

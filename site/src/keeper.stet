@@ -4,13 +4,11 @@ import storage
 import widgets/toasts
 import ./device { TripFiles, WallClock }
 import ./game
+import ./patience { in_time }
 import ./rules/caves { CaveNumber }
 import ./rules/keepsake { Cutter, Head, head_key }
 import ./rules/trip { Trip }
 import ./turns
-
-// How many seconds the browser has for each call as a trip is kept, before it counts as refusing.
-const patience = 5
 
 // This is none unless a trip is under way in this tab.
 var begun_at: Moment? = none
@@ -71,7 +69,8 @@ fn keep() -> Bool {
   claim before write { last turns.may_replace returned true }
 
   if turns.current() == :theirs { return give_way() }
-  answer = await in_time(patience, () => await TripFiles.get(head_key)) else return false
+  answer =
+    await in_time(patience.for_each_call, () => await TripFiles.get(head_key)) else return false
   earlier = if answer is :found(file) { keepsake.read_head(file) } else { none }
   date = earlier?.played_at
   if date == turns.played_at() { turns.settle_play() }
@@ -80,7 +79,8 @@ fn keep() -> Bool {
   var stored = Set.of(earlier?.piece_keys() else [])
   if @should_list {
     @should_list = false
-    some(:listed(keys)) = await in_time(patience, () => await TripFiles.keys()) else return false
+    some(:listed(keys)) =
+      await in_time(patience.for_each_call, () => await TripFiles.keys()) else return false
     stored = Set.of(keys)
   }
 
@@ -106,34 +106,19 @@ fn give_way() -> Bool {
 }
 
 fn write(key: Str, contents: [u8]) -> Bool {
-  await in_time(patience, () => await TripFiles.put(key, contents)) is some(:done)
+  await in_time(patience.for_each_call, () => await TripFiles.put(key, contents)) is some(:done)
 }
 
 // Returns false if the browser went silent. They go one at a time, since a long trail's would hold
 // up every other call for so long that it seemed to have.
 fn remove(keys: [Text]) -> Bool {
   for key in keys {
-    if await in_time(patience, () => await TripFiles.remove(key)) is none { return false }
+    if await in_time(patience.for_each_call, () => await TripFiles.remove(key)) is none {
+      return false
+    }
   }
 
   true
-}
-
-// This is none if the browser takes longer to answer, not counting while the page is hidden.
-pub fn in_time<T: Owned>(seconds: Int, ask: fn() -> T) -> T? {
-  await race(
-    () => some(await ask()),
-    () => {
-      // One long sleep would run out while the page was frozen.
-      var waited = 0
-      while waited < seconds {
-        await sleep(1s)
-        if Window.is_visible() { waited += 1 }
-      }
-
-      none
-    },
-  )
 }
 
 // What a look for the kept trip finds. A look waits for as long as the browser does.
@@ -191,7 +176,7 @@ pub fn drop() { (@begun_at, @is_dropping) = (none, true) }
 task finish_dropping {
   run while @is_dropping
 
-  while not await remove_trip() { await sleep(1s) }
+  while not await remove_trip() { await sleep(patience.between_tries) }
   @is_dropping = false
 }
 

@@ -7,6 +7,7 @@ import ./address
 import ./game
 import ./keeper { Kept }
 import ./logbook
+import ./patience { in_time }
 import ./rules/caves { CaveNumber }
 import ./rules/choice
 import ./rules/keepsake
@@ -33,13 +34,13 @@ view SetOut() {
   live other_tabs = storage.watch(keepsake.folder, on.outside_change: look())
 
   task look_first {
-    while not hear(await keeper.checked_cave()) { await sleep(1s) }
+    while not hear(await keeper.checked_cave()) { await sleep(patience.between_tries) }
   }
 
   action look() {
     restart if running
 
-    while not hear(await keeper.kept_cave()) { await sleep(1s) }
+    while not hear(await keeper.kept_cave()) { await sleep(patience.between_tries) }
   }
 
   // Returns whether that was an answer.
@@ -57,12 +58,19 @@ view SetOut() {
   // A browser that never answers mustn't keep her from going underground. If she has just gone
   // home, there's unlikely to be a trip to wait for.
   task show_anyway {
-    await sleep(if keeper.is_dropping { 1s } else { 5s })
+    await sleep(
+      if keeper.is_dropping {
+        patience.for_first_look_after_going_home
+      } else {
+        patience.for_first_look
+      }
+    )
     @is_shown = true
   }
 
   fn carry_on() {
-    match await keeper.in_time(10, () => await keeper.kept_trip()) else :unknown {
+    kept = await in_time(patience.for_carrying_on, () => await keeper.kept_trip())
+    match kept else :unknown {
       :found((trip, pieces)) => game.carry_on(trip, pieces)
       :nothing => @kept_cave = none
       :unknown => {
@@ -90,7 +98,8 @@ fn start_if_none_is_kept() -> Kept<CaveNumber> {
 }
 
 fn go_underground() {
-  is_agreed = match await keeper.in_time(2, () => await start_if_none_is_kept()) else :unknown {
+  kept = await in_time(patience.for_setting_out, () => await start_if_none_is_kept())
+  is_agreed = match kept else :unknown {
     :nothing => return
     :found(number) => await dialog.confirm(
       "End the trip in cave {number}?",

@@ -1,6 +1,6 @@
 // Which tab was played in last, and so may write the kept trip. The tabs share a count, which goes
-// up whenever play moves to another of them. It isn't among the trip's files, since it has to answer
-// at once when those don't.
+// up whenever play moves to another of them. It isn't among the trip's files, since it has to
+// answer at once when those don't.
 import ./device { WallClock }
 import ./rules/play { Play, Turn }
 

@@ -5,9 +5,8 @@ import widgets/toasts
 import ./device { TripFiles, WallClock }
 import ./game
 import ./patience { in_time }
-import ./rules/caves { CaveNumber }
-import ./rules/keepsake { Cutter, Head, head_key }
-import ./rules/trip { Trip }
+import ./remover
+import ./rules/keepsake { Cutter, head_key }
 import ./turns
 
 // This is none unless a trip is under way in this tab.
@@ -96,7 +95,7 @@ fn keep() -> Bool {
   if head != earlier and not await write(head_key, head.written()) { return false }
   if not turns.may_replace(head.played_at) { return give_way() }
   wanted = Set.of(head.piece_keys() + [head_key])
-  await remove(stored.keys().filter(key => not wanted.has(key)))
+  await remover.remove_files(stored.keys().filter(key => not wanted.has(key)))
 }
 
 // Leaving the files to another tab isn't a refusal, so this returns true.
@@ -109,66 +108,6 @@ fn write(key: Str, contents: [u8]) -> Bool {
   await in_time(patience.for_each_call, () => await TripFiles.put(key, contents)) is some(:done)
 }
 
-// Returns false if the browser went silent. They go one at a time, since a long trail's would hold
-// up every other call for so long that it seemed to have.
-fn remove(keys: [Text]) -> Bool {
-  for key in keys {
-    if await in_time(patience.for_each_call, () => await TripFiles.remove(key)) is none {
-      return false
-    }
-  }
-
-  true
-}
-
-// What a look for the kept trip finds. A look waits for as long as the browser does.
-pub type Kept<T> = found(T) | nothing | unknown
-
-pub fn kept_cave() -> Kept<CaveNumber> {
-  await until not @is_dropping
-  match await TripFiles.get(head_key) {
-    :found(file) => :found(keepsake.read_head(file)?.trip.number else return :unknown)
-    :missing => :nothing
-    else => :unknown
-  }
-}
-
-// The same, but it drops a trip whose files are damaged.
-pub fn checked_cave() -> Kept<CaveNumber> {
-  claim never uses Storage except [TripFiles]
-
-  await read((head, pieces) => if head.owns(pieces) { some(head.trip.number) } else { none })
-}
-
-pub fn kept_trip() -> Kept<(Trip, Cutter)> {
-  claim never uses Storage except [TripFiles]
-
-  await read((head, pieces) => (try head.carried_on(pieces), Cutter { sums: head.sums }))
-}
-
-// Drops the kept trip if the browser gives its files, and `make` can make nothing of them. It tries
-// twice, since another tab may replace a file just as it's being read.
-fn read<T: Owned>(make: fn(Head, [List<u8>]) -> T?) -> Kept<T> {
-  await until not @is_dropping
-  for is_last_try in [false, true] {
-    :found(files) = await TripFiles.get_all() else continue
-    head_file = files.get(head_key) else return :nothing
-    if keepsake.read_head(head_file else continue) is some(head) {
-      pieces = head.piece_keys().filter_map(key => files.get(key))
-      if pieces.any(it => it is none) { continue }
-      if make(head, pieces.filter_map(it => it)) is some(made) { return :found(made) }
-    }
-
-    if is_last_try {
-      _ = await remove(files.keys().sorted_by(key => key != head_key))
-      toasts.show("The kept trip couldn't be read, so it has been dropped.", kind: :warning)
-      return :nothing
-    }
-  }
-
-  :unknown
-}
-
 // Ends the keeping of this tab's trip at once. Its files go when the browser allows, unless a new
 // trip has begun by then, which replaces them.
 pub fn drop() { (@begun_at, @is_dropping) = (none, true) }
@@ -176,23 +115,6 @@ pub fn drop() { (@begun_at, @is_dropping) = (none, true) }
 task finish_dropping {
   run while @is_dropping
 
-  while not await remove_trip() { await sleep(patience.between_tries) }
+  while not await remover.remove_trip() { await sleep(patience.between_tries) }
   @is_dropping = false
-}
-
-// Returns false if it has to be tried again. What has been played since, in another tab, stays.
-fn remove_trip() -> Bool {
-  claim never uses Storage except [TripFiles, Storage.get]
-
-  :listed(keys) = await TripFiles.keys() else return false
-  if not keys.has(head_key) { return true }
-  :found(file) = await TripFiles.get(head_key) else return false
-  if keepsake.read_head(file) is some(head) and not turns.may_replace(head.played_at) {
-    // If it's still this trip's head, the other tab has yet to replace it.
-    return head.played_at != turns.played_at()
-  }
-
-  if await TripFiles.remove(head_key) is not :done { return false }
-  _ = await remove(keys.filter(key => key != head_key))
-  true
 }

@@ -4,8 +4,8 @@ import storage
 import widgets/dialog
 import widgets/toasts
 import ./address
+import ./finder { Kept }
 import ./game
-import ./keeper { Kept }
 import ./logbook
 import ./patience { in_time }
 import ./rules/caves { CaveNumber }
@@ -34,13 +34,13 @@ view SetOut() {
   live other_tabs = storage.watch(keepsake.folder, on.outside_change: look())
 
   task look_first {
-    while not hear(await keeper.checked_cave()) { await sleep(patience.between_tries) }
+    while not hear(await finder.checked_cave()) { await sleep(patience.between_tries) }
   }
 
   action look() {
     restart if running
 
-    while not hear(await keeper.kept_cave()) { await sleep(patience.between_tries) }
+    while not hear(await finder.kept_cave()) { await sleep(patience.between_tries) }
   }
 
   // Returns whether that was an answer.
@@ -55,21 +55,14 @@ view SetOut() {
     true
   }
 
-  // A browser that never answers mustn't keep her from going underground. If she has just gone
-  // home, there's unlikely to be a trip to wait for.
+  // A browser that never answers mustn't keep her from going underground.
   task show_anyway {
-    await sleep(
-      if keeper.is_dropping {
-        patience.for_first_look_after_going_home
-      } else {
-        patience.for_first_look
-      }
-    )
+    await sleep(finder.time_for_first_look())
     @is_shown = true
   }
 
   fn carry_on() {
-    kept = await in_time(patience.for_carrying_on, () => await keeper.kept_trip())
+    kept = await in_time(patience.for_carrying_on, () => await finder.kept_trip())
     match kept else :unknown {
       :found((trip, pieces)) => game.carry_on(trip, pieces)
       :nothing => @kept_cave = none
@@ -92,7 +85,7 @@ view SetOut() {
 
 // This looks again, since a tab that was frozen hasn't heard what the others have kept.
 fn start_if_none_is_kept() -> Kept<CaveNumber> {
-  kept = await keeper.kept_cave()
+  kept = await finder.kept_cave()
   if kept is :nothing { game.start() }
   kept
 }

@@ -1,46 +1,75 @@
 // Keeps the trip in the browser, so that she can carry on after a reload. It goes among the
 // browser's files, since a long trail would fill the small storage that the logbook is in.
-import storage
+//
+// This file says when each job is done. writer.stet writes the trip, and remover.stet removes it.
 import widgets/toasts
-import ./device { TripFiles, WallClock }
-import ./game
-import ./patience { in_time }
+import ./patience
 import ./remover
-import ./rules/keepsake { Cutter, head_key }
+import ./rules/keepsake { Cutter }
 import ./turns
+import ./writer
 
-// This is none unless a trip is under way in this tab.
-var begun_at: Moment? = none
-var cutter = Cutter {}
+const time_between_writes = 1s
 
-// Whether the trip that she went home from may still be among the browser's files.
-pub var is_dropping = false
+type State =
+  // She's at the first screen, and there's nothing to do.
+  | idle
+  // A trip is under way in this tab, and is written every second.
+  | keeping
+  // She has gone home, and that trip may still be among the browser's files.
+  | dropping
 
+var state = State.idle
+pub live is_dropping = @state == :dropping
+
+// A trip that has just begun is written without waiting out the second.
+var is_due = false
 var was_ever_refused = false
 
-// Listing a long trail's pieces would drop frames, so the head's word is taken for them until
-// something may have gone wrong, as it can if two tabs write at once.
-var should_list = true
-live other_tabs = storage.watch(keepsake.folder, on.outside_change: @should_list = true)
-
-pub fn begin(take pieces: Cutter) {
-  (@begun_at, @cutter, @should_list) = (WallClock.now(), pieces, true)
-  @is_dropping = false
-  note_play()
+// This also calls off a drop, since the new trip replaces the old one's files.
+pub fn begin(take cutter: Cutter) {
+  (@state, @is_due) = (:keeping, true)
+  writer.begin(cutter)
+  turns.note_play()
 }
+
+// Ends the keeping of this tab's trip at once. Its files go when the browser allows.
+pub fn drop() { @state = :dropping }
 
 pub fn note_play() {
-  if @begun_at is not none { turns.note_play() }
+  if @state == :keeping { turns.note_play() }
 }
 
-pub fn follow_tick() { @cutter.follow(game.trip) }
+pub fn follow_tick() { writer.follow_tick() }
 
 task keep_up {
-  run while @begun_at is not none
+  run while @state == :keeping
 
   loop {
-    _ = await all(() => if not await keep() { note_refusal() }, () => await wait_until_due())
+    @is_due = false
+    _ = await all(() => await keep(), () => await wait_until_due())
   }
+}
+
+fn keep() {
+  await writer.write_trip() catch setback {
+    match setback {
+      :gave_way => turns.settle_play()
+      :refused => {
+        writer.doubt_pieces()
+        @was_ever_refused = true
+      }
+    }
+  }
+}
+
+// A phone may freeze the page as soon as it's hidden.
+fn wait_until_due() {
+  await race(
+    () => await sleep(time_between_writes),
+    () => await Window.wait_for(["visibilitychange"]),
+    () => { await until @is_due },
+  )
 }
 
 task warn {
@@ -49,72 +78,9 @@ task warn {
   toasts.show("This browser won't keep the trip, so a reload will lose it.", kind: :warning)
 }
 
-// A phone may freeze the page as soon as it's hidden.
-fn wait_until_due() {
-  begun = @begun_at
-  await race(
-    () => await sleep(1s),
-    () => await Window.wait_for(["visibilitychange"]),
-    () => { await until @begun_at != begun },
-  )
-}
-
-fn note_refusal() { (@should_list, @was_ever_refused) = (true, true) }
-
-// Returns false if the browser refused, or didn't answer.
-fn keep() -> Bool {
-  // The logbook is among the texts in storage, and this writes only the files.
-  claim never uses Storage except [TripFiles, Storage.get]
-  claim before write { last turns.may_replace returned true }
-
-  if turns.current() == :theirs { return give_way() }
-  answer =
-    await in_time(patience.for_each_call, () => await TripFiles.get(head_key)) else return false
-  earlier = if answer is :found(file) { keepsake.read_head(file) } else { none }
-  date = earlier?.played_at
-  if date == turns.played_at() { turns.settle_play() }
-  if not turns.may_replace(date) { return give_way() }
-
-  var stored = Set.of(earlier?.piece_keys() else [])
-  if @should_list {
-    @should_list = false
-    some(:listed(keys)) =
-      await in_time(patience.for_each_call, () => await TripFiles.keys()) else return false
-    stored = Set.of(keys)
-  }
-
-  // She plays on during each wait, here or in another tab, so each write goes by how things stand.
-  while @cutter.next_piece(game.trip, stored) is some((key, contents)) {
-    if not turns.may_replace(date) { return give_way() }
-    if not await write(key, contents) { return false }
-    stored.add(key)
-  }
-
-  if not turns.may_replace(date) { return give_way() }
-  head = @cutter.head(game.trip, turns.played_at())
-  if head != earlier and not await write(head_key, head.written()) { return false }
-  if not turns.may_replace(head.played_at) { return give_way() }
-  wanted = Set.of(head.piece_keys() + [head_key])
-  await remover.remove_files(stored.keys().filter(key => not wanted.has(key)))
-}
-
-// Leaving the files to another tab isn't a refusal, so this returns true.
-fn give_way() -> Bool {
-  turns.settle_play()
-  true
-}
-
-fn write(key: Str, contents: [u8]) -> Bool {
-  await in_time(patience.for_each_call, () => await TripFiles.put(key, contents)) is some(:done)
-}
-
-// Ends the keeping of this tab's trip at once. Its files go when the browser allows, unless a new
-// trip has begun by then, which replaces them.
-pub fn drop() { (@begun_at, @is_dropping) = (none, true) }
-
 task finish_dropping {
-  run while @is_dropping
+  run while @state == :dropping
 
   while not await remover.remove_trip() { await sleep(patience.between_tries) }
-  @is_dropping = false
+  @state = :idle
 }

@@ -42,7 +42,7 @@ view Advice() {
 
   <div role="status">
     if @tip is some(tip) {
-      <p class="tip" class.urgent={tip.is_urgent}>{tip.words}</p>
+      <p class="tip" class.urgent={tip.is_urgent()}>{advice.words(tip)}</p>
     }
   </div>
 }

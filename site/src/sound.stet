@@ -13,7 +13,7 @@ var audio: AudioContext? = none
 
 live is_muted = storage.slot("muted", false)
 live is_holding_breath = game.trip.caver.is_holding_breath()
-live is_stuck = advice.tip(game.trip)?.is_urgent else false
+live is_stuck = advice.tip(game.trip)?.is_urgent() else false
 live shuffles = (game.trip.caver.odometer / 28.0).floor()
 live find_count = game.trip.finds.size
 live snap_count = game.trip.bag.snapped_roots.size

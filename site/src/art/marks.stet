@@ -43,7 +43,7 @@ fn trouble_spot(trip: Trip) -> Vector? {
   parts = trip.caver.pose().parts()
   match try trip.trouble() {
     :chest_too_thick | :out_of_breath | :no_room_to_roll => parts[1].center
-    :back_wont_arch => parts[2].center
+    :held_at_corner => parts[2].center
     :rock_ahead => none
   }
 }

@@ -17,11 +17,10 @@ pub type Effort =
   | rest
   // She crawls at full speed if the direction's length is 1 or more.
   | crawl(direction: Vector)
-  // She's steered too sharply round to follow, and lies still.
+  // She's steered too sharply round to follow, and lies still, just as she does at rest. Only
+  // corner.stet tells the two apart, since steering toward a corner's way out is pressing on.
   | balk(direction: Vector)
   | back_out
-
-pub type Trouble = chest_too_thick | out_of_breath | back_wont_arch | no_room_to_roll | rock_ahead
 
 pub type Roll = flat | turning(ticks: Int)
 
@@ -201,18 +200,18 @@ fn Caver.continue_roll(edit self) {
   }
 }
 
-// What she can feel is keeping her from getting on, if anything is. A corner feels like any other
-// rock, since a plain roof can arch her back just as far.
-pub fn Caver.trouble(self) -> Trouble? {
-  if @ticks_wedged > 10 { return :out_of_breath }
-  if @failed_roll_ticks > 0 { return :no_room_to_roll }
-  if @ticks_jammed < 20 { return none }
-  if @is_chest_pinched() {
-    return if @is_holding_breath() { none } else { :chest_too_thick }
-  }
+// These are what she can feel. Want of breath hides a failed roll, and both hide being jammed.
+// To find what's stopping her, which may be a corner, ask trouble.stet.
+pub fn Caver.is_out_of_breath(self) -> Bool { @ticks_wedged > 10 }
 
-  :rock_ahead
+pub fn Caver.has_failed_to_roll(self) -> Bool { @failed_roll_ticks > 0 and not @is_out_of_breath() }
+
+pub fn Caver.is_jammed(self) -> Bool {
+  @ticks_jammed >= 20 and not @is_out_of_breath() and not @has_failed_to_roll()
 }
+
+// This may be a corner or a plain roof, which can arch her back just as far.
+pub fn Caver.is_against_rock(self) -> Bool { @is_jammed() and not @is_chest_pinched() }
 
 fn Caver.is_chest_pinched(self) -> Bool {
   air = @trail.cave.air_around(@pose().parts()[1].center) else return false

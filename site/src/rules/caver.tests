@@ -1,6 +1,7 @@
 import ./corner
 import ./fixtures { cave_along, caver_in, tube }
 import ./passage { Passage, elbow, via }
+import ./trouble
 import ./vector { xy }
 
 const east = Effort.crawl(xy(1, 0))
@@ -23,10 +24,10 @@ fn before_squeeze(length: F64) -> Caver {
 test "her chest jams in a squeeze until she breathes out" {
   var caver = before_squeeze(60)
   caver.spend(3, east)
-  expect caver.trouble() == :chest_too_thick and caver.pose().helmet.x < 70
+  expect trouble.of(caver, none) == :chest_too_thick and caver.pose().helmet.x < 70
   caver.toggle_breath()
   caver.spend(6, east)
-  expect caver.trouble() is none and caver.pose().helmet.x > 300 and caver.pose().lungs == 1
+  expect trouble.of(caver, none) is none and caver.pose().helmet.x > 300 and caver.pose().lungs == 1
 }
 
 test "straining against a squeeze doesn't lengthen the way back" {
@@ -50,7 +51,7 @@ test "out of breath in a squeeze, she can't go on or breathe out again, but can 
   var caver = before_squeeze(500)
   caver.toggle_breath()
   caver.spend(6, east)
-  expect caver.trouble() == :out_of_breath
+  expect trouble.of(caver, none) == :out_of_breath
 
   wedged = caver.pose()
   caver.toggle_breath()
@@ -58,7 +59,7 @@ test "out of breath in a squeeze, she can't go on or breathe out again, but can 
   expect caver.pose() == wedged
 
   caver.spend(5, :back_out)
-  expect caver.pose() == Pose { helmet: xy(0, 0) } and caver.trouble() is none
+  expect caver.pose() == Pose { helmet: xy(0, 0) } and trouble.of(caver, none) is none
 }
 
 test "she rolls over where her shoulders fit, and a second press doesn't roll her twice" {
@@ -68,7 +69,7 @@ test "she rolls over where her shoulders fit, and a second press doesn't roll he
   caver.tick(:rest)
   caver.start_roll()
   caver.spend(2, :rest)
-  expect caver.pose().belly == :left and caver.pose().twist == 0 and caver.trouble() is none
+  expect caver.pose().belly == :left and caver.pose().twist == 0 and trouble.of(caver, none) is none
 }
 
 test "she gives up a roll where her shoulders don't fit" {
@@ -76,7 +77,7 @@ test "she gives up a roll where her shoulders don't fit" {
   caver.start_roll()
   caver.spend(2, :rest)
   expect caver.pose().belly == :right and caver.pose().twist == 0
-  expect caver.trouble() == :no_room_to_roll
+  expect trouble.of(caver, none) == :no_room_to_roll
 }
 
 test "a touch of backing out takes back a whole roll" {
@@ -97,12 +98,12 @@ test "she can tell a corner that's the wrong way up from a dead end" {
   var bent = caver_in(cave_along(bend.waypoints))
   bent.spend(1, east)
   bent.spend(3, :crawl(xy(0, -1)))
-  expect corner.attempt_after(none, [bend], bent, :rest)?.is_held == true
+  expect trouble.of(bent, corner.attempt_after(none, [bend], bent, :rest)) == :held_at_corner
 
   dead_end = Passage { name: "Dead end", waypoints: [via(-200, 0, 38), via(50, 0, 38)] }
   var blocked = caver_in(cave_along(dead_end.waypoints))
   blocked.spend(3, east)
-  expect blocked.trouble() == :rock_ahead
+  expect trouble.of(blocked, none) == :rock_ahead
   expect corner.attempt_after(none, [dead_end], blocked, :rest) is none
 }
 

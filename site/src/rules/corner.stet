@@ -91,7 +91,7 @@ pub fn attempt_after(
   if attempt.to_go - fresh.to_go >= least_gain { attempt = fresh }
   attempt.ticks += 1
   if corner.is_pressed_by(effort) { attempt.ticks_pressing += 1 }
-  attempt.is_held = caver.trouble() == :rock_ahead
+  attempt.is_held = caver.is_against_rock()
     or (attempt.ticks >= patience_ticks and attempt.ticks_pressing >= pressing_ticks)
   attempt
 }

@@ -79,9 +79,9 @@ pub fn follow(edit trip: Trip, names: [Text], veer: F64 = 0.0, pace: F64 = 1.0) 
     trip.tick(:crawl(toward(way.degrees() + veer) * pace))
     match advice.tip(trip) {
       some(:snagged) => while trip.bag.snagged_on is not none { trip.tick(:back_out) }
-      some(:breathe_out) => trip.toggle_breath()
-      some(:wedged) => back_out_for_breath(edit trip)
-      some(:wrong_way_up) => back_out_and_roll(edit trip)
+      some(:trouble(:chest_too_thick)) => trip.toggle_breath()
+      some(:trouble(:out_of_breath)) => back_out_for_breath(edit trip)
+      some(:trouble(:held_at_corner)) => back_out_and_roll(edit trip)
       some(:too_tight) => return
       else => {}
     }

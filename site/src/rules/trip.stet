@@ -2,13 +2,14 @@
 import ./bag { Bag }
 import ./body { Pose }
 import ./cave { Cave }
-import ./caver { Caver, Effort, KeptCaver, Trouble, ticks_a_second }
+import ./caver { Caver, Effort, KeptCaver, ticks_a_second }
 import ./caves { CaveNumber }
 import ./corner { Attempt }
 import ./hollow { Cellar, Find, Hollow, House }
 import ./lamp { Lamp }
 import ./survey { Survey }
 import ./trail { Trail }
+import ./trouble { Trouble }
 import ./vector { Vector, turn_between, xy }
 
 pub type Ticks = Int where it >= 0
@@ -147,11 +148,7 @@ pub fn Trip.route(self) -> List<Vector> {
   route + [@caver.pose().helmet]
 }
 
-// What's keeping her from getting on, if anything is.
-pub fn Trip.trouble(self) -> Trouble? {
-  (felt, is_held) = (@caver.trouble(), @attempt?.is_held else false)
-  if is_held and felt != :no_room_to_roll { :back_wont_arch } else { felt }
-}
+pub fn Trip.trouble(self) -> Trouble? { trouble.of(@caver, @attempt) }
 
 pub fn Trip.toggle_breath(edit self) {
   claim @looks_as(old self)
@@ -189,7 +186,7 @@ pub fn Trip.tick(edit self, effort: Effort, gaze: Vector? = none) {
   }
 
   // Her back is blamed only at a corner that she's the wrong way up for.
-  claim if @trouble() == :back_wont_arch { corner.is_wrong_way_up(@hollow.passages, @caver.pose()) }
+  claim if @trouble() == :held_at_corner { corner.is_wrong_way_up(@hollow.passages, @caver.pose()) }
 
   if @should_turn_round() { @caver.start_roll() }
   @caver.tick(@possible(effort))

@@ -23,7 +23,7 @@ test "crawling straight into the Letterbox presses none of her body into the roc
     expect flanks(trip.caver.pose().parts()).filter(point => trip.cave().room_at(point) < 0) == []
   }
 
-  expect trip.caver.trouble() == :chest_too_thick
+  expect trip.trouble() == :chest_too_thick
 }
 
 test "crawling through the Doormat puts neither arm into the rock" {

@@ -2,11 +2,12 @@
 import ./bag { Bag }
 import ./body { Pose, Side }
 import ./cave { Cave }
-import ./caver { Caver, Effort, Trouble }
+import ./caver { Caver, Effort }
 import ./corner
 import ./passage { Passage }
 import ./pilot
 import ./trail { Trail }
+import ./trouble { Trouble }
 import ./vector { toward }
 
 // It has a straight run of nearly 2 m for her to start in.
@@ -60,7 +61,7 @@ test "a squeeze stops her until she's told to breathe out, and then one breath t
     for _ in 0..720 {
       ahead = pilot.way_on(line, caver.pose().helmet) else break
       caver.tick(:crawl(toward(ahead.degrees() + veer)))
-      troubles.push(caver.trouble() else continue)
+      troubles.push(trouble.of(caver, none) else continue)
       caver.toggle_breath()
     }
 

@@ -2,6 +2,7 @@
 import browser
 import widgets/dialog
 import ./controls
+import ./director
 import ./game
 import ./keeper
 import ./rules/advice
@@ -28,7 +29,7 @@ pub view Arrival(cellar: Cellar) {
 }
 
 fn keep_clear_of(card: HTMLElement) {
-  ResizeObserver(_ => game.leave_room_for_card(F64(Window.size().1 - card.offset_top)))
+  ResizeObserver(_ => director.leave_room_for_card(F64(Window.size().1 - card.offset_top)))
     .observe(card)
 }
 

@@ -1,7 +1,7 @@
-// The trip that's under way, and the camera that follows it.
+// The trip that's under way, and all that the player can do to it.
 import ./address
-import ./art/camera { Camera }
 import ./controls
+import ./director
 import ./keeper
 import ./rules/caver { ticks_a_second }
 import ./rules/caves { CaveNumber }
@@ -9,22 +9,16 @@ import ./rules/handover
 import ./rules/hollow { House }
 import ./rules/keepsake { Cutter }
 import ./rules/trip { Trip }
-import ./rules/vector { Vector, mix, xy }
 
 pub type Phase = title | underground | surfaced(House)
 
 pub var trip = first_trip()
-pub var shot: Camera = title_shot()
-pub var gloom = 0.0
 pub var is_reading_survey = false
 var has_started = false
 var is_going_back_down = false
 
 // Until her first tick, whatever a kept trip has brought with it is old news.
 pub var has_just_carried_on = false
-
-// How many pixels the arrival card takes from the bottom of the window.
-var card_room = 0.0
 
 // The trip changes on every tick. These change only as the survey grows, which saves redrawing it.
 pub live number = @trip.number
@@ -58,11 +52,6 @@ var ticks_owed = 0.0
 
 pub fn first_trip() -> Trip { Trip(address.opening_cave()) }
 
-fn window_size() -> Vector {
-  (width, height) = Window.size()
-  xy(F64(max(width, 1)), F64(max(height, 1)))
-}
-
 // Moves time on, and returns whether there's anything new to paint.
 pub fn advance(seconds: F64) -> Bool {
   @ticks_owed += seconds * F64(ticks_a_second)
@@ -79,49 +68,24 @@ fn tick() {
   }
 
   pose = @trip.caver.pose()
-  effort = controls.effort(pose, @shot)
+  effort = controls.effort(pose, director.shot)
   match @phase {
     :title => {}
     :underground if @is_reading_survey => {}
     _ if @is_going_back_down => back_down_the_shaft()
-    :underground => @trip.tick(effort, gaze: controls.gaze(pose, @shot))
+    :underground => @trip.tick(effort, gaze: controls.gaze(pose, director.shot))
     :surfaced(_) => @trip.tick(effort)
   }
 
   @has_just_carried_on = false
   keeper.follow_tick()
   if effort is :crawl(_) | :back_out and not @is_reading_survey { keeper.note_play() }
-  @gloom = mix(@gloom, wanted_gloom(), 0.03)
-  @shot = @shot.eased_toward(wanted_shot(), 0.07)
+  director.follow_tick()
 }
 
 fn back_down_the_shaft() {
   @trip.tick(:back_out)
   @is_going_back_down = @trip.caver.pose().helmet.y < hollow.cellar_floor + 70.0
-}
-
-fn wanted_gloom() -> F64 {
-  if @phase == :underground { 1.0 } else { 0.0 }
-}
-
-fn wanted_shot() -> Camera {
-  shoulders = @trip.caver.pose().parts()[1].center
-  match @phase {
-    :title => title_shot()
-    :underground if @trip.bag.snagged_on is none => camera.close_on(shoulders, window_size())
-    :underground => camera.framing(shoulders, xy(460.0, 400.0), window_size())
-    :surfaced(house) => camera.on_cellar(house, window_size(), @card_room)
-  }
-}
-
-// A tall window has no room for the first house.
-fn title_shot() -> Camera {
-  screen = window_size()
-  if screen.x < screen.y {
-    return camera.framing(xy(170.0, -120.0), xy(620.0, 1400.0), screen)
-  }
-
-  camera.framing(xy(740.0, -60.0), xy(1860.0, 1150.0), screen)
 }
 
 fn is_under_way() -> Bool { @has_started }
@@ -147,15 +111,13 @@ pub fn carry_on(take kept: Trip, take pieces: Cutter) {
   keeper.begin(pieces)
 
   // She may be short of breath, so there's no time for the camera to fly to her.
-  (@shot, @gloom) = (wanted_shot(), wanted_gloom())
+  director.cut_to_her()
 }
 
 pub fn start_over() {
   discard_trip()
   start()
 }
-
-pub fn leave_room_for_card(pixels: F64) { @card_room = pixels }
 
 pub fn toggle_breath() {
   @trip.toggle_breath()

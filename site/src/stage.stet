@@ -3,6 +3,7 @@ import browser
 import ./art/marks
 import ./art/scene
 import ./controls
+import ./director
 import ./game
 import ./rules/advice
 
@@ -30,19 +31,19 @@ fn keep_painting(canvas: HTMLCanvasElement) {
     last_frame = now
     if not game.advance(seconds) { continue }
     fit_to_window(canvas)
-    scene.paint(pen, game.trip, game.shot, game.gloom, now / 1000.0)
+    scene.paint(pen, game.trip, director.shot, director.gloom, now / 1000.0)
     paint_lead(pen)
   }
 }
 
 fn paint_lead(pen: CanvasRenderingContext2D) {
-  target = controls.target(game.shot) else return
+  target = controls.target(director.shot) else return
   pose = game.trip.caver.pose()
-  marks.draw_lead(pen, pose.helmet, target, controls.effort(pose, game.shot))
+  marks.draw_lead(pen, pose.helmet, target, controls.effort(pose, director.shot))
 }
 
 fn fit_to_window(canvas: HTMLCanvasElement) {
-  pixels = game.shot.screen * min(window.device_pixel_ratio, 2.0)
+  pixels = director.shot.screen * min(window.device_pixel_ratio, 2.0)
   (width, height) = (pixels.x.to_int_clamped(1, 16_000), pixels.y.to_int_clamped(1, 16_000))
   if canvas.width != width or canvas.height != height {
     canvas.width = width

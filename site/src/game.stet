@@ -17,9 +17,6 @@ pub var is_reading_survey = false
 var has_started = false
 var is_going_back_down = false
 
-// Until her first tick, whatever a kept trip has brought with it is old news.
-pub var has_just_carried_on = false
-
 // The trip changes on every tick. These change only as the survey grows, which saves redrawing it.
 pub live number = @trip.number
 pub live surroundings = @trip.hollow
@@ -77,7 +74,6 @@ fn tick() {
     :surfaced(_) => @trip.tick(effort)
   }
 
-  @has_just_carried_on = false
   keeper.follow_tick()
   if effort is :crawl(_) | :back_out and not @is_reading_survey { keeper.note_play() }
   director.follow_tick()
@@ -88,7 +84,7 @@ fn back_down_the_shaft() {
   @is_going_back_down = @trip.caver.pose().helmet.y < hollow.cellar_floor + 70.0
 }
 
-fn is_under_way() -> Bool { @has_started }
+pub fn is_under_way() -> Bool { @has_started }
 
 pub fn choose(number: CaveNumber) {
   // A trip that has begun is never swapped for one in another cave.
@@ -107,7 +103,7 @@ pub fn start() {
 pub fn carry_on(take kept: Trip, take pieces: Cutter) {
   if is_under_way() or kept.number != @trip.number { return }
   controls.release_all()
-  (@trip, @has_started, @has_just_carried_on) = (kept, true, true)
+  (@trip, @has_started) = (kept, true)
   keeper.begin(pieces)
 
   // She may be short of breath, so there's no time for the camera to fly to her.

@@ -2,6 +2,7 @@
 import storage
 import widgets/toasts
 import ./game
+import ./news { next_change }
 import ./rules/advice
 import ./rules/caves { CaveNumber, cave_count }
 import ./rules/hollow { Cellar, Find }
@@ -23,18 +24,17 @@ task log_visit {
   write_up(:visit(cellar, game.trip.seconds_underground()))
 }
 
-task log_find {
-  restart on @finds
+task log_finds {
+  run while game.is_under_way()
 
   // A browser that was killed may have kept the trip, and yet lost the logbook's last minute.
-  if game.has_just_carried_on {
-    for find in @finds { write_up(:find(find)) }
-    return
-  }
+  for find in @finds { write_up(:find(find)) }
 
-  find: Find = @finds.last() else return
-  write_up(:find(find))
-  toasts.show("Her lamp has found {find.label}!", kind: :success)
+  loop {
+    find: Find = (await next_change(() => @finds)).last() else continue
+    write_up(:find(find))
+    toasts.show("Her lamp has found {find.label}!", kind: :success)
+  }
 }
 
 fn write_up(deed: Deed) {

@@ -4,6 +4,7 @@ import icons { Icon }
 import storage
 import ./art/brush { scatter }
 import ./game
+import ./news { next_change }
 import ./rules/advice
 import ./rules/handover
 import ./rules/vector { xy }
@@ -20,40 +21,57 @@ live snap_count = game.trip.bag.snapped_roots.size
 live beat = handover.beat_at(game.trip.seconds_in_cellar())
 
 task breathe {
-  restart on @is_holding_breath
+  run while game.is_under_way()
 
-  if @is_holding_breath { hiss(700.0, 0.7, 0.3) } else { hiss(1400.0, 0.5, 0.15) }
+  loop {
+    is_holding = await next_change(() => @is_holding_breath)
+    if is_holding { hiss(700.0, 0.7, 0.3) } else { hiss(1400.0, 0.5, 0.15) }
+  }
 }
 
 task shuffle {
-  restart on @shuffles
+  run while game.is_under_way()
 
-  hiss(260.0 + F64(Random.below(200)), 0.3, 0.2)
+  loop {
+    _ = await next_change(() => @shuffles)
+    hiss(260.0 + F64(Random.below(200)), 0.3, 0.2)
+  }
 }
 
 task bump {
-  run while @is_stuck
+  run while game.is_under_way()
 
-  glide(150.0, 70.0, 0.25)
+  loop {
+    if await next_change(() => @is_stuck) { glide(150.0, 70.0, 0.25) }
+  }
 }
 
 task snap {
-  restart on @snap_count
+  run while game.is_under_way()
 
-  if @snap_count > 0 { hiss(2400.0, 0.1, 0.7) }
+  loop {
+    if await next_change(() => @snap_count) > 0 { hiss(2400.0, 0.1, 0.7) }
+  }
 }
 
 task chime {
-  restart on @find_count
+  run while game.is_under_way()
 
-  if @find_count > 0 { play_tune([784.0, 988.0, 1319.0]) }
+  loop {
+    if await next_change(() => @find_count) > 0 { play_tune([784.0, 988.0, 1319.0]) }
+  }
 }
 
 task surprise {
-  restart on @beat
+  run while game.is_under_way()
 
-  if @beat == :startled { glide(300.0, 1100.0, 0.45) }
-  if @beat == :reading { play_tune([392.0, 523.0, 659.0, 784.0]) }
+  loop {
+    match await next_change(() => @beat) {
+      :startled => glide(300.0, 1100.0, 0.45)
+      :reading => play_tune([392.0, 523.0, 659.0, 784.0])
+      else => {}
+    }
+  }
 }
 
 task drip {
@@ -66,7 +84,7 @@ task drip {
 }
 
 fn speakers() -> AudioContext? {
-  if @is_muted.value or game.phase == :title or game.has_just_carried_on { return none }
+  if @is_muted.value or game.phase == :title { return none }
   if @audio is none and window.supports("AudioContext") { @audio = AudioContext() }
   @audio
 }

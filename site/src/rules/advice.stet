@@ -20,18 +20,20 @@ pub fn whereabouts(trip: Trip) -> Text {
 pub type Tip = first_steps | root_near | snagged | too_tight | trouble(Trouble)
 
 pub table words(tip: Tip) -> Str {
-  :first_steps => "Press and hold ahead of her helmet to crawl. Point behind her to back out."
-  :root_near => "Mind that root. Keep the pointer close, or hold Shift, to ease her bag over it."
-  :snagged => "Her bag has snagged. Back up until her boots can kick it free."
-  :too_tight => "That's too tight even with empty lungs. Back out, and try another way."
+  :first_steps               => "Press and hold ahead of her helmet to crawl. Point behind her to back out."
+  :root_near                 => "Mind that root. Keep the pointer close, or hold Shift, to ease her bag over it."
+  :snagged                   => "Her bag has snagged. Back up until her boots can kick it free."
+  :too_tight                 => "That's too tight even with empty lungs. Back out, and try another way."
   :trouble(:chest_too_thick) => "Too tight for her chest. Breathe out, and keep going!"
-  :trouble(:out_of_breath) => "Out of breath, with no room to take another. Back out and try again."
-  :trouble(:held_at_corner) => "Her back won't arch that far. Back out to somewhere roomy, and roll over."
+  :trouble(:out_of_breath)   => "Out of breath, with no room to take another. Back out and try again."
+  :trouble(:held_at_corner)  => "Her back won't arch that far. Back out to somewhere roomy, and roll over."
   :trouble(:no_room_to_roll) => "No room for her shoulders. Find a wider, straighter place to roll."
-  :trouble(:rock_ahead) => "That's solid rock. Steer round it, or back out."
+  :trouble(:rock_ahead)      => "That's solid rock. Steer round it, or back out."
 }
 
-pub fn Tip.is_urgent(self) -> Bool { self is not :first_steps | :root_near | :trouble(:rock_ahead) }
+pub fn Tip.is_urgent(self) -> Bool {
+  self is not :first_steps | :root_near | :trouble(:rock_ahead)
+}
 
 // Her helmet stops well within this distance of the middle of a slot.
 const slot_reach = 70.0

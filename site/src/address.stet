@@ -29,7 +29,7 @@ task name_cave {
 }
 
 task remember_cave {
-  run while game.phase != :title
+  run while game.is_under_way()
 
   @last_cave.set(game.number)
 }

@@ -4,7 +4,6 @@ import widgets/dialog
 import ./controls
 import ./director
 import ./game
-import ./keeper
 import ./rules/advice
 import ./rules/handover
 import ./rules/hollow { Cellar }
@@ -45,7 +44,6 @@ action go_home() {
     accept: "End the trip",
     is_destructive: true,
   ) {
-    keeper.drop()
     game.go_home()
   }
 }

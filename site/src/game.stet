@@ -47,7 +47,8 @@ task park_pointer {
 // Ticks come at a fixed rate and frames don't, so part of a tick is carried to the next frame.
 var ticks_owed = 0.0
 
-pub fn first_trip() -> Trip { Trip(address.opening_cave()) }
+// This has a name so that app.stet can claim that there are just three ways to make a trip.
+fn first_trip() -> Trip { Trip(address.opening_cave()) }
 
 // Moves time on, and returns whether there's anything new to paint.
 pub fn advance(seconds: F64) -> Bool {
@@ -84,6 +85,7 @@ fn back_down_the_shaft() {
   @is_going_back_down = @trip.caver.pose().helmet.y < hollow.cellar_floor + 70.0
 }
 
+// This is a function so that the claim in `choose` can say that it was asked.
 pub fn is_under_way() -> Bool { @has_started }
 
 pub fn choose(number: CaveNumber) {
@@ -100,11 +102,11 @@ pub fn start() {
   keeper.begin(Cutter {})
 }
 
-pub fn carry_on(take kept: Trip, take pieces: Cutter) {
+pub fn carry_on(take kept: Trip, take cutter: Cutter) {
   if is_under_way() or kept.number != @trip.number { return }
   controls.release_all()
   (@trip, @has_started) = (kept, true)
-  keeper.begin(pieces)
+  keeper.begin(cutter)
 
   // She may be short of breath, so there's no time for the camera to fly to her.
   director.cut_to_her()
@@ -140,8 +142,10 @@ pub fn go_back_down() {
 }
 
 pub fn go_home() {
+  keeper.drop()
   discard_trip()
   @has_started = false
 }
 
-pub fn discard_trip() { @trip = Trip(@trip.number) }
+// app.stet claims that this is never called without a yes.
+fn discard_trip() { @trip = Trip(@trip.number) }

@@ -84,7 +84,7 @@ task drip {
 }
 
 fn speakers() -> AudioContext? {
-  if @is_muted.value or game.phase == :title { return none }
+  if @is_muted.value or not game.is_under_way() { return none }
   if @audio is none and window.supports("AudioContext") { @audio = AudioContext() }
   @audio
 }

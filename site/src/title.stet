@@ -64,7 +64,7 @@ view SetOut() {
   fn carry_on() {
     kept = await in_time(patience.for_carrying_on, () => await finder.kept_trip())
     match kept else :unknown {
-      :found((trip, pieces)) => game.carry_on(trip, pieces)
+      :found((trip, cutter)) => game.carry_on(trip, cutter)
       :nothing => @kept_cave = none
       :unknown => {
         @kept_cave = none

@@ -23,7 +23,7 @@ fn wanted_gloom() -> F64 {
 }
 
 fn wanted_shot() -> Camera {
-  shoulders = game.trip.caver.pose().parts()[1].center
+  shoulders = game.trip.caver.pose().shoulders().center
   match game.phase {
     :title => title_shot()
     :underground if game.trip.bag.snagged_on is none => camera.close_on(shoulders, window_size())

@@ -40,10 +40,10 @@ pub fn draw_trouble(pen: Pen, trip: Trip, seconds: F64) {
 
 fn trouble_spot(trip: Trip) -> Vector? {
   if trip.bag.snagged_on is not none { return trip.bag.position() }
-  parts = trip.caver.pose().parts()
+  pose = trip.caver.pose()
   match try trip.trouble() {
-    :chest_too_thick | :out_of_breath | :no_room_to_roll => parts[1].center
-    :held_at_corner => parts[2].center
+    :chest_too_thick | :out_of_breath | :no_room_to_roll => pose.shoulders().center
+    :held_at_corner => pose.waist().center
     :rock_ahead => none
   }
 }

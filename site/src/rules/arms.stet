@@ -28,7 +28,8 @@ pub fn Arm.discs(self) -> List<Disc> {
   discs.map(disc => disc.padded(gap))
 }
 
-// Whether it's joined to her shoulder, and out of the rock.
+// Whether it's joined to her shoulder, and out of the rock. This finds her shoulders among her
+// parts for itself, so that a slip in `Pose.shoulders` can't pass.
 pub spec fn Arm.fits(self, cave: Cave, pose: Pose) -> Bool {
   identical(@shoulder, pose.parts()[1].center)
     and (every disc in @discs() { cave.has_air_for(disc) })
@@ -39,7 +40,7 @@ pub spec fn Arm.fits(self, cave: Cave, pose: Pose) -> Bool {
 pub fn reach(cave: Cave, pose: Pose, upper: F64, lower: F64) -> Arm? {
   claim if result is some(arm) { arm.fits(cave, pose) }
 
-  shoulder = pose.parts()[1].center
+  shoulder = pose.shoulders().center
   elbow = grope(cave, shoulder, upper)
   hand = grope(cave, elbow, lower)
   for share in [1.0, 0.85, 0.7, 0.5, 0.3] {

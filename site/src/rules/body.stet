@@ -87,6 +87,9 @@ pub fn Pose.parts(self) -> List<Disc> {
   parts
 }
 
+pub fn Pose.shoulders(self) -> Disc { @parts()[1] }
+pub fn Pose.waist(self) -> Disc { @parts()[2] }
+pub fn Pose.hips(self) -> Disc { @parts()[3] }
 pub fn Pose.boots(self) -> Disc { @parts()[5] }
 
 // The direction that her chest faces.

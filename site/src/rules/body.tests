@@ -10,6 +10,11 @@ test "on her front, her hips fold her legs down, and her knees fold her boots up
   expect kicking.boots().center.distance_to(xy(-102, -24)) < 1e-9
 }
 
+test "lying straight, her shoulders, waist and hips come in turn behind her helmet" {
+  lying = Pose { helmet: xy(0, 0) }
+  expect [lying.shoulders(), lying.waist(), lying.hips()].map(it => it.center.x) == [-23, -49, -73]
+}
+
 test "the angles between her bones are the bends that the limits apply to" (
   heading: i8,
   bends: [i8; 4],

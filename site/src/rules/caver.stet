@@ -214,7 +214,7 @@ pub fn Caver.is_jammed(self) -> Bool {
 pub fn Caver.is_against_rock(self) -> Bool { @is_jammed() and not @is_chest_pinched() }
 
 fn Caver.is_chest_pinched(self) -> Bool {
-  air = @trail.cave.air_around(@pose().parts()[1].center) else return false
+  air = @trail.cave.air_around(@pose().shoulders().center) else return false
   air.radius * 2.0 < body.full_chest + 1.5
 }
 

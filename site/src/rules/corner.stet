@@ -51,7 +51,7 @@ fn around(passages: [Passage], pose: Pose) -> Corner? {
       if not corner.has(pose.helmet) { continue }
 
       // If she has turned round in a chamber, she comes to it from the far side.
-      is_going_in = (pose.helmet - pose.parts()[3].center).dot(way_in + way_out) > 0.0
+      is_going_in = (pose.helmet - pose.hips().center).dot(way_in + way_out) > 0.0
       return if is_going_in { corner } else { Corner { tip, way_in: -way_out, way_out: -way_in } }
     }
   }

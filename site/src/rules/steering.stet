@@ -23,7 +23,7 @@ pub fn toward_pointer(pose: Pose, pointer: Vector) -> Effort {
 // shuttle to and fro when the direction is on the boundary.
 pub fn along(pose: Pose, direction: Vector) -> Effort {
   if direction.length() == 0.0 { return :rest }
-  ahead = pose.helmet - pose.parts()[2].center
+  ahead = pose.helmet - pose.waist().center
   turn = turn_between(ahead.degrees(), direction.degrees()).abs()
   if turn < 120.0 { :crawl(direction) } else if turn < 140.0 { :balk(direction) } else { :back_out }
 }

@@ -6,7 +6,7 @@ import ./keeper
 import ./rules/caver { ticks_a_second }
 import ./rules/caves { CaveNumber }
 import ./rules/handover
-import ./rules/hollow { House }
+import ./rules/hollow { House, cellar_floor }
 import ./rules/keepsake { Cutter }
 import ./rules/trip { Trip }
 
@@ -19,11 +19,11 @@ var is_going_back_down = false
 
 // The trip changes on every tick. These change only as the survey grows, which saves redrawing it.
 pub live number = @trip.number
-pub live surroundings = @trip.hollow
-live cavern = @trip.cave()
+pub live hollow = @trip.hollow
+live cave = @trip.cave()
 live surveyed = @trip.survey
-pub live entries = @surveyed.entries(@cavern)
-pub live surveyed_air = @surveyed.air(@cavern)
+pub live entries = @surveyed.entries(@cave)
+pub live surveyed_air = @surveyed.air(@cave)
 
 pub live phase: Phase = if not @has_started {
   :title
@@ -82,7 +82,7 @@ fn tick() {
 
 fn back_down_the_shaft() {
   @trip.tick(:back_out)
-  @is_going_back_down = @trip.caver.pose().helmet.y < hollow.cellar_floor + 70.0
+  @is_going_back_down = @trip.caver.pose().helmet.y < cellar_floor + 70.0
 }
 
 // This is a function so that the claim in `choose` can say that it was asked.

@@ -11,7 +11,7 @@ pub view Hud() {
   <Whereabouts/>
   <button class="thumbnail" aria-label="Survey" on.click={game.open_survey()}>
     <Thumbnail
-      hollow={game.surroundings}
+      hollow={game.hollow}
       entries={game.entries}
       air={game.surveyed_air}
       helmet={game.trip.caver.pose().helmet}

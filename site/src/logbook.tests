@@ -41,7 +41,7 @@ test "a cave is counted as finished once it has all four cellars and all four fi
   expect tab.texts(css(".progress")) == ["2 of 50 caves finished"]
 }
 
-test "today's logbook is cave 1's, and a time in cave 2 goes under cave 2 alone" {
+test "a logbook from before there were fifty caves is cave 1's, and cave 2's time is its own" {
   set_time_limit(15m)
   tab = at_title()
   old = `{"best_times":{"jam":57},"finds":["bats"]}`

@@ -9,7 +9,7 @@ pub view SurveyDialog() {
 
   <dialog.Dialog class="papers" aria-label={@heading} on.close={game.close_survey()}>
     <hgroup><p class="cave-number">"Cave {game.number}"</p><h2>{@heading}</h2></hgroup>
-    <Sheet surveyed={game.trip.survey} hollow={game.surroundings} route={game.trip.route()}/>
+    <Sheet surveyed={game.trip.survey} hollow={game.hollow} route={game.trip.route()}/>
     <Finds/>
     <footer>
       <button on.click={await start_over()}>"Start over"</button>

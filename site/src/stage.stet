@@ -32,14 +32,14 @@ fn keep_painting(canvas: HTMLCanvasElement) {
     if not game.advance(seconds) { continue }
     fit_to_window(canvas)
     scene.paint(pen, game.trip, director.shot, director.gloom, now / 1000.0)
-    paint_lead(pen)
+    paint_dots(pen)
   }
 }
 
-fn paint_lead(pen: CanvasRenderingContext2D) {
+fn paint_dots(pen: CanvasRenderingContext2D) {
   target = controls.target(director.shot) else return
   pose = game.trip.caver.pose()
-  marks.draw_lead(pen, pose.helmet, target, controls.effort(pose, director.shot))
+  marks.draw_dots(pen, pose.helmet, target, controls.effort(pose, director.shot))
 }
 
 fn fit_to_window(canvas: HTMLCanvasElement) {

@@ -145,7 +145,7 @@ view Chooser() {
     <button on.click={surprise()}>"Surprise me"</button>
   </div>
   <p class="chosen" role="status">
-    "Cave {game.number}: {game.surroundings.cave.names[0]}"
+    "Cave {game.number}: {game.hollow.cave.names[0]}"
     if caves.is_sporting(game.number) { " " <b>"Sporting"</b> }
   </p>
 }

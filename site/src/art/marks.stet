@@ -49,7 +49,7 @@ fn trouble_spot(trip: Trip) -> Vector? {
 }
 
 // The dots from her helmet to the pointer are green while she's slow enough for her bag.
-pub fn draw_lead(pen: Pen, helmet: Vector, pointer: Vector, effort: Effort) {
+pub fn draw_dots(pen: Pen, helmet: Vector, pointer: Vector, effort: Effort) {
   color = match effort {
     :crawl(direction) => if direction.length() <= careful_pace { "#5df0a8" } else { "#ff8a3d" }
     :back_out => "#7cc4ff"

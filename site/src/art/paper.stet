@@ -18,8 +18,8 @@ pub fn draw(pen: Pen, survey: Sketch) {
 
   // On this scale a squeeze is a hair's breadth, so everything is thickened a little.
   pen.begin_path()
-  for piece in survey.air {
-    brush.trace_sweep(pen, piece.from, piece.to, grow: 0.4 / scale)
+  for sweep in survey.air {
+    brush.trace_sweep(pen, sweep.from, sweep.to, grow: 0.4 / scale)
   }
 
   brush.fill(pen, "#8d5a2f")

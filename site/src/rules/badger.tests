@@ -45,7 +45,7 @@ fn Fork.past_the_wall(self) -> List<Vector> {
 test "all round each fork, air in the chamber is the chamber's, and air past its wall is not" {
   set_time_limit(120s)
   fork = each(forks)
-  hollow = cave()
+  cave = lay_out().cave
   middle = laid_out(fork.side)[0].from.center
   around = passages()
     .map(it => (it.name, laid_out(it.name).filter(near => near.middle().distance_to(middle) < 250)))
@@ -57,22 +57,22 @@ test "all round each fork, air in the chamber is the chamber's, and air past its
         around.map(((name, stretches)) => (name, room_in(stretches, place))).filter(it => it.1 > 0)
       through = rooms.filter(((name, _)) => forks.all(it => it.side != name))
       (name, _) = through.max_by(it => it.1) else (rooms.max_by(it => it.1) else continue)
-      found = hollow.stretch_at(place).map(i => hollow.names[hollow.stretches[i].passage])
+      found = cave.stretch_at(place).map(i => cave.names[cave.stretches[i].passage])
       expect (place, found) == (place, some(name))
     }
   }
 }
 
 test "each side passage is as long as its part past the wall, and any other as it's laid out" {
-  hollow = cave()
-  for passage, name in hollow.names {
+  cave = lay_out().cave
+  for passage, name in cave.names {
     meters = if forks.first_where(it => it.side == name) is some(fork) {
       F64(fork.past_the_wall().size) / 1000
     } else {
       survey.meters(laid_out(name))
     }
 
-    listed = survey.meters(hollow.stretches.filter(it => it.passage == passage))
+    listed = survey.meters(cave.stretches.filter(it => it.passage == passage))
     expect (name, listed.is_near(meters, 0.01)) == (name, true)
   }
 }
@@ -88,16 +88,16 @@ fn Fork.lamps(self) -> List<Lamp> {
 test "from anywhere in a chamber, a side passage is listed just when her light goes past the wall" {
   set_time_limit(120s)
   fork = each(forks)
-  (hollow, chamber, side) = (cave(), laid_out(fork.chamber), laid_out(fork.side)[..12].list())
+  (cave, chamber, side) = (lay_out().cave, laid_out(fork.chamber), laid_out(fork.side)[..12].list())
   mouth = fork.past_the_wall()[0]
   var listings = Set<Bool>()
   for lamp in fork.lamps() {
     var seen = Survey()
-    seen.record(hollow, lamp)
-    is_listed = seen.entries(hollow).any(entry => entry.name == fork.side)
+    seen.record(cave, lamp)
+    is_listed = seen.entries(cave).any(entry => entry.name == fork.side)
     listings.add(is_listed)
 
-    is_past = along_rays(lamp, hollow, 2).any(
+    is_past = along_rays(lamp, cave, 2).any(
       place => place.distance_to(mouth) < 70
         and room_in(chamber, place) < 0
         and room_in(side, place) > 0
@@ -111,17 +111,17 @@ test "from anywhere in a chamber, a side passage is listed just when her light g
 test "a ? marks an unlit side passage's mouth, just when that part of its chamber is surveyed" {
   set_time_limit(120s)
   fork = each(forks)
-  (hollow, chamber) = (cave(), laid_out(fork.chamber))
+  (cave, chamber) = (lay_out().cave, laid_out(fork.chamber))
   mouth = fork.past_the_wall()[0]
   beside = chamber.max_by(it => it.room_at(mouth)) else panic("no chamber")
   var markings = Set<Bool>()
   for lamp in fork.lamps() + [Lamp { position: start.helmet, aim: 0 }] {
     var seen = Survey()
-    seen.record(hollow, lamp)
-    if seen.entries(hollow).any(entry => entry.name == fork.side) { continue }
-    is_marked = plan.question_marks(seen, hollow, Cellar.all.map(house), 10)
+    seen.record(cave, lamp)
+    if seen.entries(cave).any(entry => entry.name == fork.side) { continue }
+    is_marked = plan.question_marks(seen, cave, Cellar.all.map(house), 10)
       .any(mark => mark.distance_to(mouth).is_near(10, 0.2) and room_in(chamber, mark) < 0)
-    expect (lamp, is_marked) == (lamp, seen.stretches(hollow).any(it => it.from == beside.from))
+    expect (lamp, is_marked) == (lamp, seen.stretches(cave).any(it => it.from == beside.from))
     markings.add(is_marked)
   }
 
@@ -129,8 +129,8 @@ test "a ? marks an unlit side passage's mouth, just when that part of its chambe
 }
 
 test "the rock has the shape that's laid out, and just seven passages start at a wall" {
-  hollow = cave()
-  expect hollow.air.map(it => Stretch { ..it, passage: 0 })
-    == hollow.names.flat_map(name => laid_out(name))
-  expect hollow.side_passages.map(i => hollow.names[i]) == forks.map(fork => fork.side)
+  cave = lay_out().cave
+  expect cave.air.map(it => Stretch { ..it, passage: 0 })
+    == cave.names.flat_map(name => laid_out(name))
+  expect cave.side_passages.map(i => cave.names[i]) == forks.map(fork => fork.side)
 }

@@ -53,14 +53,14 @@ pub type Cave {
   pub readonly names: List<Text>,
   // The positions in `names` of the passages that leave another through its wall.
   pub readonly side_passages: Set<Int>,
-  // The air as it's laid out, which gives the rock its shape. A side passage's starts in the middle
-  // of its chamber, so that it has a flared mouth.
+  // The air as it's laid out, in "sweeps" that give the rock its shape. A side passage's starts in
+  // the middle of its chamber, so that it has a flared mouth.
   pub readonly air: List<Stretch>,
   // What's named, measured and surveyed. It's the same, but a side passage starts at the wall.
   pub readonly stretches: List<Stretch>,
-  // For each piece of `air`, the position in `stretches` of the one that it counts as.
-  pub readonly owners: List<Int>,
-  // For each square of a grid, the positions in `air` of the pieces that come near it.
+  // For each sweep of `air`, the position in `stretches` of the one that it counts as.
+  pub readonly counts_as: List<Int>,
+  // For each square of a grid, the positions in `air` of the sweeps that come near it.
   cells: Map<Int, List<Int>>,
 }
   // Each stretch belongs to a passage, and a passage's stretches come one after another.
@@ -68,14 +68,14 @@ pub type Cave {
   claim every later in 0..@stretches.size {
     every earlier in 0..later { @stretches[earlier].passage <= @stretches[later].passage }
   }
-  // Each piece of air counts as a stretch of its own passage.
-  claim @owners.size == @air.size
-  claim every piece, owner in @owners {
-    0 <= owner < @stretches.size and @stretches[owner].passage == @air[piece].passage
+  // Each sweep of air counts as a stretch of its own passage.
+  claim @counts_as.size == @air.size
+  claim every sweep, index in @counts_as {
+    0 <= index < @stretches.size and @stretches[index].passage == @air[sweep].passage
   }
 
 pub fn Cave.new(passages: [Passage]) -> Cave {
-  var air = List<Stretch>(), stretches = List<Stretch>(), owners = List<Int>()
+  var air = List<Stretch>(), stretches = List<Stretch>(), counts_as = List<Int>()
   var side_passages = Set<Int>()
   for index, passage in passages {
     stations = passage.stations()
@@ -87,10 +87,10 @@ pub fn Cave.new(passages: [Passage]) -> Cave {
     (from, first_end) = if is_side { mouth(stations, stretches) } else { (stations[0], 1) }
     stretches.push(Stretch { passage: index, from, to: stations[first_end] })
     for i in 1..stations.size {
-      piece = Stretch { passage: index, from: stations[i - 1], to: stations[i] }
-      if i > first_end { stretches.push(piece) }
-      air.push(piece)
-      owners.push(stretches.size - 1)
+      sweep = Stretch { passage: index, from: stations[i - 1], to: stations[i] }
+      if i > first_end { stretches.push(sweep) }
+      air.push(sweep)
+      counts_as.push(stretches.size - 1)
     }
   }
 
@@ -100,7 +100,7 @@ pub fn Cave.new(passages: [Passage]) -> Cave {
     cells: sort_into_cells(air),
     air,
     stretches,
-    owners,
+    counts_as,
   }
 }
 
@@ -179,7 +179,7 @@ pub fn Cave.holds(self, disc: Disc) -> Bool {
 }
 
 pub spec fn Cave.has_air_for(self, disc: Disc) -> Bool {
-  any piece in @air { piece.holds(disc) }
+  any sweep in @air { sweep.holds(disc) }
 }
 
 // The disc of air that has the most room around a point. It's none deep in the rock.
@@ -209,7 +209,7 @@ pub fn Cave.stretch_at(self, point: Vector) -> Int? {
     (room >= 0.0 and not @side_passages.has(@air[index].passage), room)
   })
 
-  @owners[try best]
+  @counts_as[try best]
 }
 
 // Whether the grid has air at this place that isn't a side passage's.

@@ -1,4 +1,5 @@
-// Nether Hollow: a cave, and the village on top of it. The street is at y = 0.
+// A Hollow is one of the fifty caves, with all that's in it and the village on top. Its `cave` is
+// just the shape of the rock. The street is at y = 0.
 import ./body { Pose }
 import ./cave { Cave }
 import ./passage { Passage, Waypoint, via }

@@ -3,7 +3,7 @@ import ./fixtures { along_rays, tube }
 import ./survey { Survey }
 import ./vector { xy }
 
-// A lamp in the middle of a stretch of Nether Hollow, or with her helmet against one of its walls.
+// A lamp in the middle of a stretch, or with her helmet against one of its walls.
 fn lamp_in(stretch: cave.Stretch, side: F64, aim: F64) -> Lamp {
   slack = min(stretch.from.radius, stretch.to.radius) - 11.5
   Lamp { position: stretch.middle() + stretch.direction().quarter_turn() * side * slack, aim }

@@ -42,7 +42,7 @@ test "where the light stops at a fork, both ways go on" {
   expect marks_after([(0.0, 0.0), (200.0, 0.0), (389.0, 0.0)]) == ["690,0", "660,-30"]
 }
 
-test "each stretch of Nether Hollow but the first leads on from one that it touches" {
+test "each stretch of cave 1 but the first leads on from one that it touches" {
   cave = badger.cave()
   for index in 1..cave.stretches.size {
     before = cave.stretch_before(index) else panic("stretch {index} is cut off")

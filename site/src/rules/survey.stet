@@ -60,12 +60,12 @@ pub fn Survey.stretches(self, cave: Cave) -> List<Stretch> {
 pub fn Survey.air(self, cave: Cave) -> List<Stretch> {
   claim identical(
     result[..],
-    range_list(0, cave.air.size).filter(i => @lit.has(cave.owners[i])).map(i => cave.air[i]),
+    range_list(0, cave.air.size).filter(i => @lit.has(cave.counts_as[i])).map(i => cave.air[i]),
   )
 
   var drawn = List<Stretch>()
-  for i, piece in cave.air {
-    if @lit.has(cave.owners[i]) { drawn.push(piece) }
+  for i, sweep in cave.air {
+    if @lit.has(cave.counts_as[i]) { drawn.push(sweep) }
   }
 
   drawn

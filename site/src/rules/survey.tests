@@ -56,7 +56,7 @@ fn all_lit(cave: Cave) -> Survey {
   Survey { lit: Set.of(List.filled_by(cave.stretches.size, i => i)) }
 }
 
-test "with all of Nether Hollow lit, the sheet has its twenty passages and six squeezes" {
+test "with all of cave 1 lit, the sheet has its twenty passages and six squeezes" {
   cave = badger.cave()
   entries = all_lit(cave).entries(cave)
   expect entries.size == 20 and entries.flat_map(entry => entry.stretches) == cave.stretches

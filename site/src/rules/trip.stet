@@ -1,4 +1,4 @@
-// One trip through Nether Hollow: the caver, her bag, her lamp and her survey, tick by tick.
+// One trip through a cave: the caver, her bag, her lamp and her survey, tick by tick.
 import ./bag { Bag }
 import ./body { Pose }
 import ./cave { Cave }

@@ -21,12 +21,12 @@ const hatch_gap = 540.0
 const most_centimeters = 11_000.0
 
 // A place to dig from, with all that she has met on her way there.
-data Lead { face: Face, met: List<Feature> }
+data DigSite { face: Face, met: List<Feature> }
 
 pub type Workings {
   pub readonly tunnels: List<Tunnel> = [],
   air: List<Disc>,
-  forks: List<Lead> = [],
+  forks: List<DigSite> = [],
   hatches: List<F64> = [],
   centimeters: F64 = 0.0,
 }
@@ -36,7 +36,7 @@ pub type Workings {
 pub fn dig(pot: [Waypoint], obstacles: [Feature], edit rng: Rng) -> Workings? {
   var dug = Workings { air: stations(pot) }
   end = pot[pot.size - 1].disc
-  entrance = Lead { face: Face { at: end.center, heading: 0, width: end.radius * 2.0 }, met: [] }
+  entrance = DigSite { face: Face { at: end.center, heading: 0, width: end.radius * 2.0 }, met: [] }
   dug = try dug.with_way_up(entrance, obstacles, 3 + rng.below(2), edit rng)
   for _ in 0..3 {
     chambers = rng.below(3)
@@ -60,7 +60,7 @@ pub fn dig(pot: [Waypoint], obstacles: [Feature], edit rng: Rng) -> Workings? {
 fn Workings.with_branch(
   self,
   edit rng: Rng,
-  extend: fn(Workings, Lead, edit Rng) -> Workings?,
+  extend: fn(Workings, DigSite, edit Rng) -> Workings?,
 ) -> Workings? {
   for _ in 0..3 * @forks.size {
     which = rng.below(@forks.size)
@@ -77,7 +77,7 @@ fn Workings.with_branch(
 // It takes a detour, and then makes for somewhere along the street.
 fn Workings.with_way_up(
   self,
-  from: Lead,
+  from: DigSite,
   obstacles: [Feature],
   chambers: Int,
   edit rng: Rng,
@@ -86,17 +86,22 @@ fn Workings.with_way_up(
     passages_of(still_to_meet(obstacles, from, chambers, edit rng), from.face.is_fork, edit rng)
   street = xy(pick(edit rng, 700, 3900), 450.0)
   detour = xy(pick(edit rng, 300, 3900), pick(edit rng, 500, 1400))
-  var dug = copy self, lead = copy from
+  var dug = copy self, site = copy from
   for i, features in parts {
-    lead =
-      try dug.add(lead, features, if 2 * i + 1 < parts.size { detour } else { street }, edit rng)
+    site =
+      try dug.add(site, features, if 2 * i + 1 < parts.size { detour } else { street }, edit rng)
   }
 
   dug
 }
 
 // Even if she has met them all, a branch has an obstacle of its own for every 3 m that it climbs.
-fn still_to_meet(obstacles: [Feature], from: Lead, chambers: Int, edit rng: Rng) -> List<Feature> {
+fn still_to_meet(
+  obstacles: [Feature],
+  from: DigSite,
+  chambers: Int,
+  edit rng: Rng,
+) -> List<Feature> {
   var features = obstacles.list()
   for feature in from.met {
     if features.find(feature) is some(i) { _ = features.remove(i) }
@@ -124,7 +129,7 @@ fn passages_of(features: [Feature], is_side: Bool, edit rng: Rng) -> List<List<F
 }
 
 // A find may be behind an obstacle.
-fn Workings.with_dead_end(self, from: Lead, ending: Feature, edit rng: Rng) -> Workings? {
+fn Workings.with_dead_end(self, from: DigSite, ending: Feature, edit rng: Rng) -> Workings? {
   guard = [Feature.squeeze, :squeeze, :root, :left_corner, :right_corner].get(rng.below(10))
   features: List<Feature> = if ending == :find and guard is some(obstacle) {
     [obstacle, ending]
@@ -140,11 +145,11 @@ fn Workings.with_dead_end(self, from: Lead, ending: Feature, edit rng: Rng) -> W
 // Adds a passage that has these features, if it finds room, and returns the way on from its end.
 fn Workings.add(
   edit self,
-  take from: Lead,
+  take from: DigSite,
   features: [Feature],
   goal: Vector,
   edit rng: Rng,
-) -> Lead? {
+) -> DigSite? {
   // She has to get her breath back between two squeezes.
   needs_crawl = features.is_empty() or (features[0] == :squeeze and from.met.last() == :squeeze)
   for _ in 0..8 {
@@ -158,12 +163,12 @@ fn Workings.add(
     if not @has_rock_round(air, along) { continue }
 
     before_chamber = from.met + features[..features.find(:chamber) else 0]
-    @forks.extend(tunnel.forks.map(face => Lead { face, met: before_chamber }))
+    @forks.extend(tunnel.forks.map(face => DigSite { face, met: before_chamber }))
     if features.has(:hatch) { @hatches.push(tunnel.end().at.x) }
     @air.extend(air)
     @centimeters += along[along.size - 1]
     @tunnels.push(tunnel)
-    return Lead { face: tunnel.end(), met: from.met + features }
+    return DigSite { face: tunnel.end(), met: from.met + features }
   }
 
   none
